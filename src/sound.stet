@@ -1,0 +1,55 @@
+// Sound levels, and the energy that they stand for.
+//
+// Energy is a whole number, so sums are exact however long they roll, and a sound that sits right
+// on a limit is never over it by a rounding error.
+
+// A level, or the difference between two, to the tenth of a decibel that meters report.
+pub type Decibels = Decimal(1)
+
+// Air can't carry a sound above about 194 dB.
+pub type Level = Decibels where 0 <= it <= 200
+
+// One minute's sound energy, in trillionths of the energy of 0 dB.
+pub type Energy = i128 where 0 < it <= 1_000_000_000_000_000_000_000_000_000_000_000
+
+const top_tenths = 2000
+const energy_by_tenths: List<Energy> = List.filled_by(top_tenths + 1, tenths => energy_of(tenths))
+
+// Each 10 dB is exactly a factor of ten, so only the rest is worked out in floating point.
+fn energy_of(tenths: Int) -> Energy {
+  rest = F64(10).pow(12.0 + F64(tenths % 100) / 100.0).round()
+  var energy = i128(rest.to_int() else panic("it's below 10^13"))
+  for _ in 0..tenths / 100 { energy *= 10 }
+  energy
+}
+
+pub fn energy(level: Level) -> Energy { energy_by_tenths[level.units] }
+
+// Returns the loudest level whose energy is no more than `budget`, or none if even 0 dB has more.
+pub fn loudest_within(budget: i128) -> Level? {
+  claim (result is none) == (budget < energy(0))
+  claim if result is some(level) { energy(level) <= budget }
+  claim if result is some(level) and level < 200 { budget < energy(level + 0.1) }
+
+  if budget < energy(0) { return none }
+  var fits = 0, too_loud = top_tenths + 1
+  while too_loud - fits > 1 {
+    invariant 0 <= fits < too_loud <= top_tenths + 1
+    invariant energy(Decibels.units(fits)) <= budget
+    invariant too_loud > top_tenths or budget < energy(Decibels.units(too_loud))
+
+    middle = (fits + too_loud) / 2
+    if energy(Decibels.units(middle)) <= budget { fits = middle } else { too_loud = middle }
+  }
+
+  Decibels.units(fits)
+}
+
+// Returns the average level of some minutes whose energies add up to `total`. It's rounded up, so
+// it's above a limit exactly when the true average is.
+pub fn average(total: i128, minutes: Int) -> Level {
+  require minutes > 0 and total > 0
+
+  too_quiet = loudest_within((total - 1) / minutes) else return 0
+  too_quiet + 0.1
+}
