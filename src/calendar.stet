@@ -1,0 +1,48 @@
+// Whole minutes, and how the clocks at the festival show them.
+import time
+import tzdata
+import zone
+
+// Counted from the start of 1970 in UTC, so a change of the clocks neither skips nor repeats one.
+// A reading's minute is the one that starts at its time.
+pub type Minute = Int
+
+pub type Calendar { zone: zone.Zone }
+
+pub table TimeProblem | message: Str {
+  malformed           | "isn't a time such as 2027-07-09 21:30"
+  partial_minute      | "isn't on a whole minute"
+  skipped             | "is skipped when the clocks go forward"
+  repeated            | "comes twice when the clocks go back, so add its offset, such as +01:00"
+}
+
+// Takes a name such as Europe/London, and returns none if there's no such zone.
+pub fn Calendar.in_zone(name: Str) -> Calendar? { Calendar { zone: try tzdata.load(name) } }
+
+// Reads a date and a time, which is local unless it has an offset.
+pub fn Calendar.parse(self, text: Str) -> Minute fails TimeProblem {
+  // A date alone would be read as midnight, which is seldom what was meant.
+  if not text.has(':') { fail :malformed }
+  parsed = zone.parse_iso8601(text) else fail :malformed
+  moment = match parsed.moment_in(@zone) {
+    :unique(only) => only
+    :ambiguous(_, _) => fail :repeated
+    :skipped(_, _) => fail :skipped
+  }
+
+  if moment.ms() % 60_000 != 0 { fail :partial_minute }
+  moment.ms() / 60_000
+}
+
+// Writes a minute in local time, with its offset only if the clocks show that time twice.
+pub fn Calendar.show(self, minute: Minute) -> Text {
+  moment = start_of(minute)
+  is_repeated = @zone.to_moment(@zone.to_local(moment)) is :ambiguous(_, _)
+  @zone.format(if is_repeated { "%F %H:%M%:z" } else { "%F %H:%M" }, moment)
+}
+
+pub fn Calendar.time_of_day(self, minute: Minute) -> time.TimeOfDay {
+  @zone.to_local(start_of(minute)).time
+}
+
+fn start_of(minute: Minute) -> Moment { Moment.from_seconds(minute * 60) }
