@@ -1,0 +1,59 @@
+import ./samples { july, permit_json, sample_permit }
+
+fn limits_at(day_and_time: Str) -> Text {
+  permit = sample_permit()
+  in_force = permit.terms.limits.filter(limit => permit.is_in_force(limit, july(day_and_time)))
+  in_force.map(limit => Text(limit.name)).join(", ")
+}
+
+test limits_at {
+  "09 18:00" => "evening, evening bass"
+  "09 22:59" => "evening, evening bass"
+  "09 23:00" => "late, late bass"
+  "10 01:59" => "late, late bass"
+  "10 02:00" => ""
+  "09 01:00" => ""
+  "11 18:00" => ""
+}
+
+test "a limit that starts and ends at the same time applies all day" {
+  permit = Permit.from_json(permit_json().replace(`"until": "23:00"`, `"until": "18:00"`))
+  for minute in permit.starts()..permit.ends() {
+    expect permit.is_in_force(permit.terms.limits[0], minute)
+  }
+}
+
+test "the small hours belong to the night before" {
+  permit = sample_permit()
+  expect permit.night_at(july("10 17:59")).curfew == july("10 01:00")
+  expect permit.night_at(july("10 18:00")).curfew == july("11 01:00")
+}
+
+// Returns why the example permit is refused once `good` is replaced by `bad`.
+fn refusal(good: Str, bad: Str) -> Text {
+  _ = Permit.from_json(permit_json().replace(good, bad)) catch e { return e.reason }
+  "accepted"
+}
+
+test refusal {
+  "Europe/London", "London"               => "there's no time zone called London"
+  `"Main",`, `"Dub Tent",`                => "two stages are called Dub Tent"
+  "Church Farm", "Mill Lane"              => "two homes are called Mill Lane"
+  "late bass", "late"                     => "two limits are called late"
+  `["Dub Tent"]`, `["Dub"]`               => "there's no stage called Dub"
+  `"late",`, `"late", "homes": ["Mill"],` => "there's no home called Mill"
+  "2027-07-11 02:00", "Sunday"            => "Sunday isn't a time such as 2027-07-09 21:30"
+  "2027-07-10 01:00", "2027-07-09 01:00"  =>
+    "the curfew 2027-07-09 01:00 isn't between its night's opening and that night's end"
+  "2027-07-11 02:00", "2027-07-11 00:30"  =>
+    "the curfew 2027-07-11 01:00 isn't between its night's opening and that night's end"
+}
+
+test "a term that's misspelled or out of range is refused by name" {
+  expect refusal(`"hears"`, `"heard"`).contains("heard")
+  expect refusal(`["Dub Tent"]`, "[]").contains("homes[1].hears")
+  expect refusal(`"minutes": 15`, `"minutes": 0`).contains("limits[0].minutes")
+  expect refusal(`"level": 65`, `"level": 650`).contains("limits[0].level")
+  expect refusal(`"from": "18:00"`, `"from": "18:00:30"`).contains("limits[0].from")
+  expect refusal(`"shutdown"`, `"fine"`).contains("steps[3]")
+}
