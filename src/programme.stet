@@ -1,0 +1,43 @@
+// The stage times: who plays where, and when.
+import ./calendar { Minute }
+import ./permit { Permit }
+
+// One act's time on a stage. It has stopped by the minute `ends`.
+pub data Slot { stage: Text, act: Text, starts: Minute, ends: Minute }
+
+// Each stage's slots are in order, and don't overlap.
+pub type Programme { slots_by_stage: Map<Text, List<Slot>> }
+
+pub table SlotProblem | message: Str {
+  unknown_stage       | "the permit has no such stage"
+  backwards           | "the act has to end after it starts"
+  outside_permit      | "the act is outside the permit's dates"
+  overlap             | "another act is on that stage at the time"
+}
+
+pub fn Programme.new() -> Programme { Programme { slots_by_stage: Map() } }
+
+// Slots may be added in any order.
+pub fn Programme.add(edit self, permit: Permit, take slot: Slot) fails SlotProblem {
+  if not permit.has_stage(slot.stage) { fail :unknown_stage }
+  if slot.ends <= slot.starts { fail :backwards }
+
+  // With a mistyped date, the stage would seem to be off and so answer for nothing.
+  if slot.ends <= permit.starts() or slot.starts >= permit.ends() { fail :outside_permit }
+
+  edit slots = @slots_by_stage.get_or_insert(slot.stage, [])
+  position = slots.partition_point(earlier => earlier.ends <= slot.starts)
+  if slots.get(position) is some(later) and later.starts < slot.ends { fail :overlap }
+  slots.insert(position, slot)
+}
+
+// Returns the slot that's on at `minute`, or else the next one.
+pub fn Programme.current_or_next(self, stage: Str, minute: Minute) -> Slot? {
+  slots = try @slots_by_stage.get(stage)
+  slots.get(slots.partition_point(slot => slot.ends <= minute))
+}
+
+pub fn Programme.playing(self, stage: Str, minute: Minute) -> Slot? {
+  slot = try @current_or_next(stage, minute)
+  if slot.starts <= minute { slot } else { none }
+}
