@@ -1,6 +1,10 @@
-// The example permit, for the tests of several modules.
+// The example permit and a festival under it, for the tests of several modules.
 import ./calendar { Minute }
+import ./monitor { Monitor }
 import ./permit { Permit }
+import ./programme { Programme, Slot }
+import ./sound { Level }
+import ./terms { Band }
 
 const permit_bytes: [u8] = embed "../example/permit.json"
 
@@ -11,4 +15,32 @@ pub fn sample_permit() -> Permit { Permit.from_json(permit_bytes) }
 // Takes a day of July 2027 and a time, as in "09 21:30".
 pub fn july(day_and_time: Str) -> Minute {
   sample_permit().calendar.parse("2027-07-{day_and_time}")
+}
+
+// On both nights, each stage has one act from 20:00 and another from 22:00 until the curfew.
+pub fn sample_monitor() -> Monitor {
+  permit = sample_permit()
+  var programme = Programme.new()
+  for stage in permit.terms.stages {
+    for night in permit.nights {
+      (starts, changeover) = (night.opens + 120, night.opens + 240)
+      programme.add(permit, Slot { stage, act: "{stage} opener", starts, ends: changeover })
+      programme.add(permit, Slot {
+        stage,
+        act: "{stage} closer",
+        starts: changeover,
+        ends: night.curfew,
+      })
+    }
+  }
+
+  Monitor.new(permit, programme)
+}
+
+// Records overall levels at Mill Lane, which hears both stages, for consecutive minutes.
+pub fn play(edit monitor: Monitor, day_and_time: Str, levels: [Level]) {
+  first = july(day_and_time)
+  for index, level in levels {
+    monitor.record(first + index, Map.of_pairs([(("Mill Lane", Band.overall), level)]))
+  }
 }

@@ -1,0 +1,98 @@
+// Follows a festival minute by minute. This is the library's way in.
+import ./calendar { Minute }
+import ./incidents { Excess, Finding, IncidentLog }
+import ./meter { Meter }
+import ./permit { Permit }
+import ./programme { Programme, Slot }
+import ./sound { Level }
+import ./terms { Band, Home }
+
+// One minute's levels, by home and band. One that's left out is missing.
+pub type Readings = Map<(Text, Band), Level>
+
+pub type Monitor {
+  pub readonly permit: Permit,
+  // Replace it when the stage times change. Minutes that have passed aren't judged again.
+  pub programme: Programme,
+  pub readonly meters: List<Meter>,
+  pub readonly log: IncidentLog,
+  // How many readings each meter missed while a limit applied and its home could hear an act.
+  pub readonly missed: Map<(Text, Band), Int> = Map(),
+}
+
+pub table Refusal | message: Str {
+  unknown_home    | "the permit has no such home"
+  already_judged  | "that minute has already been judged"
+  outside_permit  | "that time is outside the permit's dates"
+}
+
+// Starts as the first night opens.
+pub fn Monitor.new(take permit: Permit, take programme: Programme) -> Monitor {
+  var meters = List<Meter>()
+  for home in permit.terms.homes {
+    for band in Band.all { meters.push(Meter.new(permit, home, band)) }
+  }
+
+  log = IncidentLog.new(permit.starts())
+  Monitor { permit, programme, meters, log }
+}
+
+// Returns the first minute that hasn't been judged.
+pub fn Monitor.now(self) -> Minute { @log.now }
+
+// Judges a minute by all of its readings. Any minutes that were skipped to reach it are missing.
+pub fn Monitor.record(edit self, minute: Minute, readings: Readings) fails Refusal {
+  claim if fails { identical(self, old self) }
+
+  if not @permit.covers(minute) { fail :outside_permit }
+  if readings.any((key, _) => not @permit.has_home(key.0)) { fail :unknown_home }
+  @advance_to(minute)
+  @judge_minute(readings)
+}
+
+// Lets time pass with no readings, until `minute` is the next to be judged.
+pub fn Monitor.advance_to(edit self, minute: Minute) fails Refusal {
+  claim if fails { identical(self, old self) }
+
+  if not (@permit.starts() <= minute <= @permit.ends()) { fail :outside_permit }
+  if minute < @now() { fail :already_judged }
+  while @now() < minute { @judge_minute(Map()) }
+}
+
+fn Monitor.judge_minute(edit self, readings: Readings) {
+  minute = @now()
+  for edit meter in @meters {
+    key = (Text(meter.home.name), meter.band)
+
+    // Nowhere outdoors is 0 dB. It's what a meter logs when it has dropped out.
+    level = if readings.get(key) is some(given) and given > 0 { some(given) } else { none }
+    meter.record(@permit, minute, level)
+    if level is none and meter.has_limit() {
+      if not heard_at(meter.home, @permit, @programme, minute).is_empty() { @missed.increment(key) }
+    }
+  }
+
+  @log.record(@finding(minute))
+}
+
+fn Monitor.finding(self, minute: Minute) -> Finding {
+  var excesses = List<Excess>()
+  for meter in @meters {
+    if meter.state is not :over { continue }
+    heard = heard_at(meter.home, @permit, @programme, minute)
+    for gauge in meter.gauges {
+      if not gauge.is_over() { continue }
+      average = gauge.window.average() else panic("an excess has a measured minute")
+      excesses.push(Excess { minute, home: meter.home.name, limit: gauge.limit, average, heard })
+    }
+  }
+
+  if not excesses.is_empty() { return :over(excesses) }
+  if @meters.any(meter => meter.state is :gap) { :gap } else { :clear }
+}
+
+fn heard_at(home: Home, permit: Permit, programme: Programme, minute: Minute) -> List<Slot> {
+  permit.terms.stages.filter_map(stage => {
+    if home.can_hear(stage) { programme.playing(stage, minute) } else { none }
+  })
+}
