@@ -1,5 +1,6 @@
 // Follows a festival minute by minute. This is the library's way in.
 import ./calendar { Minute }
+import ./escalation { Standing }
 import ./incidents { Excess, Finding, IncidentLog }
 import ./meter { Meter }
 import ./permit { Permit }
@@ -16,12 +17,19 @@ pub type Monitor {
   pub programme: Programme,
   pub readonly meters: List<Meter>,
   pub readonly log: IncidentLog,
+  pub readonly standings: Map<Text, Standing>,
   // How many readings each meter missed while a limit applied and its home could hear an act.
   pub readonly missed: Map<(Text, Band), Int> = Map(),
 }
+  // Every stage gets the response time and the steps that the permit states.
+  claim every _, standing in @standings {
+    standing.response_minutes == @permit.terms.response_minutes
+      and standing.steps == @permit.terms.steps
+  }
 
 pub table Refusal | message: Str {
   unknown_home    | "the permit has no such home"
+  unknown_stage   | "the permit has no such stage"
   already_judged  | "that minute has already been judged"
   outside_permit  | "that time is outside the permit's dates"
 }
@@ -33,12 +41,27 @@ pub fn Monitor.new(take permit: Permit, take programme: Programme) -> Monitor {
     for band in Band.all { meters.push(Meter.new(permit, home, band)) }
   }
 
+  var standings = Map<Text, Standing>()
+  for stage in permit.terms.stages {
+    standings[stage] = Standing.new(permit.terms.steps, permit.terms.response_minutes)
+  }
+
   log = IncidentLog.new(permit.starts())
-  Monitor { permit, programme, meters, log }
+  Monitor { permit, programme, meters, log, standings }
 }
 
 // Returns the first minute that hasn't been judged.
 pub fn Monitor.now(self) -> Minute { @log.now }
+
+// Notes that a stage was warned at the start of `minute`. If that's in the past, the time to
+// respond still runs from then, but minutes that have passed aren't judged again.
+pub fn Monitor.warn(edit self, stage: Str, minute: Minute) fails Refusal {
+  claim if fails { identical(self, old self) }
+
+  if not @permit.covers(minute) { fail :outside_permit }
+  edit standing = @standings.get(stage) else fail :unknown_stage
+  standing.warn(minute)
+}
 
 // Judges a minute by all of its readings. Any minutes that were skipped to reach it are missing.
 pub fn Monitor.record(edit self, minute: Minute, readings: Readings) fails Refusal {
@@ -73,6 +96,23 @@ fn Monitor.judge_minute(edit self, readings: Readings) {
   }
 
   @log.record(@finding(minute))
+  for stage, edit standing in @standings {
+    :sanction(threat) = standing.prospect() else continue
+    slot = @programme.playing(stage, minute) else continue
+    if is_breaching(stage, @meters, max(threat.deadline, slot.starts), minute) {
+      standing.breach(minute)
+    }
+  }
+}
+
+// An average stays high for a while after a stage has turned down. So it counts against the stage
+// only if the minutes from `since` to `minute` are over the limit by themselves too.
+fn is_breaching(stage: Str, meters: [Meter], since: Minute, minute: Minute) -> Bool {
+  since <= minute and meters.any(meter => {
+    meter.state is :over and meter.home.can_hear(stage) and meter.gauges.any(gauge => {
+      gauge.is_over() and gauge.window.is_over_in_last(minute - since + 1)
+    })
+  })
 }
 
 fn Monitor.finding(self, minute: Minute) -> Finding {

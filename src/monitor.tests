@@ -54,3 +54,70 @@ test "a minute that can't be judged is refused" {
   expect monitor.advance_to(july("11 02:01")) fails :outside_permit
   expect monitor.now() == july("09 20:01")
 }
+
+// Returns the day and time of each breach for which the stage was sanctioned.
+fn breaches(monitor: Monitor, stage: Str) -> Text {
+  standing = monitor.standings.get(stage) else panic("it's in the permit")
+  times = standing.sanctions.map(sanction => monitor.permit.calendar.show(sanction.breach))
+  times.join(", ").replace("2027-07-", "")
+}
+
+test "only the stage that was warned escalates, and only once its time is up" {
+  var monitor = sample_monitor()
+  monitor.warn("Main", july("09 20:10"))
+  play(edit monitor, "09 20:00", [70; 60])
+  expect breaches(monitor, "Main") == "09 20:15"
+  expect breaches(monitor, "Dub Tent") == ""
+}
+
+test "a stage that turns down in time isn't punished while the average recovers" {
+  var monitor = sample_monitor()
+  monitor.warn("Main", july("09 20:10"))
+  play(edit monitor, "09 20:00", [75; 15])
+  play(edit monitor, "09 20:15", [65; 10])
+  expect monitor.log.incidents[0].ends is none
+  expect breaches(monitor, "Main") == ""
+
+  play(edit monitor, "09 20:25", [66])
+  expect breaches(monitor, "Main") == "09 20:25"
+}
+
+test "a loud minute inside a legal average is no breach" {
+  var monitor = sample_monitor()
+  monitor.warn("Main", july("09 20:05"))
+  play(edit monitor, "09 20:00", [50; 10])
+  play(edit monitor, "09 20:10", [70])
+  expect breaches(monitor, "Main") == ""
+}
+
+test "a missing minute is never a breach" {
+  var monitor = sample_monitor()
+  monitor.warn("Main", july("09 20:00"))
+  play(edit monitor, "09 20:00", [80; 5])
+  monitor.advance_to(july("09 21:00"))
+  expect breaches(monitor, "Main") == ""
+}
+
+test "warnings and steps carry over to later acts and nights" {
+  var monitor = sample_monitor()
+  monitor.warn("Main", july("09 20:00"))
+  play(edit monitor, "09 22:30", [70])
+  monitor.warn("Main", july("09 22:31"))
+  play(edit monitor, "10 20:30", [70])
+  expect breaches(monitor, "Main") == "09 22:30, 10 20:30"
+  expect monitor.standings.get("Main")?.sanctions.last()?.step is some(:cut(_))
+}
+
+test "a stage doesn't answer for sound from before its act, or at a home that can't hear it" {
+  var monitor = sample_monitor()
+  monitor.warn("Main", july("09 19:00"))
+  play(edit monitor, "09 19:55", [80, 80, 80, 80, 80, 60, 60])
+  monitor.record(july("09 21:00"), reading("Church Farm", :bass, 90))
+  expect breaches(monitor, "Main") == ""
+}
+
+test "a warning has to name a stage, within the permit's dates" {
+  var monitor = sample_monitor()
+  expect monitor.warn("Side", july("09 20:00")) fails :unknown_stage
+  expect monitor.warn("Main", july("08 20:00")) fails :outside_permit
+}
