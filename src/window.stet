@@ -2,6 +2,8 @@
 //
 // A minute with no reading is left out of the average. That's the same as taking it to be right on
 // the limit: it neither earns headroom, as silence would, nor spends any.
+part window_lemmas
+
 import ./sound { Energy, Level }
 
 // How many minutes an average covers. A limit's hours come round daily, so a day is the longest.
@@ -67,6 +69,78 @@ pub fn Window.average(self) -> Level? {
   sound.average(@limit * measured - @spare, measured)
 }
 
+// Returns the most energy that each of the coming minutes may have without an excess in any of
+// them. `applies` says whether the limit is in force in each, and if it never is, this returns
+// none. The answer is 0 or less if not even silence would do.
+pub fn Window.allowance(self, applies: [Bool]) -> i128? {
+  claim (result is none) == not applies.has(true)
+
+  // A steady sound stays within the limit if it's within the allowance, and only then.
+  claim if result is some(most) {
+    every energy: Energy {
+      (energy <= most) == every index in 0..applies.size {
+        if applies[index] { not @is_over_after(steady(applies, energy), index + 1) }
+      }
+    }
+  }
+
+  var most: i128? = none
+  for index, is_in_force in applies {
+    invariant (most is none) == not applies[..index].has(true)
+    invariant every energy: Energy {
+      (most is none or most is some(known) and energy <= known) == every earlier in 0..index {
+        if applies[earlier] { not @is_over_after(steady(applies, energy), earlier + 1) }
+      }
+    }
+
+    if not is_in_force { continue }
+    here = @allowance_after(applies, index + 1)
+    most = min(most else here, here)
+  }
+
+  most
+}
+
+// The same, for just the average that ends `elapsed` minutes from now. The coming minutes in it
+// share whatever the older ones that are still in it have left spare.
+fn Window.allowance_after(self, applies: [Bool], elapsed: Size) -> i128 {
+  require 1 <= elapsed <= applies.size and applies[elapsed - 1]
+  claim every energy: Energy {
+    (energy <= result) == not @is_over_after(steady(applies, energy), elapsed)
+  } by {
+    spare_after_steady(self, applies, energy, elapsed)
+  }
+
+  kept = @minutes[min(elapsed, @minutes.size)..]
+  sharers = applies[max(elapsed - @minutes.size, 0)..elapsed].count(is_in_force => is_in_force)
+  @limit + kept.sum(minute => spare_in(minute, @limit)).floor_div(sharers)
+}
+
+// Nobody plays at one steady level, but anything no louder than a safe steady sound is safe too.
+pub proof fn quieter_is_safe(
+  window: Window,
+  applies: [Bool],
+  energy: Energy,
+  played: [Energy?],
+  elapsed: Int,
+) {
+  require 1 <= elapsed <= applies.size == played.size
+  require every index, minute in played {
+    if minute is some(known) { applies[index] and known <= energy } else { not applies[index] }
+  }
+
+  claim if window.is_over_after(played, elapsed) {
+    window.is_over_after(steady(applies, energy), elapsed)
+  }
+
+  spec ends = elapsed + window.minutes.size
+  spec quieter = (window.minutes + played)[elapsed..ends]
+  spec louder = (window.minutes + steady(applies, energy))[elapsed..ends]
+  spare_is_below_average(quieter, window.limit)
+  spare_is_below_average(louder, window.limit)
+  spare_adds_up(quieter, louder, window.limit)
+}
+
 fn spare_in(minute: Energy?, limit: Energy) -> i128 {
   if minute is some(energy) { limit - energy } else { 0 }
 }
@@ -76,17 +150,20 @@ pub spec fn averages_above(minutes: [Energy?], limit: Int) -> Bool {
   total_energy(minutes) > limit * minutes.count(minute => minute is not none)
 }
 
+// Whether the window would be over once the first `elapsed` of these minutes had been pushed.
+pub spec fn Window.is_over_after(self, coming: [Energy?], elapsed: Int) -> Bool {
+  0 <= elapsed <= coming.size
+    and averages_above((@minutes + coming)[elapsed..elapsed + @minutes.size], @limit)
+}
+
+pub spec fn steady(applies: [Bool], energy: Energy) -> [Energy?] {
+  applies.map(is_in_force => if is_in_force { some(energy) } else { none })
+}
+
 spec fn total_energy(minutes: [Energy?]) -> Int {
   minutes.sum(minute => if minute is some(energy) { energy } else { 0 })
 }
 
 spec fn spare_of(minutes: [Energy?], limit: Energy) -> Int {
   minutes.sum(minute => spare_in(minute, limit))
-}
-
-proof fn spare_is_below_average(minutes: [Energy?], limit: Energy) {
-  claim spare_of(minutes, limit)
-    == limit * minutes.count(minute => minute is not none) - total_energy(minutes)
-
-  if minutes.size > 0 { spare_is_below_average(minutes[..minutes.size - 1], limit) }
 }

@@ -42,3 +42,31 @@ test "the average that's shown is above the limit exactly in an excess" (
   window = window_of(limit, 4, levels)
   expect window.is_over() == (window.average() is some(level) and level > limit)
 }
+
+fn loudest(window: Window, applies: [Bool]) -> Level? {
+  sound.loudest_within(try window.allowance(applies))
+}
+
+test "quiet minutes earn headroom, which the coming minutes share" {
+  window = window_of(65, 15, [55; 15])
+  expect loudest(window, [true]) == 76.3
+  expect loudest(window, [true; 5]) == 69.4
+  expect loudest(window, [true; 15]) == 65.0
+}
+
+test "missing minutes earn no headroom" {
+  expect loudest(window_of(65, 15, [none; 15]), [true]) == 65.0
+}
+
+test "the allowance holds in every coming minute, and not just once a loud one has rolled out" {
+  window = window_of(65, 3, [40, 69, 40])
+  expect loudest(window, [true; 3]) == 61.8
+}
+
+test "after a bad excess, not even silence will do" {
+  expect window_of(65, 3, [80; 3]).allowance([true]) is some(most) and most <= 0
+}
+
+test "a limit that isn't in force allows anything" {
+  expect window_of(65, 3, [80; 3]).allowance([false, false]) is none
+}
