@@ -41,3 +41,9 @@ pub fn Programme.playing(self, stage: Str, minute: Minute) -> Slot? {
   slot = try @current_or_next(stage, minute)
   if slot.starts <= minute { slot } else { none }
 }
+
+// Returns the slots that have any minute from `starts` up to `ends`.
+pub fn Programme.between(self, stage: Str, starts: Minute, ends: Minute) -> List<Slot> {
+  slots = @slots_by_stage.get(stage) else return []
+  slots.filter(slot => max(slot.starts, starts) < min(slot.ends, ends))
+}

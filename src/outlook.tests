@@ -1,0 +1,53 @@
+import ./samples { july, play, sample_monitor }
+
+// Main is warned, and is still too loud five minutes later. It does that so many times from 21:00.
+fn after_ignoring(warnings: Int) -> Monitor {
+  var monitor = sample_monitor()
+  for index in 0..warnings {
+    monitor.warn("Main", july("09 21:{index}0"))
+    play(edit monitor, "09 21:{index}5", [70])
+  }
+
+  monitor
+}
+
+fn ceilings(stage: StageOutlook) -> Text {
+  stage.ceilings.map(each => "{each.home} {each.band} {each.level}").join(", ")
+}
+
+test "a stage is given the headroom at each home that hears it" {
+  var monitor = sample_monitor()
+  play(edit monitor, "09 21:00", [55; 15])
+  outlook = ahead(monitor, 5)
+
+  expect outlook.meters[0].average == 55.0 and outlook.meters[0].measured == 15
+  expect outlook.meters[1].average is none and outlook.meters[1].latest is none
+  expect ceilings(outlook.stages[0]) == "Mill Lane overall 69.4, Mill Lane bass 62.0"
+  expect outlook.stages[1].ceilings.size == 4
+  expect outlook.stages[0].prospect == :warning
+}
+
+test "a cut holds one stage below the limits, until the next night" {
+  var monitor = after_ignoring(2)
+  play(edit monitor, "09 21:30", [55; 15])
+  expect ceilings(ahead(monitor, 5).stages[0]) == "Mill Lane overall 62.0, Mill Lane bass 59.0"
+  expect ahead(monitor, 5).stages[1].ceilings[0].level == 69.4
+
+  monitor.advance_to(july("10 20:00"))
+  expect ceilings(ahead(monitor, 5).stages[0]) == "Mill Lane overall 65.0, Mill Lane bass 62.0"
+}
+
+test "an earlier curfew shows which acts no longer fit, on the next night too" {
+  var monitor = after_ignoring(3)
+  monitor.advance_to(july("10 20:00"))
+  stages = ahead(monitor, 5).stages
+  expect stages[0].restrictions.curfew == july("11 00:30")
+  expect stages[0].overruns.map(slot => slot.act) == ["Main closer"]
+  expect stages[1].overruns.is_empty()
+}
+
+test "a stage that's shut down is given no level to play at" {
+  stage = ahead(after_ignoring(4), 5).stages[0]
+  expect stage.restrictions.curfew == july("09 21:36")
+  expect stage.ceilings.is_empty() and stage.overruns.size == 2
+}
