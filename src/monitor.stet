@@ -82,13 +82,16 @@ pub fn Monitor.advance_to(edit self, minute: Minute) fails Refusal {
   while @now() < minute { @judge_minute(Map()) }
 }
 
+// Nowhere outdoors is 0 dB. It's what a meter logs when it has dropped out.
+pub fn as_measured(reading: Level?) -> Level? {
+  if reading is some(level) and level > 0 { level } else { none }
+}
+
 fn Monitor.judge_minute(edit self, readings: Readings) {
   minute = @now()
   for edit meter in @meters {
     key = (Text(meter.home.name), meter.band)
-
-    // Nowhere outdoors is 0 dB. It's what a meter logs when it has dropped out.
-    level = if readings.get(key) is some(given) and given > 0 { some(given) } else { none }
+    level = as_measured(readings.get(key))
     meter.record(@permit, minute, level)
     if level is none and meter.has_limit() {
       if not heard_at(meter.home, @permit, @programme, minute).is_empty() { @missed.increment(key) }

@@ -1,0 +1,135 @@
+// Reads the promoters' CSV files, whose rows may be in any order, and replays them.
+import csv
+import ./calendar { Minute }
+import ./monitor { Monitor, Readings, Refusal }
+import ./permit { Permit }
+import ./programme { Programme, Slot }
+import ./sound { Level }
+import ./terms { Band }
+
+pub data InvalidRecord { reason: Text }
+
+pub data Warning { stage: Text, minute: Minute }
+
+pub data MeterLog {
+  by_minute: Map<Minute, Readings> = Map(),
+  // Meters run before and after a festival. Those rows are left out, since no limit applies to
+  // them.
+  rows_outside_permit: Size = 0,
+}
+
+data SlotRow { stage: Text, act: Text, starts: Text, ends: Text }
+data WarningRow { time: Text, stage: Text }
+data ReadingRow { time: Text, home: Text, overall: Level?, bass: Level? }
+
+SlotRow is csv.Csv
+WarningRow is csv.Csv
+ReadingRow is csv.Csv
+
+pub fn read_stage_times(permit: Permit, text: Str) -> Programme {
+  var programme = Programme.new()
+  each_row<SlotRow>(text, row => {
+    (starts, ends) = (read_time(permit, row.starts), read_time(permit, row.ends))
+    programme.add(permit, Slot { stage: row.stage, act: row.act, starts, ends }) catch problem {
+      fail InvalidRecord { reason: problem.message }
+    }
+  })
+
+  programme
+}
+
+pub fn read_warnings(permit: Permit, text: Str) -> List<Warning> {
+  var warnings = List<Warning>()
+  each_row<WarningRow>(text, row => {
+    minute = read_time(permit, row.time)
+    if not permit.has_stage(row.stage) { fail refused(:unknown_stage) }
+    if not permit.covers(minute) { fail refused(:outside_permit) }
+    warnings.push(Warning { stage: row.stage, minute })
+  })
+
+  warnings
+}
+
+pub fn read_readings(permit: Permit, text: Str) -> MeterLog {
+  var log = MeterLog {}
+  each_row<ReadingRow>(text, row => {
+    minute = read_time(permit, row.time)
+    if not permit.has_home(row.home) { fail refused(:unknown_home) }
+    if permit.covers(minute) {
+      edit readings = log.by_minute.get_or_insert(minute, Map())
+      add_level(edit readings, row.home, :overall, row.overall)
+      add_level(edit readings, row.home, :bass, row.bass)
+    } else {
+      log.rows_outside_permit += 1
+    }
+  })
+
+  log
+}
+
+// Judges every minute before `until`, given the warnings up to then. By default that's just after
+// the last reading, or the time of the last warning if that's later.
+pub fn replay(
+  take permit: Permit,
+  take programme: Programme,
+  log: MeterLog,
+  warnings: [Warning],
+  until: Minute? = none,
+) -> Monitor {
+  minutes = log.by_minute.keys().sorted()
+  now = until else max(
+    minutes.last().map(last => last + 1) else permit.starts(),
+    warnings.map(warning => warning.minute).max() else permit.starts(),
+  )
+
+  var monitor = Monitor.new(permit, programme)
+  for warning in warnings {
+    if warning.minute <= now { monitor.warn(warning.stage, warning.minute) }
+  }
+
+  for minute in minutes {
+    if minute >= now { break }
+    monitor.record(minute, log.by_minute.get(minute) else panic("it's one of the keys"))
+  }
+
+  monitor.advance_to(now)
+  monitor
+}
+
+// Logs that overlap repeat rows, which is harmless as long as they agree.
+fn add_level(edit readings: Readings, home: Str, band: Band, cell: Level?) {
+  level = monitor.as_measured(cell) else return
+  earlier = readings.get_or_insert((home, band), level)
+  if earlier != level {
+    fail InvalidRecord {
+      reason: "an earlier row gives {earlier} dB {band} for that home and minute",
+    }
+  }
+}
+
+fn each_row<Row: csv.Csv + Owned>(text: Str, handle: fn(Row) fails InvalidRecord) {
+  var reader = csv.named_reader(text, ',') catch e { fail InvalidRecord { reason: "{e}" } }
+
+  // Without this, a lone row with no header above it would pass for an empty file.
+  for column in csv.column_names<Row>() {
+    if not reader.names.has(column) {
+      fail InvalidRecord { reason: "the header has no column called {column}" }
+    }
+  }
+
+  while reader.next() catch e { fail InvalidRecord { reason: "{e}" } } {
+    row = reader.decode<Row>(csv.RecordOptions { trim_cells: true }) catch e {
+      fail InvalidRecord { reason: "{e}" }
+    }
+
+    handle(row) catch e {
+      fail InvalidRecord { reason: "{e.reason}, on line {reader.line}" }
+    }
+  }
+}
+
+fn read_time(permit: Permit, text: Str) -> Minute {
+  permit.calendar.parse(text) catch e { fail InvalidRecord { reason: "{text} {e.message}" } }
+}
+
+fn refused(refusal: Refusal) -> InvalidRecord { InvalidRecord { reason: refusal.message } }

@@ -1,0 +1,86 @@
+import ./samples { july, sample_permit }
+
+const stage_times =
+  "stage,act,starts,ends\nMain,\"Roots, Rock\",2027-07-09 20:00,2027-07-09 21:00\n"
+
+fn readings(rows: Str) -> MeterLog {
+  read_readings(sample_permit(), "time,home,overall,bass\n{rows}")
+}
+
+fn replayed(reading_rows: Str, warning_rows: Str, until: Minute? = none) -> Monitor {
+  permit = sample_permit()
+  warnings = read_warnings(permit, "time,stage\n{warning_rows}")
+  replay(permit, read_stage_times(permit, stage_times), readings(reading_rows), warnings, until)
+}
+
+const loud_rows = "2027-07-09 20:30,Mill Lane,70,\n2027-07-09 20:10, Mill Lane, 70.5, 50\n"
+
+test "rows are replayed in order of time" {
+  monitor = replayed(loud_rows, "2027-07-09 20:11,Main\n")
+  expect monitor.now() == july("09 20:31")
+  expect monitor.log.incidents.map(incident => incident.starts) == [july("09 20:10")]
+  expect monitor.standings.get("Main")?.sanctions.size == 1
+}
+
+test "a replay up to some time knows nothing of what came later" {
+  monitor = replayed(loud_rows, "2027-07-09 20:11,Main\n", july("09 20:10"))
+  expect monitor.log.incidents.is_empty()
+  expect monitor.standings.get("Main")?.warnings.size == 0
+}
+
+test "a warning after the last reading isn't lost" {
+  expect replayed(loud_rows, "2027-07-09 20:35,Main\n").now() == july("09 20:35")
+}
+
+test "with no rows, the festival is about to open" {
+  expect replayed("", "").now() == july("09 18:00")
+}
+
+test "rows for the same minute are merged, and an empty cell or a 0 gives way to a reading" {
+  row = "2027-07-09 20:00,Mill Lane"
+  log = readings("{row},60,\n{row},0,55\n{row},60.0,55\n")
+  expect log.by_minute.get(july("09 20:00"))?.values() == [60.0, 55.0]
+}
+
+test "readings from outside the permit's dates are counted and left out" {
+  log = readings("2027-07-09 17:59,Mill Lane,90,90\n2027-07-11 02:00,Mill Lane,90,90\n")
+  expect log.rows_outside_permit == 2 and log.by_minute.is_empty()
+}
+
+fn bad_reading(row: Str) -> Text {
+  _ = readings("2027-07-09 20:00,Mill Lane,60,50\n{row}\n") catch InvalidRecord(e) {
+    return e.reason
+  }
+
+  "accepted"
+}
+
+test bad_reading {
+  "2027-07-09 20:00,Mill Lane,60,51"    =>
+    "an earlier row gives 50.0 dB bass for that home and minute, on line 3"
+  "2027-07-09 20:01,Mill,60,50"         => "the permit has no such home, on line 3"
+  "20:01,Mill Lane,60,50"               => "20:01 isn't a time such as 2027-07-09 21:30, on line 3"
+  "2027-07-09 20:01,Mill Lane,600,50"   => "overall: must be 0 to 200, on line 3"
+  "2027-07-09 20:01,Mill Lane,60.25,50" => "overall: must be a number with at most 1 decimal places, on line 3"
+  "2027-07-09 20:01,Mill Lane,60"       => "a row has a different number of cells than the header, on line 3"
+}
+
+test "bad warnings and stage times are refused with their line" {
+  permit = sample_permit()
+  expect read_warnings(permit, "time,stage\n2027-07-09 20:00,Side\n") fails InvalidRecord {
+    reason: "the permit has no such stage, on line 2",
+  }
+
+  expect read_warnings(permit, "time,stage\n2026-07-09 20:00,Main\n") fails InvalidRecord {
+    reason: "that time is outside the permit's dates, on line 2",
+  }
+
+  expect read_warnings(permit, "2027-07-09 20:00,Main\n") fails InvalidRecord {
+    reason: "the header has no column called time",
+  }
+
+  expect read_stage_times(
+    permit,
+    "{stage_times}Main,B,2027-07-09 20:30,2027-07-09 22:00\n",
+  ) fails InvalidRecord { reason: "another act is on that stage at the time, on line 3" }
+}
