@@ -109,6 +109,7 @@ fn add_level(edit readings: Readings, home: Str, band: Band, cell: Level?) {
 
 fn each_row<Row: csv.Csv + Owned>(text: Str, handle: fn(Row) fails InvalidRecord) {
   var reader = csv.named_reader(text, ',') catch e { fail InvalidRecord { reason: "{e}" } }
+  reader.rename_columns(name => name.trim()) catch e { fail InvalidRecord { reason: "{e}" } }
 
   // Without this, a lone row with no header above it would pass for an empty file.
   for column in csv.column_names<Row>() {

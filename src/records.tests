@@ -84,3 +84,7 @@ test "bad warnings and stage times are refused with their line" {
     "{stage_times}Main,B,2027-07-09 20:30,2027-07-09 22:00\n",
   ) fails InvalidRecord { reason: "another act is on that stage at the time, on line 3" }
 }
+
+test "spaces in the header are ignored, as they are in the rows" {
+  expect read_warnings(sample_permit(), "time, stage\n2027-07-09 20:00, Main\n").size == 1
+}
