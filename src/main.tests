@@ -87,3 +87,12 @@ test "each kind of failure has its exit code, and prints no report" with scenari
     expect run_command(all_files) == refusal(1, "permit.json: there's no time zone called London")
   })
 }
+
+test "no incident is shown as open once the permit has ended" with scenarios {
+  with_example(() => {
+    write_file("readings.csv", "time,home,overall,bass\n2027-07-11 01:58,Mill Lane,80,\n")
+    expect report_at("11T01:59").contains("01:58 and still open, over for 1 minute\n")
+    expect report_at("11T02:00").contains("01:58 to the end of the permit, over for 1 minute\n")
+    expect not report_at("11T02:00").contains("Kept open")
+  })
+}

@@ -105,11 +105,13 @@ fn describe_step(step: Step) -> Text {
 
 fn incident_lines(monitor: Monitor) -> List<Text> {
   local = monitor.permit.calendar
+  has_ended = monitor.now() == monitor.permit.ends()
+  no_end = if has_ended { "to the end of the permit" } else { "and still open" }
   var lines: List<Text> = ["Incidents: {monitor.log.incidents.size}"]
   for incident in monitor.log.incidents {
     evidence = incident.evidence
     worst = evidence.worst
-    ending = if incident.ends is some(ends) { "to {local.show(ends)}" } else { "and still open" }
+    ending = if incident.ends is some(ends) { "to {local.show(ends)}" } else { no_end }
     acts = evidence.acts.map(slot => "{slot.act} ({slot.stage})")
     lines.extend([
       "  {local.show(incident.starts)} {ending}, over for {count_minutes(evidence.minutes_over)}",
@@ -120,7 +122,7 @@ fn incident_lines(monitor: Monitor) -> List<Text> {
   }
 
   for meter in monitor.meters {
-    if meter.state is :gap {
+    if meter.state is :gap and not has_ended {
       lines.push("    Kept open until there's a new {meter.band.name} reading at {meter.home.name}")
     }
   }
