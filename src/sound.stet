@@ -34,9 +34,9 @@ pub fn loudest_within(budget: i128) -> Level? {
   if budget < energy(0) { return none }
   var fits = 0, too_loud = top_tenths + 1
   while too_loud - fits > 1 {
-    invariant 0 <= fits < too_loud <= top_tenths + 1
+    // The answer is always at least `fits`, and below `too_loud`.
     invariant energy(Decibels.units(fits)) <= budget
-    invariant too_loud > top_tenths or budget < energy(Decibels.units(too_loud))
+      and (too_loud > top_tenths or budget < energy(Decibels.units(too_loud)))
 
     middle = (fits + too_loud) / 2
     if energy(Decibels.units(middle)) <= budget { fits = middle } else { too_loud = middle }

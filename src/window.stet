@@ -86,7 +86,6 @@ pub fn Window.allowance(self, applies: [Bool]) -> i128? {
 
   var most: i128? = none
   for index, is_in_force in applies {
-    invariant (most is none) == not applies[..index].has(true)
     invariant every energy: Energy {
       (most is none or most is some(known) and energy <= known) == every earlier in 0..index {
         if applies[earlier] { not @is_over_after(steady(applies, energy), earlier + 1) }

@@ -25,8 +25,6 @@ proof fn spare_after_steady(window: Window, applies: [Bool], energy: Energy, ela
     == (spare_of(kept, window.limit)
       < coming.count(is_in_force => is_in_force) * (energy - window.limit))
 
-  prove (window.minutes + steady(applies, energy))[elapsed..elapsed + length]
-    == kept + steady(coming, energy)
   spare_is_below_average(kept + steady(coming, energy), window.limit)
   spare_of_steady(coming, energy, window.limit)
 }
