@@ -12,6 +12,9 @@ SPEC.md leaves these open. Each has the answer that the program takes today.
    minutes in its own hours, so its first minutes are judged on a shorter average.
 4. **How long may a gap keep an incident open?** Until the meter that was over reads again, or no
    limit applies to it. Excesses at other homes in the meantime join the same incident.
+5. **Does a stage stop at its curfew?** The stage times say who is playing, so an act that's listed
+   past a curfew still answers for an excess. The report names such acts, so that their times can be
+   mended. Playing past a curfew, or above a cut, isn't itself a breach.
 
 ## Rules that must always hold
 1. Loudness is averaged as energy, and never as decibels.
@@ -19,5 +22,26 @@ SPEC.md leaves these open. Each has the answer that the program takes today.
 3. One unbroken excess is exactly one incident, across acts, homes, bands and changes of limit.
 4. A stage escalates only after it has been warned and given the stated time to respond, and one
    warning never costs it two steps.
-5. A crew that keeps to the level it was told doesn't break a limit in those minutes.
+5. A crew that keeps to the level it was told doesn't break a limit in those minutes, unless it was
+   told that it's over at any level.
 6. What the crew is told another breach would bring is what it does bring.
+
+## Other rules
+- An average is over the measured minutes alone, which is the same as taking each missing one to be
+  right on the limit. Exactly on the limit isn't over it.
+- Averages are shown rounded up, and allowed levels rounded down.
+- An incident starts only in a measured minute, and is recorded even if no stage is on.
+- A breach counts against a stage only if the minutes since its time to respond ran out, and since its
+  act began, are over the limit by themselves too. So turning down to the limit in time is enough.
+- A warning counts whether or not there was an excess at the time. It stands, across acts and nights,
+  until it brings a step. Repeating it neither restarts the time to respond nor stores up a step.
+- A stage keeps its place in the steps for the whole festival, even once a night's penalty has lapsed.
+- Cuts add up, and so do earlier curfews. A cut holds the stage that far below the lowest limit in the
+  coming minutes. A curfew is never moved to before the end of the minute that earned it.
+- The allowed level is one figure for all of the coming minutes, so it drops as soon as they reach a
+  tighter limit. It may use up all the headroom, and leave less for the minutes after.
+- When not even silence would bring an average within its limit, the row says "OVER at any level", and
+  the level given is no higher than that limit.
+- Readings from outside the permit's dates are left out, with a message. A warning or an act outside
+  them is refused, as are unknown names, overlapping acts and two different readings for one minute.
+- A local time that the clocks show twice needs its offset.
