@@ -76,14 +76,14 @@ Proved, for calls that return:
   warning is punished twice, and the permit's steps come in order.
 - A breach that's put on a stage's record brings just the step that was foretold, from the foretold
   minute on.
-- Unless even silence would be over, keeping to a limit's allowed level, or below it, keeps that
-  limit's average legal in each coming minute, provided that they're all measured.
+- Unless a limit is reported as over at any level, minutes with no more energy than its allowed level
+  keep its average legal in each of them, provided that they're all measured.
 
 Only tested:
 - The table that turns decibels into energy, at every level from 0 to 200 dB.
 - Which limits are in force, what a minute showed over the whole site, which stages a breach counts
-  against, and the headroom across several limits. These are compared with an independent model on
-  500 random evenings.
+  against, and the headroom that's finally given, including that a tenth of a decibel more would be
+  over. These are compared with an independent model on 500 random evenings.
 - The cuts and curfews that sanctions come to, the averages that are shown, reading the files, and the
   report.
 
