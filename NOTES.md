@@ -15,6 +15,10 @@ SPEC.md leaves these open. Each has the answer that the program takes today.
 5. **Does a stage stop at its curfew?** The stage times say who is playing, so an act that's listed
    past a curfew still answers for an excess. The report names such acts, so that their times can be
    mended. Playing past a curfew, or above a cut, isn't itself a breach.
+6. **Should the allowed level allow for a meter that drops out?** It doesn't. A missing minute counts
+   as right on the limit, so a crew that was told to play below the limit gets no credit for that
+   minute. It can then be over although it did as it was told, and a warned stage answers for that
+   like any other breach. Asking again each minute gives a level that takes the gap into account.
 
 ## Rules that must always hold
 1. Loudness is averaged as energy, and never as decibels.
@@ -22,8 +26,8 @@ SPEC.md leaves these open. Each has the answer that the program takes today.
 3. One unbroken excess is exactly one incident, across acts, homes, bands and changes of limit.
 4. A stage escalates only after it has been warned and given the stated time to respond, and one
    warning never costs it two steps.
-5. A crew that keeps to the level it was told doesn't break a limit in those minutes, unless it was
-   told that it's over at any level.
+5. A crew that keeps to the level it was told doesn't break a limit in those minutes, provided that
+   the meter reads in each of them, and unless it was told that it's over at any level.
 6. What the crew is told another breach would bring is what it does bring.
 
 ## Other rules

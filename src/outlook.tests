@@ -51,3 +51,23 @@ test "a stage that's shut down is given no level to play at" {
   expect stage.restrictions.curfew == july("09 21:36")
   expect stage.ceilings.is_empty() and stage.overruns.size == 2
 }
+
+// A missing minute counts as right on the limit, which here is louder than the crew was told.
+test "a level below the limit is safe only if the meter keeps reading" {
+  var monitor = sample_monitor()
+  monitor.warn("Main", july("09 20:05"))
+  play(edit monitor, "09 20:00", [50; 10])
+  play(edit monitor, "09 20:10", [69; 5])
+  room = ahead(monitor, 5).meters[0].headroom
+  expect room.level == 61.5 and not room.is_overdrawn
+  expect ahead(monitor, 5).stages[0].ceilings[0].level == 61.5
+
+  var measured = copy monitor
+  play(edit measured, "09 20:15", [61.5; 5])
+  expect measured.log.incidents.is_empty()
+
+  play(edit monitor, "09 20:15", [61.5])
+  play(edit monitor, "09 20:18", [61.5; 2])
+  expect monitor.log.incidents.map(incident => incident.starts) == [july("09 20:18")]
+  expect monitor.standings.get("Main")?.sanctions.size == 1
+}
