@@ -1,4 +1,4 @@
-import ./samples { july, play, sample_monitor }
+import ./samples { july, play, sample_monitor, sample_permit }
 
 fn reading(home: Str, band: Band, level: Level) -> Readings {
   Map.of_pairs([((Text(home), band), level)])
@@ -120,4 +120,16 @@ test "a warning has to name a stage, within the permit's dates" {
   var monitor = sample_monitor()
   expect monitor.warn("Side", july("09 20:00")) fails :unknown_stage
   expect monitor.warn("Main", july("08 20:00")) fails :outside_permit
+}
+
+test "a reading is missed only while a limit applies and the home can hear an act" {
+  permit = sample_permit()
+  var programme = Programme.new()
+  (starts, ends) = (july("10 17:00"), july("10 18:10"))
+  programme.add(permit, Slot { stage: "Main", act: "Sound check", starts, ends })
+
+  var monitor = Monitor.new(permit, programme)
+  monitor.advance_to(july("10 19:00"))
+  expect monitor.missed.keys() == [("Mill Lane", :overall), ("Mill Lane", :bass)]
+  expect monitor.missed.values() == [10, 10]
 }

@@ -71,3 +71,27 @@ test "a level below the limit is safe only if the meter keeps reading" {
   expect monitor.log.incidents.map(incident => incident.starts) == [july("09 20:18")]
   expect monitor.standings.get("Main")?.sanctions.size == 1
 }
+
+test "a cut comes off the lowest limit ahead, even if another limit sets the headroom" {
+  var monitor = after_ignoring(2)
+  play(edit monitor, "09 22:44", [50.5; 14])
+  play(edit monitor, "09 22:58", [76.6])
+  outlook = ahead(monitor, 2)
+  room = outlook.meters[0].headroom
+  expect room.level == 54.2 and room.limit.name == "evening" and room.lowest_limit == 55.0
+  expect outlook.stages[0].ceilings[0].level == 52.0
+}
+
+test "a cut that's deeper than the limit leaves nothing to play" {
+  room = ahead(sample_monitor(), 5).meters[0].headroom
+  expect ceiling(room, 64.9) == 0.1 and ceiling(room, 65) == 0.0 and ceiling(room, 200) == 0.0
+}
+
+test "an act that has ended is no longer listed as past the curfew" {
+  var monitor = after_ignoring(4)
+  monitor.advance_to(july("09 21:59"))
+  expect ahead(monitor, 5).stages[0].overruns.size == 2
+
+  monitor.advance_to(july("09 22:00"))
+  expect ahead(monitor, 5).stages[0].overruns.map(slot => slot.act) == ["Main closer"]
+}

@@ -37,3 +37,9 @@ test "a shutdown stops the stage at once" {
   for_good = [imposed(100, :shutdown(Shutdown { lasts: :festival }))]
   expect on_night(second_night, for_good).curfew == second_night.opens
 }
+
+test "a night's penalty lasts if it was earned in the opening minute, but not just before" {
+  cut: Step = :cut(Cut { decibels: 3, lasts: :night })
+  expect on_night(second_night, [imposed(1440, cut)]).cut == 3.0
+  expect on_night(second_night, [imposed(1439, cut)]).cut == 0.0
+}
