@@ -1,95 +1,70 @@
-// Compares the library with a slow, plain model of the rules, on random evenings. The model works
+// Compares the library with a slow, plain model of the rules, on random festivals. The model works
 // in floating point from the whole history, and calls none of the library's code.
-import random
-import ./monitor { Monitor, Readings }
+import ./escalation { Sanction }
+import ./festivals { Festival, Rule, fixed_plan, monitor_through, random_festival, random_plan }
+import ./monitor { Monitor }
 import ./outlook
-import ./permit { Permit }
-import ./programme { Programme, Slot }
-import ./sound { Decibels }
-import ./terms { Band }
 
-const permit_json = """
-  \{"time_zone": "America/Jamaica", "stages": ["A", "B"], "response_minutes": 2,
-    "nights": [\{"opens": "2027-01-09 23:30", "curfew": "2027-01-10 00:30"}],
-    "ends": "2027-01-10 01:00", "steps": [\{"penalty": "notice"}],
-    "homes": [\{"name": "Near"}, \{"name": "Far", "hears": ["B"]}],
-    "limits": [
-      \{"name": "early", "band": "overall", "level": 65, "minutes": 6, "from": "23:33", "until": "23:50"},
-      \{"name": "late", "band": "overall", "level": 62, "minutes": 3, "from": "23:50", "until": "00:15"},
-      \{"name": "long", "band": "overall", "level": 61, "minutes": 9, "from": "00:05", "until": "00:20"},
-      \{"name": "bass", "band": "bass", "level": 62, "minutes": 4, "from": "23:30", "until": "00:25",
-        "homes": ["Far"]}]}
-  """
+fn Festival.is_in_force(self, rule: Rule, minute: Int) -> Bool {
+  hours = if rule.from == rule.until { 1440 } else { (rule.until - rule.from).floor_mod(1440) }
+  0 <= minute < @plan.ends and (minute - rule.from).floor_mod(1440) < hours
+}
 
-// The same permit for the model, which counts minutes from the opening, and levels in tenths of a
-// decibel. It numbers the meters that have limits.
-const meters: [(Str, Band); 3] = [("Near", :overall), ("Far", :overall), ("Far", :bass)]
-const response_minutes = 2
+fn Festival.rules_for(self, meter: Int) -> List<Rule> {
+  (home, band) = festivals.meters[meter]
+  @plan.rules.filter(rule => rule.band == band and (rule.home is none or rule.home == home))
+}
 
-data Rule { meter: Int, tenths: Int, length: Int, from: Int, until: Int }
+fn Festival.has_limit(self, meter: Int, minute: Int) -> Bool {
+  @rules_for(meter).any(rule => @is_in_force(rule, minute))
+}
 
-const rules = [
-  Rule { meter: 0, tenths: 650, length: 6, from: 3, until: 20 },
-  Rule { meter: 1, tenths: 650, length: 6, from: 3, until: 20 },
-  Rule { meter: 0, tenths: 620, length: 3, from: 20, until: 45 },
-  Rule { meter: 1, tenths: 620, length: 3, from: 20, until: 45 },
-  Rule { meter: 0, tenths: 610, length: 9, from: 35, until: 50 },
-  Rule { meter: 1, tenths: 610, length: 9, from: 35, until: 50 },
-  Rule { meter: 2, tenths: 620, length: 4, from: 0, until: 55 },
-]
-
-const acts: [(Str, Int, Int); 4] = [("A", 2, 18), ("A", 18, 40), ("B", 5, 25), ("B", 30, 60)]
-
-// `levels` has a row for each minute, and in it a reading for each meter.
-data Evening { levels: List<List<Int?>> = [], warnings: List<(Text, Int)> = [] }
-
-fn random_evening(seed: u32) -> Evening {
-  var rng = random.new(seed), evening = Evening {}
-  choices = [500, 550, 580, 600, 610, 620, 621, 650, 651, 700]
-  (loudness, gaps_in_ten) = (6 + rng.below(5), rng.below(6))
-  for minute in 0..rng.below(61) {
-    var row = List<Int?>()
-    for _ in meters {
-      row.push(if rng.below(10) < gaps_in_ten { none } else { choices[rng.below(loudness)] })
-    }
-
-    evening.levels.push(row)
-    for stage in ["A", "B"] {
-      if rng.below(6) == 0 { evening.warnings.push((stage, minute)) }
+// The readings in the average that ends with `minute`, counting no minute before `since`.
+fn Festival.counted(self, meter: Int, rule: Rule, minute: Int, since: Int = 0) -> List<Int> {
+  var counted = List<Int>()
+  for earlier in max(minute - rule.length + 1, since)..minute + 1 {
+    if @is_in_force(rule, earlier) and @levels[earlier][meter] is some(tenths) {
+      counted.push(tenths)
     }
   }
 
-  evening
+  counted
 }
 
-// Whether a measured minute's average is over, counting no minute before `since`.
-fn Evening.breaks(self, rule: Rule, minute: Int, since: Int = 0) -> Bool {
-  if not (rule.from <= minute < rule.until) or @levels[minute][rule.meter] is none { return false }
-  first = max(max(minute - rule.length + 1, rule.from), since)
-  measured = @levels[first..minute + 1].filter_map(row => row[rule.meter])
+// It's in tenths of a decibel, rounded up.
+fn average(readings: [Int]) -> Int {
   var total = 0.0
-  for tenths in measured { total += F64(10).pow(F64(tenths) / 100.0) }
-  100.0 * (total / F64(measured.size)).log10() > F64(rule.tenths) + 1e-9
+  for tenths in readings { total += F64(10).pow(F64(tenths) / 100.0) }
+  (100.0 * (total / F64(readings.size)).log10() - 1e-9).ceil().to_int() else panic("it's a level")
 }
 
-fn Evening.is_over(self, meter: Int, minute: Int) -> Bool {
-  rules.any(rule => rule.meter == meter and @breaks(rule, minute))
+// Whether a measured minute's average is over.
+fn Festival.breaks(self, meter: Int, rule: Rule, minute: Int, since: Int = 0) -> Bool {
+  @is_in_force(rule, minute)
+    and @levels[minute][meter] is not none
+    and average(@counted(meter, rule, minute, since)) > rule.tenths
+}
+
+fn Festival.is_over(self, meter: Int, minute: Int) -> Bool {
+  @rules_for(meter).any(rule => @breaks(meter, rule, minute))
 }
 
 // Looks back through any missing minutes for the meter's last reading.
-fn Evening.is_still_over(self, meter: Int, minute: Int) -> Bool {
+fn Festival.is_still_over(self, meter: Int, minute: Int) -> Bool {
   for earlier in reverse 0..minute + 1 {
-    if not rules.any(rule => rule.meter == meter and rule.from <= earlier < rule.until) { break }
+    if not @has_limit(meter, earlier) { break }
     if @levels[earlier][meter] is not none { return @is_over(meter, earlier) }
   }
 
   false
 }
 
-fn Evening.incidents(self) -> List<(Int, Int?)> {
+const every_meter = [0, 1, 2, 3]
+
+fn Festival.incidents(self) -> List<(Int, Int?)> {
   var spans = List<(Int, Int?)>(), was_open = false
   for minute in 0..@levels.size {
-    is_open = [0, 1, 2].any(meter => @is_still_over(meter, minute))
+    is_open = every_meter.any(meter => @is_still_over(meter, minute))
     if is_open and not was_open { spans.push((minute, none)) }
     if was_open and not is_open { spans[spans.size - 1].1 = minute }
     was_open = is_open
@@ -98,89 +73,104 @@ fn Evening.incidents(self) -> List<(Int, Int?)> {
   spans
 }
 
-fn Evening.sanctioned_minutes(self, stage: Str) -> List<Int> {
-  var sanctioned = List<Int>(), deadline: Int? = none
-  for minute in 0..@levels.size {
-    if deadline is none and @warnings.has((stage, minute)) { deadline = minute + response_minutes }
-    act = acts.first_where(each => each.0 == stage and each.1 <= minute < each.2) else continue
-    since = max(deadline else continue, act.1)
-    if minute < since { continue }
-    heard = rules.filter(rule => stage == "B" or meters[rule.meter].0 == "Near")
-    if heard.any(rule => @breaks(rule, minute) and @breaks(rule, minute, since)) {
-      sanctioned.push(minute)
-      deadline = none
-    }
-  }
+fn hears(meter: Int, stage: Str) -> Bool { stage == "B" or festivals.meters[meter].0 == "Near" }
 
-  sanctioned
+// When the act that's on at `minute` began, or none if the stage is off.
+fn Festival.act_began(self, stage: Str, minute: Int) -> Int? {
+  @plan.acts.first_where(act => act.stage == stage and act.starts <= minute < act.ends)?.starts
 }
 
-fn Evening.would_go_over(self, meter: Int, tenths: Int, minutes: Int) -> Bool {
+// The first warning since the last sanction, among those that were known by `minute`.
+fn Festival.standing_warning(self, stage: Str, sanctions: [Sanction], minute: Int) -> Int? {
+  used_up = sanctions.last()?.breach else -1
+  known = @warnings.filter(each => each.stage == stage and each.noted <= minute)
+  known.map(each => each.minute).filter(warned => warned > used_up).min()
+}
+
+fn Festival.sanctions(self, stage: Str) -> List<Sanction> {
+  var sanctions = List<Sanction>(), step = 0
+  for minute in 0..@levels.size {
+    warned = @standing_warning(stage, sanctions, minute) else continue
+    since = max(warned + @plan.response_minutes, @act_began(stage, minute) else continue)
+    is_breach = minute >= since and every_meter.any(meter => {
+      hears(meter, stage) and @rules_for(meter).any(rule => {
+        @breaks(meter, rule, minute) and @breaks(meter, rule, minute, since)
+      })
+    })
+
+    if not is_breach { continue }
+    sanctions.push(Sanction { step: @plan.steps[step], warned, breach: minute })
+    if step < @plan.steps.size - 1 { step += 1 }
+  }
+
+  sanctions
+}
+
+fn Festival.would_go_over(self, meter: Int, tenths: Int, minutes: Int) -> Bool {
   var later = copy self, is_over = false
   for _ in 0..minutes {
-    later.levels.push([tenths, tenths, tenths])
+    later.levels.push([tenths, tenths, tenths, tenths])
     is_over = is_over or later.is_over(meter, later.levels.size - 1)
   }
 
   is_over
 }
 
-fn monitor_through(evening: Evening) -> Monitor {
-  permit = Permit.from_json(permit_json)
-  opens = permit.starts()
-  var programme = Programme.new()
-  for (stage, starts, ends) in acts {
-    programme.add(permit, Slot { stage, act: "act", starts: opens + starts, ends: opens + ends })
+// The festivals have to be eventful enough for the comparison to mean something.
+data Seen { incidents: Int = 0, sanctions: Int = 0, overdrafts: Int = 0 }
+
+fn compare_record(festival: Festival, monitor: Monitor, edit seen: Seen) {
+  opens = monitor.permit.starts()
+  spans = monitor.log.incidents.map(each => (each.starts - opens, each.ends.map(at => at - opens)))
+  expect spans == festival.incidents()
+  seen.incidents += spans.size
+
+  expect monitor.standings.keys() == ["A", "B"]
+  for stage, standing in monitor.standings {
+    sanctions = standing.sanctions.map(each => {
+      Sanction { ..each, warned: each.warned - opens, breach: each.breach - opens }
+    })
+
+    expect sanctions == festival.sanctions(stage)
+    seen.sanctions += sanctions.size
   }
-
-  var monitor = Monitor.new(permit, programme)
-  for minute, row in evening.levels {
-    for (stage, warned) in evening.warnings {
-      if warned == minute { monitor.warn(stage, opens + minute) }
-    }
-
-    var readings: Readings = Map()
-    for meter, (home, band) in meters {
-      if row[meter] is some(tenths) { readings[(home, band)] = Decibels.units(tenths) }
-    }
-
-    if not readings.is_empty() { monitor.record(opens + minute, readings) }
-  }
-
-  monitor.advance_to(opens + evening.levels.size)
-  monitor
 }
 
-test "incidents, sanctions and headroom agree with the model" {
-  var incidents = 0, sanctions = 0, overdrafts = 0
+fn compare_headroom(festival: Festival, monitor: Monitor, minutes: Int, edit seen: Seen) {
+  given = outlook.ahead(monitor, minutes).meters
+  for meter, (home, band) in festivals.meters {
+    found = given.first_where(each => each.home.name == home and each.band == band)
+    expect (found is not none) == festival.would_go_over(meter, 2000, minutes)
+    room = found?.headroom else continue
+    expect room.is_overdrawn == festival.would_go_over(meter, 0, minutes)
+    expect room.is_overdrawn == festival.would_go_over(meter, room.level.units, minutes)
+    expect festival.would_go_over(meter, room.level.units + 1, minutes)
+    if room.is_overdrawn { seen.overdrafts += 1 }
+  }
+}
+
+fn compare(festival: Festival, minutes: Int, edit seen: Seen) {
+  monitor = monitor_through(festival)
+  compare_record(festival, monitor, edit seen)
+  compare_headroom(festival, monitor, minutes, edit seen)
+}
+
+test "the library agrees with the model under a permit whose limits hand over and overlap" {
+  set_time_limit(120s)
+  var seen = Seen {}
   for seed in 0..500 {
-    evening = random_evening(u32(seed))
-    monitor = monitor_through(evening)
-    opens = monitor.permit.starts()
-
-    spans =
-      monitor.log.incidents.map(each => (each.starts - opens, each.ends.map(at => at - opens)))
-    expect spans == evening.incidents()
-    incidents += spans.size
-    for stage, standing in monitor.standings {
-      sanctions += standing.sanctions.size
-      expect standing.sanctions.map(each => each.breach - opens)
-        == evening.sanctioned_minutes(stage)
-    }
-
-    minutes = 1 + seed % 12
-    given = outlook.ahead(monitor, minutes).meters
-    for meter, (home, band) in meters {
-      found = given.first_where(each => each.home.name == home and each.band == band)
-      expect (found is not none) == evening.would_go_over(meter, 2000, minutes)
-      room = found?.headroom else continue
-      expect room.is_overdrawn == evening.would_go_over(meter, 0, minutes)
-      expect room.is_overdrawn == evening.would_go_over(meter, room.level.units, minutes)
-      expect evening.would_go_over(meter, room.level.units + 1, minutes)
-      if room.is_overdrawn { overdrafts += 1 }
-    }
+    compare(random_festival(fixed_plan(), u32(seed)), 1 + seed % 12, edit seen)
   }
 
-  // The evenings have to be eventful enough for the comparison to mean something.
-  expect incidents > 500 and sanctions > 200 and overdrafts > 10
+  expect seen.incidents > 500 and seen.sanctions > 200 and seen.overdrafts > 10
+}
+
+test "the library agrees with the model under random permits" {
+  set_time_limit(120s)
+  var seen = Seen {}
+  for seed in 0..1000 {
+    compare(random_festival(random_plan(u32(seed)), u32(seed + 1000)), 1 + seed % 12, edit seen)
+  }
+
+  expect seen.incidents > 1000 and seen.sanctions > 1000 and seen.overdrafts > 50
 }

@@ -1,0 +1,186 @@
+// Random festivals for model.tests, and the calls that feed one to the library. Times are minutes
+// from the first opening, which is half an hour before midnight. Levels are tenths of a decibel.
+import json
+import random
+import ./monitor { Monitor, Readings }
+import ./permit { Permit }
+import ./programme { Programme, Slot }
+import ./sound { Decibels }
+import ./terms { Band, Cut, EarlierCurfew, Lasts, Shutdown, Step }
+
+// Near hears both stages, A and B. Far hears only B.
+pub const meters: [(Str, Band); 4] = [
+  ("Near", :overall),
+  ("Near", :bass),
+  ("Far", :overall),
+  ("Far", :bass),
+]
+
+// A limit, for one home or for both.
+pub data Rule { band: Band, tenths: Int, length: Int, from: Int, until: Int, home: Text? = none }
+
+// The permit and the stage times.
+pub data Plan {
+  // When each opens, and its curfew.
+  nights: List<(Int, Int)>,
+  ends: Int,
+  rules: List<Rule>,
+  response_minutes: Int,
+  steps: List<Step>,
+  acts: List<Slot>,
+}
+
+// It was given at `minute`, and the monitor hears of it at `noted`.
+pub data Warning { stage: Text, minute: Int, noted: Int }
+
+// `levels` has a row for each minute so far, and in it a reading for each meter.
+pub data Festival { plan: Plan, levels: List<List<Int?>> = [], warnings: List<Warning> = [] }
+
+fn act(stage: Str, starts: Int, ends: Int) -> Slot {
+  Slot { stage, act: "{stage}{starts}", starts, ends }
+}
+
+pub fn fixed_plan() -> Plan {
+  Plan {
+    nights: [(0, 60)],
+    ends: 90,
+    rules: [
+      Rule { band: :overall, tenths: 650, length: 6, from: 3, until: 20 },
+      Rule { band: :overall, tenths: 620, length: 3, from: 20, until: 45 },
+      Rule { band: :overall, tenths: 610, length: 9, from: 35, until: 50 },
+      Rule { band: :bass, tenths: 620, length: 4, from: 0, until: 55, home: "Far" },
+    ],
+    response_minutes: 2,
+    steps: [:notice],
+    acts: [act("A", 2, 18), act("A", 18, 40), act("B", 5, 25), act("B", 30, 60)],
+  }
+}
+
+// Its nights are only minutes long, so that a short festival has several.
+pub fn random_plan(seed: u32) -> Plan {
+  var rng = random.new(seed), nights = List<(Int, Int)>(), ends = 0
+  for _ in 0..1 + rng.below(4) {
+    curfew = ends + 5 + rng.below(15)
+    nights.push((ends, curfew))
+    ends = curfew + rng.below(5)
+  }
+
+  var acts = List<Slot>()
+  for stage in ["A", "B"] {
+    var starts = rng.below(6) - 2
+    while starts < ends {
+      stops = max(starts, 0) + 1 + rng.below(15)
+      acts.push(act(stage, starts, stops))
+      starts = stops + [0, 0, 1, 5][rng.below(4)]
+    }
+  }
+
+  rng.shuffle(edit acts)
+  rules = List.filled_by(1 + rng.below(4), _ => random_rule(edit rng, ends))
+  steps = List.filled_by(1 + rng.below(4), _ => random_step(edit rng))
+  Plan { nights, ends, rules, response_minutes: rng.below(4), steps, acts }
+}
+
+// Hours that seem to run backward go the long way round the clock, so the limit lapses and returns.
+fn random_rule(edit rng: random.Rng, ends: Int) -> Rule {
+  from = rng.below(ends + 5) - 5
+  homes: List<Text?> = [none, none, "Near", "Far"]
+  Rule {
+    band: if rng.below(3) == 0 { :bass } else { :overall },
+    tenths: [580, 600, 610, 620, 650][rng.below(5)],
+    length: 1 + rng.below(12),
+    from,
+    until: from + [0, -1 - rng.below(8), 1 + rng.below(30)][rng.below(3)],
+    home: homes[rng.below(4)],
+  }
+}
+
+fn random_step(edit rng: random.Rng) -> Step {
+  lasts = Lasts.all[rng.below(2)]
+  match rng.below(8) {
+    0 => :notice
+    1..=4 => :cut(Cut { decibels: Decibels.units([0, 5, 30, 30, 400][rng.below(5)]), lasts })
+    5 | 6 => :earlier_curfew(EarlierCurfew { minutes: u32(rng.below(9)), lasts })
+    else => :shutdown(Shutdown { lasts })
+  }
+}
+
+pub fn random_festival(take plan: Plan, seed: u32) -> Festival {
+  var rng = random.new(seed), festival = Festival { plan }
+  choices = [500, 550, 580, 600, 610, 620, 621, 650, 651, 700]
+  (loudness, gaps_in_ten) = (6 + rng.below(5), rng.below(6))
+  for minute in 0..rng.below(min(festival.plan.ends, 60) + 1) {
+    var row = List<Int?>()
+    for _ in meters {
+      row.push(if rng.below(10) < gaps_in_ten { none } else { choices[rng.below(loudness)] })
+    }
+
+    festival.levels.push(row)
+    for stage in ["A", "B"] {
+      if rng.below(6) > 0 { continue }
+
+      // Most warnings are noted as they're given, but some are noted late and some ahead of time.
+      given = (minute + [0, 0, 0, 0, -3, 2][rng.below(6)]).clamp(0, festival.plan.ends - 1)
+      festival.warnings.push(Warning { stage, minute: given, noted: minute })
+    }
+  }
+
+  festival
+}
+
+fn clock(minute: Int) -> Text {
+  of_day = (23 * 60 + 30 + minute) % 1440
+  "{(of_day / 60).zero_pad(2)}:{(of_day % 60).zero_pad(2)}"
+}
+
+fn date_and_time(minute: Int) -> Text {
+  "2027-01-{if minute < 30 { "09" } else { "10" }} {clock(minute)}"
+}
+
+fn permit_for(plan: Plan) -> Permit {
+  nights = plan.nights.map(((opens, curfew)) => {
+    `{"opens": "` + date_and_time(opens) + `", "curfew": "` + date_and_time(curfew) + `"}`
+  })
+
+  var limits = List<Text>()
+  for index, rule in plan.rules {
+    homes = if rule.home is some(home) { ", \"homes\": [\"{home}\"]" } else { "" }
+    limits.push("""
+      \{"name": "{index}", "band": "{rule.band}", "level": {Decibels.units(rule.tenths)},
+        "minutes": {rule.length}, "from": "{clock(rule.from)}", "until": "{clock(rule.until)}"{homes}}
+      """)
+  }
+
+  Permit.from_json("""
+    \{"time_zone": "America/Jamaica", "nights": [{nights.join(", ")}],
+      "ends": "{date_and_time(plan.ends)}", "stages": ["A", "B"],
+      "homes": [\{"name": "Near"}, \{"name": "Far", "hears": ["B"]}], "limits": [{limits.join(", ")}],
+      "response_minutes": {plan.response_minutes}, "steps": {json.encode(plan.steps)}}
+    """)
+}
+
+pub fn monitor_through(festival: Festival) -> Monitor {
+  permit = permit_for(festival.plan)
+  opens = permit.starts()
+  var programme = Programme.new()
+  for slot in festival.plan.acts {
+    programme.add(permit, Slot { ..slot, starts: opens + slot.starts, ends: opens + slot.ends })
+  }
+
+  var monitor = Monitor.new(permit, programme)
+  for minute, row in festival.levels {
+    for warning in festival.warnings {
+      if warning.noted == minute { monitor.warn(warning.stage, opens + warning.minute) }
+    }
+
+    var readings: Readings = Map()
+    for meter, (home, band) in meters {
+      if row[meter] is some(tenths) { readings[(home, band)] = Decibels.units(tenths) }
+    }
+
+    if not readings.is_empty() { monitor.record(opens + minute, readings) }
+  }
+
+  monitor.advance_to(opens + festival.levels.size)
+  monitor
+}
