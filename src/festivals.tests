@@ -17,7 +17,15 @@ pub const meters: [(Str, Band); 4] = [
 ]
 
 // A limit, for one home or for both.
-pub data Rule { band: Band, tenths: Int, length: Int, from: Int, until: Int, home: Text? = none }
+pub data Rule {
+  name: Text,
+  band: Band,
+  tenths: Int,
+  length: Int,
+  from: Int,
+  until: Int,
+  home: Text? = none,
+}
 
 // The permit and the stage times.
 pub data Plan {
@@ -45,10 +53,10 @@ pub fn fixed_plan() -> Plan {
     nights: [(0, 60)],
     ends: 90,
     rules: [
-      Rule { band: :overall, tenths: 650, length: 6, from: 3, until: 20 },
-      Rule { band: :overall, tenths: 620, length: 3, from: 20, until: 45 },
-      Rule { band: :overall, tenths: 610, length: 9, from: 35, until: 50 },
-      Rule { band: :bass, tenths: 620, length: 4, from: 0, until: 55, home: "Far" },
+      Rule { name: "early", band: :overall, tenths: 650, length: 6, from: 3, until: 20 },
+      Rule { name: "late", band: :overall, tenths: 620, length: 3, from: 20, until: 45 },
+      Rule { name: "long", band: :overall, tenths: 610, length: 9, from: 35, until: 50 },
+      Rule { name: "bass", band: :bass, tenths: 620, length: 4, from: 0, until: 55, home: "Far" },
     ],
     response_minutes: 2,
     steps: [:notice],
@@ -76,16 +84,17 @@ pub fn random_plan(seed: u32) -> Plan {
   }
 
   rng.shuffle(edit acts)
-  rules = List.filled_by(1 + rng.below(4), _ => random_rule(edit rng, ends))
+  rules = List.filled_by(1 + rng.below(4), index => random_rule(edit rng, "limit {index}", ends))
   steps = List.filled_by(1 + rng.below(4), _ => random_step(edit rng))
   Plan { nights, ends, rules, response_minutes: rng.below(4), steps, acts }
 }
 
 // Hours that seem to run backward go the long way round the clock, so the limit lapses and returns.
-fn random_rule(edit rng: random.Rng, ends: Int) -> Rule {
+fn random_rule(edit rng: random.Rng, name: Str, ends: Int) -> Rule {
   from = rng.below(ends + 5) - 5
   homes: List<Text?> = [none, none, "Near", "Far"]
   Rule {
+    name,
     band: if rng.below(3) == 0 { :bass } else { :overall },
     tenths: [580, 600, 610, 620, 650][rng.below(5)],
     length: 1 + rng.below(12),
@@ -143,10 +152,10 @@ fn permit_for(plan: Plan) -> Permit {
   })
 
   var limits = List<Text>()
-  for index, rule in plan.rules {
+  for rule in plan.rules {
     homes = if rule.home is some(home) { ", \"homes\": [\"{home}\"]" } else { "" }
     limits.push("""
-      \{"name": "{index}", "band": "{rule.band}", "level": {Decibels.units(rule.tenths)},
+      \{"name": "{rule.name}", "band": "{rule.band}", "level": {Decibels.units(rule.tenths)},
         "minutes": {rule.length}, "from": "{clock(rule.from)}", "until": "{clock(rule.until)}"{homes}}
       """)
   }

@@ -1,9 +1,12 @@
 // Compares the library with a slow, plain model of the rules, on random festivals. The model works
 // in floating point from the whole history, and calls none of the library's code.
-import ./escalation { Sanction }
+import json
+import ./escalation { Prospect, Sanction, Threat }
 import ./festivals { Festival, Rule, fixed_plan, monitor_through, random_festival, random_plan }
+import ./incidents { Evidence }
 import ./monitor { Monitor }
-import ./outlook
+import ./outlook { Outlook, StageOutlook }
+import ./terms { Band, Step }
 
 fn Festival.is_in_force(self, rule: Rule, minute: Int) -> Bool {
   hours = if rule.from == rule.until { 1440 } else { (rule.until - rule.from).floor_mod(1440) }
@@ -116,14 +119,86 @@ fn Festival.would_go_over(self, meter: Int, tenths: Int, minutes: Int) -> Bool {
   is_over
 }
 
+// A stage's cut in tenths of a decibel, and its curfew, on the night that lasts until `ends`.
+data Tonight { cut: Int = 0, curfew: Int = 0, ends: Int = 0 }
+
+// Lives through the festival, starting each night afresh with the penalties that were carried over.
+fn Festival.tonight(self, stage: Str) -> Tonight {
+  sanctions = @sanctions(stage)
+  var tonight = Tonight {}, carried = List<Step>()
+  for minute in 0..=@levels.size {
+    for index, (opens, curfew) in @plan.nights {
+      if opens != minute { continue }
+      tonight = Tonight { curfew, ends: @plan.nights.get(index + 1)?.0 else @plan.ends }
+      for step in carried { tonight.impose(step, minute) }
+    }
+
+    step = sanctions.first_where(each => each.breach == minute)?.step else continue
+    tonight.impose(step, minute + 1)
+    if json.encode(step).contains("festival") { carried.push(step) }
+  }
+
+  tonight
+}
+
+// Takes minutes off the night one at a time, while there are any left to play from `now` on.
+fn Tonight.impose(edit self, step: Step, now: Int) {
+  var to_lose = 0
+  match step {
+    :notice => {}
+    :cut(cut) => @cut += cut.decibels.units
+    :earlier_curfew(earlier) => to_lose = earlier.minutes
+    :shutdown(_) => to_lose = 1440
+  }
+
+  while to_lose > 0 and @curfew > now {
+    @curfew -= 1
+    to_lose -= 1
+  }
+}
+
+// The lowest limit that will be in force in the coming minutes.
+fn Festival.lowest_limit(self, meter: Int, minutes: Int) -> Int? {
+  var levels = List<Int>()
+  for minute in @levels.size..@levels.size + minutes {
+    for rule in @rules_for(meter) {
+      if @is_in_force(rule, minute) { levels.push(rule.tenths) }
+    }
+  }
+
+  levels.min()
+}
+
+fn Festival.missed(self, meter: Int) -> Int {
+  var missed = 0
+  for minute, row in @levels {
+    is_playing =
+      ["A", "B"].any(stage => hears(meter, stage) and @act_began(stage, minute) is not none)
+    if row[meter] is none and is_playing and @has_limit(meter, minute) { missed += 1 }
+  }
+
+  missed
+}
+
 // The festivals have to be eventful enough for the comparison to mean something.
-data Seen { incidents: Int = 0, sanctions: Int = 0, overdrafts: Int = 0 }
+data Seen {
+  incidents: Int = 0,
+  sanctions: Int = 0,
+  overdrafts: Int = 0,
+  lowered_ceilings: Int = 0,
+  earlier_curfews: Int = 0,
+  overruns: Int = 0,
+}
 
 fn compare_record(festival: Festival, monitor: Monitor, edit seen: Seen) {
   opens = monitor.permit.starts()
   spans = monitor.log.incidents.map(each => (each.starts - opens, each.ends.map(at => at - opens)))
   expect spans == festival.incidents()
   seen.incidents += spans.size
+  for index, (starts, ends) in spans {
+    evidence = monitor.log.incidents[index].evidence
+    compare_evidence(festival, evidence, starts, ends else festival.levels.size)
+  }
 
   expect monitor.standings.keys() == ["A", "B"]
   for stage, standing in monitor.standings {
@@ -134,25 +209,107 @@ fn compare_record(festival: Festival, monitor: Monitor, edit seen: Seen) {
     expect sanctions == festival.sanctions(stage)
     seen.sanctions += sanctions.size
   }
+
+  for meter, (home, band) in festivals.meters {
+    expect (monitor.missed.get((home, band)) else 0) == festival.missed(meter)
+  }
 }
 
-fn compare_headroom(festival: Festival, monitor: Monitor, minutes: Int, edit seen: Seen) {
-  given = outlook.ahead(monitor, minutes).meters
+fn compare_evidence(festival: Festival, evidence: Evidence, starts: Int, ends: Int) {
+  var minutes = Set<Int>(), homes = Set<Text>(), limits = Set<Text>(), acts = Set<Text>(), worst = 0
+  for minute in starts..ends {
+    for meter, (home, _) in festivals.meters {
+      for rule in festival.rules_for(meter) {
+        if not festival.breaks(meter, rule, minute) { continue }
+        minutes.add(minute)
+        homes.add(home)
+        limits.add(rule.name)
+        worst = max(worst, average(festival.counted(meter, rule, minute)) - rule.tenths)
+        for slot in festival.plan.acts {
+          if hears(meter, slot.stage) and slot.starts <= minute < slot.ends { acts.add(slot.act) }
+        }
+      }
+    }
+  }
+
+  expect evidence.minutes_over == minutes.size and evidence.worst.amount().units == worst
+  expect evidence.homes.sorted() == homes.keys().sorted()
+  expect evidence.limits.sorted() == limits.keys().sorted()
+  expect evidence.acts.map(slot => slot.act).sorted() == acts.keys().sorted()
+}
+
+fn compare_headroom(festival: Festival, coming: Outlook, edit seen: Seen) {
+  (now, minutes) = (festival.levels.size, coming.minutes)
   for meter, (home, band) in festivals.meters {
-    found = given.first_where(each => each.home.name == home and each.band == band)
+    found = coming.meters.first_where(each => each.home.name == home and each.band == band)
     expect (found is not none) == festival.would_go_over(meter, 2000, minutes)
-    room = found?.headroom else continue
+    shown = found else continue
+    room = shown.headroom
     expect room.is_overdrawn == festival.would_go_over(meter, 0, minutes)
     expect room.is_overdrawn == festival.would_go_over(meter, room.level.units, minutes)
     expect festival.would_go_over(meter, room.level.units + 1, minutes)
     if room.is_overdrawn { seen.overdrafts += 1 }
+
+    rule = festival.rules_for(meter).first_where(each => each.name == room.limit.name)
+      else panic("the limit is one of this meter's")
+    counted = festival.counted(meter, rule, now - 1)
+    expect shown.measured == counted.size
+    expect shown.average?.units == if counted.is_empty() { none } else { some(average(counted)) }
+    expect shown.latest?.units == if now == 0 { none } else { festival.levels[now - 1][meter] }
+  }
+}
+
+// The model starts from the library's headroom, which `compare_headroom` has checked.
+fn compare_stage(festival: Festival, coming: Outlook, given: StageOutlook, edit seen: Seen) {
+  (stage, now) = (given.stage, festival.levels.size)
+  opens = coming.now - now
+  tonight = festival.tonight(stage)
+  expect given.restrictions.cut.units == tonight.cut
+  expect given.restrictions.curfew - opens == tonight.curfew
+  if not festival.plan.nights.any(night => night.1 == tonight.curfew) { seen.earlier_curfews += 1 }
+
+  var ceilings = List<(Text, Band, Int)>()
+  for meter, (home, band) in festivals.meters {
+    lowest = festival.lowest_limit(meter, coming.minutes) else continue
+    if now >= tonight.curfew or not hears(meter, stage) { continue }
+    shown = coming.meters.first_where(each => each.home.name == home and each.band == band)
+    allowed = shown?.headroom.level.units else panic("a limit applies")
+    is_lowered = tonight.cut > 0 and lowest - tonight.cut < allowed
+    ceilings.push((home, band, if is_lowered { max(lowest - tonight.cut, 0) } else { allowed }))
+    if is_lowered { seen.lowered_ceilings += 1 }
+  }
+
+  expect given.ceilings.map(each => (each.home, each.band, each.level.units)) == ceilings
+
+  acts = festival.plan.acts.filter(slot => slot.stage == stage).sorted_by(slot => slot.starts)
+  var overruns = List<Text>()
+  for minute in now..tonight.ends {
+    slot = acts.first_where(each => each.starts <= minute < each.ends) else continue
+    if minute >= tonight.curfew { overruns.push_unique(slot.act) }
+  }
+
+  expect given.overruns.map(slot => slot.act) == overruns
+  expect given.slot?.act == acts.first_where(slot => now < slot.ends)?.act
+  seen.overruns += overruns.size
+
+  sanctions = festival.sanctions(stage)
+  expect given.prospect == match festival.standing_warning(stage, sanctions, now) {
+    none => Prospect.warning
+    some(warned) => :sanction(Threat {
+      step: festival.plan.steps.get(sanctions.size) else festival.plan.steps.reversed()[0],
+      warned: opens + warned,
+      deadline: opens + warned + festival.plan.response_minutes,
+    })
   }
 }
 
 fn compare(festival: Festival, minutes: Int, edit seen: Seen) {
   monitor = monitor_through(festival)
   compare_record(festival, monitor, edit seen)
-  compare_headroom(festival, monitor, minutes, edit seen)
+  coming = outlook.ahead(monitor, minutes)
+  compare_headroom(festival, coming, edit seen)
+  expect coming.stages.map(each => each.stage) == ["A", "B"]
+  for stage in coming.stages { compare_stage(festival, coming, stage, edit seen) }
 }
 
 test "the library agrees with the model under a permit whose limits hand over and overlap" {
@@ -173,4 +330,5 @@ test "the library agrees with the model under random permits" {
   }
 
   expect seen.incidents > 1000 and seen.sanctions > 1000 and seen.overdrafts > 50
+  expect seen.lowered_ceilings > 100 and seen.earlier_curfews > 100 and seen.overruns > 100
 }
