@@ -59,6 +59,17 @@ fn tightest(by_limit: [Headroom]) -> Headroom? {
     }
   }
 
+  // It's no tighter than the tightest of them.
+  claim if result is some(joined) {
+    by_limit.any(headroom => headroom.level == joined.level and headroom.limit == joined.limit)
+      and joined.is_overdrawn == by_limit.any(headroom => headroom.is_overdrawn)
+  }
+
+  claim if result is some(joined) {
+    by_limit.all(headroom => joined.lowest_limit <= headroom.lowest_limit)
+      and by_limit.any(headroom => joined.lowest_limit == headroom.lowest_limit)
+  }
+
   Headroom {
     ..(try by_limit.min_by(headroom => headroom.level)),
     is_overdrawn: by_limit.any(headroom => headroom.is_overdrawn),

@@ -91,6 +91,9 @@ fn ceiling(room: Headroom, cut: Decibels) -> Level {
   require cut >= 0
   claim result <= room.level
   claim if cut == 0 { result == room.level }
+  claim if cut > 0 {
+    result.units == min(room.level.units, max(room.lowest_limit.units - cut.units, 0))
+  }
 
   if cut == 0 { return room.level }
   if cut >= room.lowest_limit { return 0 }
