@@ -7,6 +7,9 @@ import zone
 // A reading's minute is the one that starts at its time.
 pub type Minute = Int
 
+// Whether a Moment can stand for the minute, which it can within 18,000 years of 1970.
+pub spec fn is_in_range(minute: Int) -> Bool { -9_607_679_205 <= minute <= 9_607_679_205 }
+
 pub type Calendar { zone: zone.Zone }
 
 pub table TimeProblem | message: Str {
@@ -21,6 +24,8 @@ pub fn Calendar.in_zone(name: Str) -> Calendar? { Calendar { zone: try tzdata.lo
 
 // Reads a date and a time, which is local unless it has an offset.
 pub fn Calendar.parse(self, text: Str) -> Minute fails TimeProblem {
+  claim if succeeds { is_in_range(result) }
+
   // A date alone would be read as midnight, which is seldom what was meant.
   if not text.has(':') { fail :malformed }
   parsed = zone.parse_iso8601(text) else fail :malformed

@@ -6,9 +6,19 @@ import ./terms { Limit, Terms }
 pub type Permit {
   pub readonly terms: Terms,
   pub readonly calendar: Calendar,
-  // In order, each starting where the one before it ends.
   pub readonly nights: List<Night>,
 } where nights.size > 0
+  claim are_in_order(@nights)
+  claim calendar.is_in_range(@nights[0].opens)
+    and calendar.is_in_range(@nights[@nights.size - 1].ends)
+
+// Each night starts where the one before it ends.
+spec fn are_in_order(nights: [Night]) -> Bool {
+  every index, night in nights {
+    night.opens < night.curfew <= night.ends
+      and (index == 0 or nights[index - 1].ends == night.opens)
+  }
+}
 
 // A night lasts until the next one opens, so it includes the hours after its curfew.
 pub data Night { opens: Minute, curfew: Minute, ends: Minute }
@@ -43,10 +53,17 @@ pub fn Permit.covers(self, minute: Minute) -> Bool { @starts() <= minute < @ends
 
 // Returns the latest night to have opened by `minute`, or the first if none has.
 pub fn Permit.night_at(self, minute: Minute) -> Night {
+  claim @nights.has(result)
+  claim if @covers(minute) { result.opens <= minute < result.ends }
+
   @nights.last_where(night => night.opens <= minute) else @nights[0]
 }
 
 pub fn Permit.is_in_force(self, limit: Limit, minute: Minute) -> Bool {
+  // The rules that other claims state rest on this, so it has to have an answer for every minute.
+  claim never panics
+  claim terminates
+
   @covers(minute) and limit.covers(@calendar.time_of_day(minute))
 }
 
@@ -54,6 +71,13 @@ pub fn Permit.has_stage(self, name: Str) -> Bool { @terms.stages.any(stage => st
 pub fn Permit.has_home(self, name: Str) -> Bool { @terms.homes.any(home => home.name == name) }
 
 fn read_nights(given: Terms, local: Calendar) -> List<Night> {
+  claim if succeeds { are_in_order(result) }
+  claim if succeeds {
+    every night in result {
+      calendar.is_in_range(night.opens) and calendar.is_in_range(night.ends)
+    }
+  }
+
   var nights = List<Night>()
   for index, night in given.nights {
     opens = read_time(local, night.opens)

@@ -54,11 +54,18 @@ pub type ClockTime = time.TimeOfDay where it.second == 0 and it.ms == 0, "must b
 pub fn Limit.protects(self, home: Str) -> Bool { includes(@homes, home) }
 
 pub fn Limit.covers(self, clock: time.TimeOfDay) -> Bool {
+  // Going round the clock from `from`, it comes to this time before it comes to `until`.
+  claim result == (@from == @until or ms_round_clock(@from, clock) < ms_round_clock(@from, @until))
+
   now = clock.ms_since_midnight()
   has_started = now >= @from.ms_since_midnight()
   has_not_ended = now < @until.ms_since_midnight()
   is_overnight = @until.ms_since_midnight() <= @from.ms_since_midnight()
   if is_overnight { has_started or has_not_ended } else { has_started and has_not_ended }
+}
+
+spec fn ms_round_clock(from: time.TimeOfDay, until: time.TimeOfDay) -> Int {
+  (until.ms_since_midnight() - from.ms_since_midnight()).floor_mod(24 * 60 * 60 * 1000)
 }
 
 pub type Step =
@@ -77,6 +84,8 @@ pub data Shutdown { lasts: Lasts }
 pub type Lasts = night | festival
 
 fn includes(names: Names?, name: Str) -> Bool {
+  claim result == (names is none or names is some(listed) and any each in listed { each == name })
+
   listed = names else return true
   listed.any(each => each == name)
 }
