@@ -1,7 +1,9 @@
 // One band at one home, with a rolling average for each limit that protects it.
 import ./calendar { Minute }
+import ./monitor { Readings }
 import ./permit { Permit }
-import ./sound { Level }
+import ./rules { History }
+import ./sound { Energy, Level }
 import ./terms { Band, Home, Limit }
 import ./window { Window }
 
@@ -23,6 +25,9 @@ pub type State =
   | gap  // it was over when it last gave a reading
 
 pub fn Meter.new(permit: Permit, home: Home, band: Band) -> Meter {
+  claim result.home == home and result.band == band
+  claim result.follows(History { permit, minutes: [] })
+
   limits = permit.terms.limits.filter(limit => limit.band == band and limit.protects(home.name))
   gauges = limits.map(limit => Gauge { limit, window: Window.new(limit.level, limit.minutes) })
   Meter { home, band, gauges }
@@ -30,6 +35,26 @@ pub fn Meter.new(permit: Permit, home: Home, band: Band) -> Meter {
 
 // Takes the reading for the next minute, or none if it's missing.
 pub fn Meter.record(edit self, permit: Permit, minute: Minute, level: Level?) {
+  claim @home == old @home and @band == old @band
+  claim every history: History {
+    every readings: Readings {
+      if (old self).follows(history)
+          and identical(permit, history.permit)
+          and minute == history.now()
+          and level == history.then(readings).level(@home, @band, minute) {
+        @follows(history.then(readings))
+      }
+    }
+  } by {
+    prove every index, gauge in @gauges { gauge.follows(history.then(readings), @home) } by {
+      prove (old @gauges)[index].follows(history, @home)
+      rules.latest_moves_along(history, readings, @home, gauge.limit)
+      prove gauge.applies == rules.is_in_force(history.permit, gauge.limit, minute)
+      prove history.then(readings).counted(@home, gauge.limit, minute)
+        == gauge.window.minutes[gauge.window.minutes.size - 1]
+    }
+  }
+
   // While a limit applies, a missing minute neither starts an excess nor ends one.
   claim if level is none and @has_limit() {
     @state == if old @state is :clear { State.clear } else { State.gap }
@@ -43,6 +68,14 @@ pub fn Meter.record(edit self, permit: Permit, minute: Minute, level: Level?) {
 
     // What was played legally before a tighter limit began isn't held against that limit.
     gauge.window.push(if gauge.applies { energy } else { none })
+  }
+
+  prove every index, gauge in @gauges {
+    gauge.limit == (old @gauges)[index].limit
+      and gauge.window.limit == (old @gauges)[index].window.limit
+      and gauge.applies == permit.is_in_force(gauge.limit, minute)
+      and gauge.window.minutes
+        == (old @gauges)[index].window.minutes[1..] + [if gauge.applies { energy } else { none }]
   }
 
   @latest = level
@@ -59,3 +92,29 @@ pub fn Meter.record(edit self, permit: Permit, minute: Minute, level: Level?) {
 pub fn Meter.has_limit(self) -> Bool { @gauges.any(gauge => gauge.applies) }
 
 pub fn Gauge.is_over(self) -> Bool { @applies and @window.is_over() }
+
+// Whether the meter holds just what the rules make of this history.
+pub spec fn Meter.follows(self, history: History) -> Bool {
+  @has_gauges_for(history.permit)
+    and @latest == history.level(@home, @band, history.now() - 1)
+    and every gauge in @gauges { gauge.follows(history, @home) }
+}
+
+spec fn Meter.has_gauges_for(self, permit: Permit) -> Bool {
+  (every limit in permit.terms.limits {
+    if limit.band == @band and limit.protects(@home.name) {
+      any gauge in @gauges { gauge.limit == limit }
+    }
+  })
+    and every gauge in @gauges {
+      permit.terms.limits.has(gauge.limit)
+        and gauge.limit.band == @band
+        and gauge.limit.protects(@home.name)
+    }
+}
+
+pub spec fn Gauge.follows(self, history: History, home: Home) -> Bool {
+  @window.limit == sound.energy(@limit.level)
+    and @window.minutes == history.latest(home, @limit, @limit.minutes)
+    and @applies == rules.is_in_force(history.permit, @limit, history.now() - 1)
+}

@@ -5,6 +5,7 @@ import ./incidents { Excess, Finding, IncidentLog }
 import ./meter { Meter }
 import ./permit { Permit }
 import ./programme { Programme, Slot }
+import ./rules { History }
 import ./sound { Level }
 import ./terms { Band, Home }
 
@@ -20,12 +21,30 @@ pub type Monitor {
   pub readonly standings: Map<Text, Standing>,
   // How many readings each meter missed while a limit applied and its home could hear an act.
   pub readonly missed: Map<(Text, Band), Int> = Map(),
+  // All that it has been told of the minutes that it has judged.
+  pub readonly history: ProofOnly<History>,
 }
+  claim identical(@history.permit, @permit)
+  claim @log.now == @history.now() <= @permit.ends()
+
+  // Every band at every home has a meter, whose averages hold just the minutes that they should.
+  claim has_every_meter(@meters, @permit)
+  claim every meter in @meters { meter.follows(@history) }
+
   // Every stage gets the response time and the steps that the permit states.
   claim every _, standing in @standings {
     standing.response_minutes == @permit.terms.response_minutes
       and standing.steps == @permit.terms.steps
   }
+
+spec fn has_every_meter(meters: [Meter], permit: Permit) -> Bool {
+  (every meter in meters { permit.terms.homes.has(meter.home) })
+    and every home in permit.terms.homes {
+      every band: Band {
+        any meter in meters { meter.home == home and meter.band == band }
+      }
+    }
+}
 
 pub table Refusal | message: Str {
   unknown_home    | "the permit has no such home"
@@ -36,6 +55,9 @@ pub table Refusal | message: Str {
 
 // Starts as the first night opens.
 pub fn Monitor.new(take permit: Permit, take programme: Programme) -> Monitor {
+  claim identical(result.permit, old permit) and identical(result.programme, old programme)
+  claim result.history.minutes.is_empty()
+
   var meters = List<Meter>()
   for home in permit.terms.homes {
     for band in Band.all { meters.push(Meter.new(permit, home, band)) }
@@ -47,7 +69,8 @@ pub fn Monitor.new(take permit: Permit, take programme: Programme) -> Monitor {
   }
 
   log = IncidentLog.new(permit.starts())
-  Monitor { permit, programme, meters, log, standings }
+  spec history = History { permit, minutes: [] }
+  Monitor { permit, programme, meters, log, standings, history: proof_only(history) }
 }
 
 // Returns the first minute that hasn't been judged.
@@ -66,6 +89,12 @@ pub fn Monitor.warn(edit self, stage: Str, minute: Minute) fails Refusal {
 // Judges a minute by all of its readings. Any minutes that were skipped to reach it are missing.
 pub fn Monitor.record(edit self, minute: Minute, readings: Readings) fails Refusal {
   claim if fails { identical(self, old self) }
+  claim succeeds
+    == (old @now() <= minute < @permit.ends()
+      and every key, _ in readings { @permit.has_home(key.0) })
+  claim if succeeds {
+    identical(@history, (old @history).missing_until(minute).then(readings))
+  }
 
   if not @permit.covers(minute) { fail :outside_permit }
   if readings.any((key, _) => not @permit.has_home(key.0)) { fail :unknown_home }
@@ -76,10 +105,17 @@ pub fn Monitor.record(edit self, minute: Minute, readings: Readings) fails Refus
 // Lets time pass with no readings, until `minute` is the next to be judged.
 pub fn Monitor.advance_to(edit self, minute: Minute) fails Refusal {
   claim if fails { identical(self, old self) }
+  claim succeeds == (old @now() <= minute <= @permit.ends())
+  claim if succeeds { identical(@history, (old @history).missing_until(minute)) }
 
   if not (@permit.starts() <= minute <= @permit.ends()) { fail :outside_permit }
   if minute < @now() { fail :already_judged }
-  while @now() < minute { @judge_minute(Map()) }
+  while @now() < minute {
+    invariant old @now() <= @now() <= minute
+    invariant identical(@history, (old @history).missing_until(@now()))
+
+    @judge_minute(Map())
+  }
 }
 
 // Nowhere outdoors is 0 dB. It's what a meter logs when it has dropped out.
@@ -88,6 +124,9 @@ pub fn as_measured(reading: Level?) -> Level? {
 }
 
 fn Monitor.judge_minute(edit self, readings: Readings) {
+  proved require @now() < @permit.ends()
+  claim identical(@history, (old @history).then(readings))
+
   minute = @now()
   for edit meter in @meters {
     key = (Text(meter.home.name), meter.band)
@@ -98,7 +137,8 @@ fn Monitor.judge_minute(edit self, readings: Readings) {
     }
   }
 
-  @log.record(@finding(minute))
+  @history = proof_only(@history.then(readings))
+  @log.record(finding(@meters, @permit, @programme, minute))
   for stage, edit standing in @standings {
     :sanction(threat) = standing.prospect() else continue
     slot = @programme.playing(stage, minute) else continue
@@ -118,11 +158,11 @@ fn is_breaching(stage: Str, meters: [Meter], since: Minute, minute: Minute) -> B
   })
 }
 
-fn Monitor.finding(self, minute: Minute) -> Finding {
+fn finding(meters: [Meter], permit: Permit, programme: Programme, minute: Minute) -> Finding {
   var excesses = List<Excess>()
-  for meter in @meters {
+  for meter in meters {
     if meter.state is not :over { continue }
-    heard = heard_at(meter.home, @permit, @programme, minute)
+    heard = heard_at(meter.home, permit, programme, minute)
     for gauge in meter.gauges {
       if not gauge.is_over() { continue }
       average = gauge.window.average() else panic("an excess has a measured minute")
@@ -131,7 +171,7 @@ fn Monitor.finding(self, minute: Minute) -> Finding {
   }
 
   if not excesses.is_empty() { return :over(excesses) }
-  if @meters.any(meter => meter.state is :gap) { :gap } else { :clear }
+  if meters.any(meter => meter.state is :gap) { :gap } else { :clear }
 }
 
 fn heard_at(home: Home, permit: Permit, programme: Programme, minute: Minute) -> List<Slot> {

@@ -1,0 +1,53 @@
+// The permit's rules, stated from the whole history of readings. The monitor's claims say that it
+// follows them. None of this is ever run, so keep it plain, and apart from the code that it checks.
+import ./monitor { Readings }
+import ./permit { Permit }
+import ./sound { Energy, Level }
+import ./terms { Band, Home, Limit }
+
+// `minutes` has the readings for each minute since the first night opened. The rules are about the
+// latest of them.
+pub spec data History { permit: Permit, minutes: List<Readings> }
+
+pub spec fn History.now(self) -> Int { @permit.starts() + @minutes.size }
+
+pub spec fn History.then(self, readings: Readings) -> History {
+  History { permit: @permit, minutes: @minutes + [readings] }
+}
+
+// Each minute that's skipped has no readings.
+pub spec fn History.missing_until(self, minute: Int) -> History {
+  History { permit: @permit, minutes: @minutes + range_list(@now(), minute).map(_ => Readings()) }
+}
+
+// A reading is missing if it was left out, or was 0 dB.
+pub spec fn History.level(self, home: Home, band: Band, minute: Int) -> Level? {
+  readings = try @minutes.get(minute - @permit.starts())
+  if readings.get((home.name, band)) is some(level) and level != 0 { level } else { none }
+}
+
+pub spec fn is_in_force(permit: Permit, limit: Limit, minute: Int) -> Bool {
+  permit.starts() <= minute < permit.ends() and permit.is_in_force(limit, minute)
+}
+
+// What a limit counts for one minute. It's none, and never a silence, if the reading is missing.
+pub spec fn History.counted(self, home: Home, limit: Limit, minute: Int) -> Energy? {
+  level = try @level(home, limit.band, minute)
+  if is_in_force(@permit, limit, minute) { sound.energy(level) } else { none }
+}
+
+// What a limit counts for each of the latest `count` minutes.
+pub spec fn History.latest(self, home: Home, limit: Limit, count: Int) -> [Energy?] {
+  range_list(@now() - count, @now()).map(minute => @counted(home, limit, minute))
+}
+
+// A new minute changes nothing about the earlier ones, so an average just moves along by one.
+pub proof fn latest_moves_along(history: History, readings: Readings, home: Home, limit: Limit) {
+  spec next = history.then(readings)
+  claim next.latest(home, limit, limit.minutes)
+    == history.latest(home, limit, limit.minutes)[1..] + [next.counted(home, limit, history.now())]
+
+  prove every minute in history.now() - limit.minutes..history.now() {
+    next.counted(home, limit, minute) == history.counted(home, limit, minute)
+  }
+}
