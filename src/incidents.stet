@@ -34,10 +34,10 @@ pub data Evidence {
 
 pub type IncidentLog {
   pub readonly incidents: List<Incident> = [],
-  starts: Minute,
+  pub readonly starts: Minute,
   // The minute that the next finding is about.
   pub readonly now: Minute,
-  findings: ProofOnly<List<Finding>> = proof_only([]),
+  pub readonly findings: ProofOnly<List<Finding>> = proof_only([]),
 }
   claim @now == @starts + @findings.size
 
@@ -69,7 +69,7 @@ pub type IncidentLog {
     }
   }
 
-spec fn Incident.covers(self, minute: Int) -> Bool {
+pub spec fn Incident.covers(self, minute: Int) -> Bool {
   @starts <= minute and (@ends is none or @ends is some(ends) and minute < ends)
 }
 

@@ -53,6 +53,18 @@ pub fn Meter.record(edit self, permit: Permit, minute: Minute, level: Level?) {
       prove history.then(readings).counted(@home, gauge.limit, minute)
         == gauge.window.minutes[gauge.window.minutes.size - 1]
     }
+
+    spec next = history.then(readings)
+    prove @has_gauges_for(permit)
+    prove identical(next.first(history.minutes.size), history)
+    prove @has_limit() == next.has_limit(@home, @band)
+    prove every gauge in @gauges {
+      next.breaks(@home, gauge.limit, gauge.limit.minutes)
+        == (level is not none and gauge.is_over())
+    }
+
+    prove (@state is :over) == next.is_over(@home, @band)
+    prove (@state is not :clear) == next.is_still_over(@home, @band)
   }
 
   // While a limit applies, a missing minute neither starts an excess nor ends one.
@@ -97,19 +109,17 @@ pub fn Gauge.is_over(self) -> Bool { @applies and @window.is_over() }
 pub spec fn Meter.follows(self, history: History) -> Bool {
   @has_gauges_for(history.permit)
     and @latest == history.level(@home, @band, history.now() - 1)
-    and every gauge in @gauges { gauge.follows(history, @home) }
+    and (every gauge in @gauges { gauge.follows(history, @home) })
+    and (@state is :over) == history.is_over(@home, @band)
+    and (@state is not :clear) == history.is_still_over(@home, @band)
 }
 
 spec fn Meter.has_gauges_for(self, permit: Permit) -> Bool {
-  (every limit in permit.terms.limits {
-    if limit.band == @band and limit.protects(@home.name) {
-      any gauge in @gauges { gauge.limit == limit }
-    }
-  })
-    and every gauge in @gauges {
-      permit.terms.limits.has(gauge.limit)
-        and gauge.limit.band == @band
-        and gauge.limit.protects(@home.name)
+  (every gauge in @gauges { rules.is_limit_for(permit, gauge.limit, @home, @band) })
+    and every limit in permit.terms.limits {
+      if rules.is_limit_for(permit, limit, @home, @band) {
+        any gauge in @gauges { gauge.limit == limit }
+      }
     }
 }
 

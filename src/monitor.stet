@@ -31,6 +31,10 @@ pub type Monitor {
   claim has_every_meter(@meters, @permit)
   claim every meter in @meters { meter.follows(@history) }
 
+  // What the log was told of each minute is what the readings up to then showed.
+  claim @log.starts == @permit.starts()
+  claim every index, finding in @log.findings { is_true_of(finding, @history.first(index + 1)) }
+
   // Every stage gets the response time and the steps that the permit states.
   claim every _, standing in @standings {
     standing.response_minutes == @permit.terms.response_minutes
@@ -44,6 +48,11 @@ spec fn has_every_meter(meters: [Meter], permit: Permit) -> Bool {
         any meter in meters { meter.home == home and meter.band == band }
       }
     }
+}
+
+spec fn is_true_of(finding: Finding, history: History) -> Bool {
+  (finding is :over(_)) == history.shows_excess()
+    and (finding is not :clear) == history.excess_goes_on()
 }
 
 pub table Refusal | message: Str {
@@ -138,7 +147,15 @@ fn Monitor.judge_minute(edit self, readings: Readings) {
   }
 
   @history = proof_only(@history.then(readings))
-  @log.record(finding(@meters, @permit, @programme, minute))
+  found = finding(@meters, @permit, @programme, minute)
+  prove has_every_meter(@meters, @permit) and every meter in @meters { meter.follows(@history) }
+  prove is_true_of(found, @history)
+  prove identical(@history.first(@history.minutes.size), @history)
+  prove every count in 0..@history.minutes.size {
+    identical(@history.first(count), (old @history).first(count))
+  }
+
+  @log.record(found)
   for stage, edit standing in @standings {
     :sanction(threat) = standing.prospect() else continue
     slot = @programme.playing(stage, minute) else continue
@@ -159,11 +176,26 @@ fn is_breaching(stage: Str, meters: [Meter], since: Minute, minute: Minute) -> B
 }
 
 fn finding(meters: [Meter], permit: Permit, programme: Programme, minute: Minute) -> Finding {
+  proved require every meter in meters {
+    if meter.state is :over {
+      any gauge in meter.gauges { gauge.is_over() }
+    }
+  }
+
+  claim (result is :over(_)) == meters.any(meter => meter.state is :over)
+  claim (result is :clear) == meters.all(meter => meter.state is :clear)
+
   var excesses = List<Excess>()
-  for meter in meters {
+  for index, meter in meters {
+    invariant excesses.is_empty() == not meters[..index].any(each => each.state is :over)
+
     if meter.state is not :over { continue }
     heard = heard_at(meter.home, permit, programme, minute)
-    for gauge in meter.gauges {
+    spec found_before = excesses.size
+    for position, gauge in meter.gauges {
+      invariant excesses.size >= found_before
+      invariant if meter.gauges[..position].any(each => each.is_over()) { excesses.size > 0 }
+
       if not gauge.is_over() { continue }
       average = gauge.window.average() else panic("an excess has a measured minute")
       excesses.push(Excess { minute, home: meter.home.name, limit: gauge.limit, average, heard })
@@ -178,4 +210,27 @@ fn heard_at(home: Home, permit: Permit, programme: Programme, minute: Minute) ->
   permit.terms.stages.filter_map(stage => {
     if home.can_hear(stage) { programme.playing(stage, minute) } else { none }
   })
+}
+
+// The incidents are exactly the unbroken excesses, whatever the acts, homes, bands and limits.
+pub proof fn one_incident_for_each_excess(monitor: Monitor, minute: Int) {
+  require monitor.permit.starts() <= minute < monitor.now()
+  decreases minute - monitor.permit.starts()
+
+  spec index = minute - monitor.permit.starts()
+  spec history = monitor.history.first(index + 1)
+  spec earlier = monitor.history.first(index)
+  claim (any incident in monitor.log.incidents { incident.covers(minute) })
+    == history.excess_goes_on()
+  claim (any incident in monitor.log.incidents { incident.starts == minute })
+    == (history.shows_excess() and not earlier.excess_goes_on())
+
+  prove is_true_of(monitor.log.findings[index], history)
+  prove identical(history.first(index), earlier)
+  if index > 0 {
+    one_incident_for_each_excess(monitor, minute - 1)
+    prove is_true_of(monitor.log.findings[index - 1], earlier)
+  }
+
+  prove if history.excess_goes_on() { history.shows_excess() or earlier.excess_goes_on() }
 }

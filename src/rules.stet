@@ -4,6 +4,7 @@ import ./monitor { Readings }
 import ./permit { Permit }
 import ./sound { Energy, Level }
 import ./terms { Band, Home, Limit }
+import ./window
 
 // `minutes` has the readings for each minute since the first night opened. The rules are about the
 // latest of them.
@@ -13,6 +14,11 @@ pub spec fn History.now(self) -> Int { @permit.starts() + @minutes.size }
 
 pub spec fn History.then(self, readings: Readings) -> History {
   History { permit: @permit, minutes: @minutes + [readings] }
+}
+
+// The history as it was once its first `count` minutes had been judged.
+pub spec fn History.first(self, count: Int) -> History {
+  History { permit: @permit, minutes: @minutes[..min(max(count, 0), @minutes.size)] }
 }
 
 // Each minute that's skipped has no readings.
@@ -39,6 +45,52 @@ pub spec fn History.counted(self, home: Home, limit: Limit, minute: Int) -> Ener
 // What a limit counts for each of the latest `count` minutes.
 pub spec fn History.latest(self, home: Home, limit: Limit, count: Int) -> [Energy?] {
   range_list(@now() - count, @now()).map(minute => @counted(home, limit, minute))
+}
+
+// The limits that the permit sets for one band at one home.
+pub spec fn is_limit_for(permit: Permit, limit: Limit, home: Home, band: Band) -> Bool {
+  permit.terms.limits.has(limit) and limit.band == band and limit.protects(home.name)
+}
+
+// Whether the latest minute counts for the limit, and the latest `count` average more than it.
+pub spec fn History.breaks(self, home: Home, limit: Limit, count: Int) -> Bool {
+  @counted(home, limit, @now() - 1) is not none
+    and window.averages_above(@latest(home, limit, count), sound.energy(limit.level))
+}
+
+pub spec fn History.is_over(self, home: Home, band: Band) -> Bool {
+  any limit in @permit.terms.limits {
+    is_limit_for(@permit, limit, home, band) and @breaks(home, limit, limit.minutes)
+  }
+}
+
+pub spec fn History.has_limit(self, home: Home, band: Band) -> Bool {
+  any limit in @permit.terms.limits {
+    is_limit_for(@permit, limit, home, band) and is_in_force(@permit, limit, @now() - 1)
+  }
+}
+
+// Whether the meter's last reading was over, and some limit has applied to it ever since.
+pub spec fn History.is_still_over(self, home: Home, band: Band) -> Bool {
+  decreases @minutes.size
+
+  if @minutes.is_empty() or not @has_limit(home, band) { return false }
+  if @level(home, band, @now() - 1) is not none { return @is_over(home, band) }
+  @first(@minutes.size - 1).is_still_over(home, band)
+}
+
+// Whether any limit is seen to be broken, anywhere.
+pub spec fn History.shows_excess(self) -> Bool {
+  any home in @permit.terms.homes {
+    any band: Band { @is_over(home, band) }
+  }
+}
+
+// Whether there's an excess, or one that hasn't been seen to end.
+pub spec fn History.excess_goes_on(self) -> Bool {
+  any home in @permit.terms.homes {
+    any band: Band { @is_still_over(home, band) }
+  }
 }
 
 // A new minute changes nothing about the earlier ones, so an average just moves along by one.
