@@ -55,6 +55,10 @@ pub fn Standing.prospect(self) -> Prospect {
       }
   }
 
+  claim if result is :sanction(threat) {
+    @still_stands(threat.warned) and threat.step == @steps[min(@sanctions.size, @steps.size - 1)]
+  }
+
   warned = @warnings.filter(minute => @still_stands(minute)).min() else return :warning
   step = @steps[min(@sanctions.size, @steps.size - 1)]
   :sanction(Threat { step, warned, deadline: warned + @response_minutes })

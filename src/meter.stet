@@ -103,6 +103,27 @@ pub fn Meter.record(edit self, permit: Permit, minute: Minute, level: Level?) {
 // Whether any limit was in force in the latest minute.
 pub fn Meter.has_limit(self) -> Bool { @gauges.any(gauge => gauge.applies) }
 
+// Whether it's over a limit that the latest `count` minutes are over by themselves too.
+pub fn Meter.is_over_in_last(self, count: Size) -> Bool {
+  claim every history: History {
+    if @follows(history) {
+      result == history.is_over_in_last(@home, @band, count) and (not result or @latest is not none)
+    }
+  } by {
+    prove every gauge in @gauges {
+      gauge.window.minutes.last_items(count)
+        == history.latest(@home, gauge.limit, min(count, gauge.limit.minutes))
+    }
+
+    prove every gauge in @gauges {
+      history.breaks(@home, gauge.limit, gauge.limit.minutes)
+        == (@state is :over and gauge.is_over())
+    }
+  }
+
+  @state is :over and @gauges.any(gauge => gauge.is_over() and gauge.window.is_over_in_last(count))
+}
+
 pub fn Gauge.is_over(self) -> Bool { @applies and @window.is_over() }
 
 // Whether the meter holds just what the rules make of this history.

@@ -28,26 +28,30 @@ pub type Monitor {
   claim @log.now == @history.now() <= @permit.ends()
 
   // Every band at every home has a meter, whose averages hold just the minutes that they should.
-  claim has_every_meter(@meters, @permit)
-  claim every meter in @meters { meter.follows(@history) }
+  claim all_follow(@meters, @history)
 
   // What the log was told of each minute is what the readings up to then showed.
   claim @log.starts == @permit.starts()
   claim every index, finding in @log.findings { is_true_of(finding, @history.first(index + 1)) }
 
   // Every stage gets the response time and the steps that the permit states.
+  claim every stage: Text { @standings.has(stage) == @permit.has_stage(stage) }
   claim every _, standing in @standings {
     standing.response_minutes == @permit.terms.response_minutes
       and standing.steps == @permit.terms.steps
   }
 
-spec fn has_every_meter(meters: [Meter], permit: Permit) -> Bool {
-  (every meter in meters { permit.terms.homes.has(meter.home) })
-    and every home in permit.terms.homes {
-      every band: Band {
-        any meter in meters { meter.home == home and meter.band == band }
-      }
+spec fn all_follow(meters: [Meter], history: History) -> Bool {
+  has_every_meter(meters, history.permit.terms.homes)
+    and every meter in meters { meter.follows(history) }
+}
+
+spec fn has_every_meter(meters: [Meter], homes: [Home]) -> Bool {
+  (every meter in meters { homes.has(meter.home) }) and every home in homes {
+    every band: Band {
+      any meter in meters { meter.home == home and meter.band == band }
     }
+  }
 }
 
 spec fn is_true_of(finding: Finding, history: History) -> Bool {
@@ -66,10 +70,15 @@ pub table Refusal | message: Str {
 pub fn Monitor.new(take permit: Permit, take programme: Programme) -> Monitor {
   claim identical(result.permit, old permit) and identical(result.programme, old programme)
   claim result.history.minutes.is_empty()
+  claim every _, standing in result.standings { standing.warnings.is_empty() }
 
+  spec history = History { permit, minutes: [] }
   var meters = List<Meter>()
-  for home in permit.terms.homes {
-    for band in Band.all { meters.push(Meter.new(permit, home, band)) }
+  for index, home in permit.terms.homes {
+    invariant has_every_meter(meters, permit.terms.homes[..index])
+    invariant every meter in meters { meter.follows(history) }
+
+    meters.append(meters_at(home, permit))
   }
 
   var standings = Map<Text, Standing>()
@@ -78,8 +87,19 @@ pub fn Monitor.new(take permit: Permit, take programme: Programme) -> Monitor {
   }
 
   log = IncidentLog.new(permit.starts())
-  spec history = History { permit, minutes: [] }
   Monitor { permit, programme, meters, log, standings, history: proof_only(history) }
+}
+
+fn meters_at(home: Home, permit: Permit) -> List<Meter> {
+  claim every meter in result {
+    meter.home == home and meter.follows(History { permit, minutes: [] })
+  }
+
+  claim every band: Band {
+    any meter in result { meter.band == band }
+  }
+
+  Band.all.map(band => Meter.new(permit, home, band))
 }
 
 // Returns the first minute that hasn't been judged.
@@ -89,6 +109,16 @@ pub fn Monitor.now(self) -> Minute { @log.now }
 // respond still runs from then, but minutes that have passed aren't judged again.
 pub fn Monitor.warn(edit self, stage: Str, minute: Minute) fails Refusal {
   claim if fails { identical(self, old self) }
+  claim succeeds == (@permit.covers(minute) and @permit.has_stage(stage))
+  claim identical(self, Monitor { ..old self, standings: @standings })
+
+  // It goes on that stage's record and no other, and brings nothing by itself.
+  claim every name, before in old @standings {
+    @standings.get(name) is some(after)
+      and after.sanctions == before.sanctions
+      and after.warnings
+        == if succeeds and name == stage { before.warnings + [minute] } else { before.warnings }
+  }
 
   if not @permit.covers(minute) { fail :outside_permit }
   edit standing = @standings.get(stage) else fail :unknown_stage
@@ -105,6 +135,16 @@ pub fn Monitor.record(edit self, minute: Minute, readings: Readings) fails Refus
     identical(@history, (old @history).missing_until(minute).then(readings))
   }
 
+  claim identical(@programme, old @programme)
+
+  // A stage is sanctioned exactly when the rules say, with the step that it was told of.
+  claim if succeeds {
+    every stage, before in old @standings {
+      @standings.get(stage) is some(after)
+        and @history.brings(@programme, stage, before.prospect(), before, after)
+    }
+  }
+
   if not @permit.covers(minute) { fail :outside_permit }
   if readings.any((key, _) => not @permit.has_home(key.0)) { fail :unknown_home }
   @advance_to(minute)
@@ -116,12 +156,17 @@ pub fn Monitor.advance_to(edit self, minute: Minute) fails Refusal {
   claim if fails { identical(self, old self) }
   claim succeeds == (old @now() <= minute <= @permit.ends())
   claim if succeeds { identical(@history, (old @history).missing_until(minute)) }
+  claim identical(@programme, old @programme)
+
+  // No stage is sanctioned in a minute that nobody measured.
+  claim identical(@standings, old @standings)
 
   if not (@permit.starts() <= minute <= @permit.ends()) { fail :outside_permit }
   if minute < @now() { fail :already_judged }
   while @now() < minute {
     invariant old @now() <= @now() <= minute
     invariant identical(@history, (old @history).missing_until(@now()))
+    invariant identical(@standings, old @standings) and identical(@programme, old @programme)
 
     @judge_minute(Map())
   }
@@ -135,6 +180,12 @@ pub fn as_measured(reading: Level?) -> Level? {
 fn Monitor.judge_minute(edit self, readings: Readings) {
   proved require @now() < @permit.ends()
   claim identical(@history, (old @history).then(readings))
+  claim identical(@programme, old @programme)
+  claim if readings.is_empty() { identical(@standings, old @standings) }
+  claim every stage, before in old @standings {
+    @standings.get(stage) is some(after)
+      and @history.brings(@programme, stage, before.prospect(), before, after)
+  }
 
   minute = @now()
   for edit meter in @meters {
@@ -148,7 +199,7 @@ fn Monitor.judge_minute(edit self, readings: Readings) {
 
   @history = proof_only(@history.then(readings))
   found = finding(@meters, @permit, @programme, minute)
-  prove has_every_meter(@meters, @permit) and every meter in @meters { meter.follows(@history) }
+  prove all_follow(@meters, @history)
   prove is_true_of(found, @history)
   prove identical(@history.first(@history.minutes.size), @history)
   prove every count in 0..@history.minutes.size {
@@ -157,22 +208,47 @@ fn Monitor.judge_minute(edit self, readings: Readings) {
 
   @log.record(found)
   for stage, edit standing in @standings {
-    :sanction(threat) = standing.prospect() else continue
-    slot = @programme.playing(stage, minute) else continue
-    if is_breaching(stage, @meters, max(threat.deadline, slot.starts), minute) {
-      standing.breach(minute)
-    }
+    escalate(edit standing, stage, @meters, @programme, minute, @history)
   }
+}
+
+fn escalate(
+  edit standing: Standing,
+  stage: Str,
+  meters: [Meter],
+  programme: Programme,
+  minute: Minute,
+  history: ProofOnly<History>,
+) {
+  proved require minute == history.now() - 1 and all_follow(meters, history)
+  claim history.brings(programme, stage, (old standing).prospect(), old standing, standing)
+  claim standing.steps == old standing.steps
+    and standing.response_minutes == old standing.response_minutes
+  claim if meters.all(meter => meter.latest is none) { identical(standing, old standing) }
+
+  :sanction(threat) = standing.prospect() else return
+  slot = programme.playing(stage, minute) else return
+  since = max(threat.deadline, slot.starts)
+  if is_breaching(stage, meters, since, minute, history) { standing.breach(minute) }
 }
 
 // An average stays high for a while after a stage has turned down. So it counts against the stage
 // only if the minutes from `since` to `minute` are over the limit by themselves too.
-fn is_breaching(stage: Str, meters: [Meter], since: Minute, minute: Minute) -> Bool {
-  since <= minute and meters.any(meter => {
-    meter.state is :over and meter.home.can_hear(stage) and meter.gauges.any(gauge => {
-      gauge.is_over() and gauge.window.is_over_in_last(minute - since + 1)
-    })
-  })
+fn is_breaching(
+  stage: Str,
+  meters: [Meter],
+  since: Minute,
+  minute: Minute,
+  history: ProofOnly<History>,
+) -> Bool {
+  proved require minute == history.now() - 1 and all_follow(meters, history)
+  claim result == history.is_too_loud(stage, since)
+  claim if result { meters.any(meter => meter.latest is not none) }
+
+  since <= minute
+    and meters.any(
+      meter => meter.home.can_hear(stage) and meter.is_over_in_last(minute - since + 1)
+    )
 }
 
 fn finding(meters: [Meter], permit: Permit, programme: Programme, minute: Minute) -> Finding {

@@ -1,7 +1,9 @@
 // The permit's rules, stated from the whole history of readings. The monitor's claims say that it
 // follows them. None of this is ever run, so keep it plain, and apart from the code that it checks.
+import ./escalation { Prospect, Standing }
 import ./monitor { Readings }
 import ./permit { Permit }
+import ./programme { Programme }
 import ./sound { Energy, Level }
 import ./terms { Band, Home, Limit }
 import ./window
@@ -90,6 +92,51 @@ pub spec fn History.shows_excess(self) -> Bool {
 pub spec fn History.excess_goes_on(self) -> Bool {
   any home in @permit.terms.homes {
     any band: Band { @is_still_over(home, band) }
+  }
+}
+
+// Whether some limit is broken, and is broken too by just the latest `count` minutes.
+pub spec fn History.is_over_in_last(self, home: Home, band: Band, count: Int) -> Bool {
+  any limit in @permit.terms.limits {
+    is_limit_for(@permit, limit, home, band)
+      and @breaks(home, limit, limit.minutes)
+      and @breaks(home, limit, min(count, limit.minutes))
+  }
+}
+
+// Whether that's so at a home that hears the stage, for the minutes from `since` on.
+pub spec fn History.is_too_loud(self, stage: Str, since: Int) -> Bool {
+  since < @now() and any home in @permit.terms.homes {
+    home.can_hear(stage) and any band: Band { @is_over_in_last(home, band, @now() - since) }
+  }
+}
+
+// Whether the latest minute counts against a stage that had until `deadline` to turn down.
+pub spec fn History.is_breach(self, programme: Programme, stage: Str, deadline: Int) -> Bool {
+  any slot in programme.slots(stage) {
+    slot.starts <= @now() - 1 < slot.ends and @is_too_loud(stage, max(deadline, slot.starts))
+  }
+}
+
+// Whether the latest minute brought a stage just what it had been `told`: the step if it was in
+// breach, and otherwise nothing.
+pub spec fn History.brings(
+  self,
+  programme: Programme,
+  stage: Str,
+  told: Prospect,
+  before: Standing,
+  after: Standing,
+) -> Bool {
+  if after.warnings != before.warnings { return false }
+  if told is :sanction(threat) and @is_breach(programme, stage, threat.deadline) {
+    after.sanctions.last() is some(added)
+      and after.sanctions == before.sanctions + [added]
+      and added.step == threat.step
+      and added.warned == threat.warned
+      and added.breach == @now() - 1
+  } else {
+    after.sanctions == before.sanctions
   }
 }
 
