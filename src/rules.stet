@@ -140,6 +140,42 @@ pub spec fn History.brings(
   }
 }
 
+// However loud it was before, a stage that's down to the limits by its deadline isn't in breach.
+// Nor does it answer for missing minutes, or for a home that can't hear it.
+pub proof fn turning_down_is_enough(
+  history: History,
+  programme: Programme,
+  stage: Str,
+  deadline: Int,
+) {
+  require every home in history.permit.terms.homes {
+    every limit in history.permit.terms.limits {
+      every minute in deadline..history.now() {
+        if home.can_hear(stage)
+            and is_in_force(history.permit, limit, minute)
+            and history.level(home, limit.band, minute) is some(level) {
+          level <= limit.level or not limit.protects(home.name)
+        }
+      }
+    }
+  }
+
+  claim not history.is_breach(programme, stage, deadline)
+
+  sound.louder_has_no_less_energy()
+  prove every home in history.permit.terms.homes {
+    every limit in history.permit.terms.limits {
+      every count in 0..=history.now() - deadline {
+        if home.can_hear(stage) and limit.protects(home.name) {
+          not history.breaks(home, limit, count)
+        }
+      }
+    }
+  } by {
+    window.excess_has_a_loud_minute(history.latest(home, limit, count), sound.energy(limit.level))
+  }
+}
+
 // A new minute changes nothing about the earlier ones, so an average just moves along by one.
 pub proof fn latest_moves_along(history: History, readings: Readings, home: Home, limit: Limit) {
   spec next = history.then(readings)

@@ -25,6 +25,26 @@ fn energy_of(tenths: Int) -> Energy {
 
 pub fn energy(level: Level) -> Energy { energy_by_tenths[level.units] }
 
+const is_table_sorted = energy_by_tenths.is_sorted()
+
+pub proof fn louder_has_no_less_energy() {
+  claim every quieter: Level {
+    every louder: Level {
+      if quieter <= louder { energy(quieter) <= energy(louder) }
+    }
+  } by {
+    prove is_table_sorted
+    earlier_is_no_more(energy_by_tenths, quieter.units, louder.units)
+  }
+}
+
+proof fn earlier_is_no_more(energies: [Energy], earlier: Int, later: Int) {
+  require energies.is_sorted() and 0 <= earlier <= later < energies.size
+  claim energies[earlier] <= energies[later]
+
+  if earlier < later { earlier_is_no_more(energies, earlier, later - 1) }
+}
+
 // Returns the loudest level whose energy is no more than `budget`, or none if even 0 dB has more.
 pub fn loudest_within(budget: i128) -> Level? {
   claim (result is none) == (budget < energy(0))

@@ -140,6 +140,14 @@ pub proof fn quieter_is_safe(
   spare_adds_up(quieter, louder, window.limit)
 }
 
+pub proof fn excess_has_a_loud_minute(minutes: [Energy?], limit: Energy) {
+  claim if averages_above(minutes, limit) {
+    any minute in minutes { minute is some(energy) and energy > limit }
+  }
+
+  if minutes.size > 0 { excess_has_a_loud_minute(minutes[..minutes.size - 1], limit) }
+}
+
 fn spare_in(minute: Energy?, limit: Energy) -> i128 {
   if minute is some(energy) { limit - energy } else { 0 }
 }
