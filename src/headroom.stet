@@ -1,9 +1,13 @@
 // How loud one band at one home may be in the coming minutes.
+part headroom_lemmas
+
 import ./meter { Gauge, Meter }
 import ./calendar { Minute }
+import ./monitor { Readings }
 import ./permit { Permit }
+import ./rules { History }
 import ./sound { Level }
-import ./terms { Limit }
+import ./terms { Home, Limit }
 import ./window
 
 pub data Headroom {
@@ -20,11 +24,46 @@ pub data Headroom {
 
 // Returns none if no limit will be in force in the `minutes` that start at `now`.
 pub fn of_meter(meter: Meter, permit: Permit, now: Minute, minutes: Size) -> Headroom? {
+  claim (result is none)
+    == not meter.gauges.any(gauge => in_force(permit, gauge.limit, now, minutes).has(true))
+
+  // The level is the loudest that every average can take, unless not even 0 dB would do.
+  claim if result is some(room) {
+    room.is_overdrawn == meter_goes_over(meter, permit, now, minutes, 0)
+  }
+
+  claim if result is some(room) and not room.is_overdrawn {
+    not meter_goes_over(meter, permit, now, minutes, room.level)
+  }
+
+  claim if result is some(room) and not room.is_overdrawn and room.level < 200 {
+    meter_goes_over(meter, permit, now, minutes, room.level + 0.1)
+  }
+
+  claim if result is some(room) {
+    (every gauge in meter.gauges {
+      if in_force(permit, gauge.limit, now, minutes).has(true) {
+        room.lowest_limit <= gauge.limit.level
+      }
+    })
+      and any gauge in meter.gauges {
+        in_force(permit, gauge.limit, now, minutes).has(true)
+          and room.lowest_limit == gauge.limit.level
+      }
+  }
+
   by_limit = meter.gauges.filter_map(gauge => {
-    of_gauge(gauge, List.filled_by(minutes, index => permit.is_in_force(gauge.limit, now + index)))
+    of_gauge(gauge, when_in_force(permit, gauge.limit, now, minutes))
   })
 
+  proof sound.louder_has_no_less_energy()
   tightest(by_limit)
+}
+
+fn when_in_force(permit: Permit, limit: Limit, now: Minute, minutes: Size) -> List<Bool> {
+  claim result == in_force(permit, limit, now, minutes)
+
+  List.filled_by(minutes, index => permit.is_in_force(limit, now + index))
 }
 
 fn of_gauge(gauge: Gauge, applies: [Bool]) -> Headroom? {
@@ -41,7 +80,16 @@ fn of_gauge(gauge: Gauge, applies: [Bool]) -> Headroom? {
   }
 
   claim (result is none) == not applies.has(true)
+  claim if result is some(headroom) {
+    headroom.lowest_limit == gauge.limit.level
+      and headroom.is_overdrawn == goes_over(gauge, applies, 0)
+  }
 
+  claim if result is some(headroom) and not headroom.is_overdrawn {
+    every level: Level { goes_over(gauge, applies, level) == (level > headroom.level) }
+  }
+
+  proof sound.louder_has_no_less_energy()
   loudest = sound.loudest_within(try gauge.window.allowance(applies))
   Headroom {
     level: loudest else gauge.limit.level,
@@ -74,5 +122,48 @@ fn tightest(by_limit: [Headroom]) -> Headroom? {
     ..(try by_limit.min_by(headroom => headroom.level)),
     is_overdrawn: by_limit.any(headroom => headroom.is_overdrawn),
     lowest_limit: try by_limit.map(headroom => headroom.lowest_limit).min(),
+  }
+}
+
+// Whether the limit is in force in each of the coming minutes.
+pub spec fn in_force(permit: Permit, limit: Limit, now: Int, minutes: Int) -> [Bool] {
+  range_list(now, now + minutes).map(minute => rules.is_in_force(permit, limit, minute))
+}
+
+// Whether a steady level would put the average over in a minute when its limit applies.
+spec fn goes_over(gauge: Gauge, applies: [Bool], level: Level) -> Bool {
+  any index in 0..applies.size {
+    applies[index]
+      and gauge.window.is_over_after(window.steady(applies, sound.energy(level)), index + 1)
+  }
+}
+
+pub spec fn meter_goes_over(
+  meter: Meter,
+  permit: Permit,
+  now: Int,
+  minutes: Int,
+  level: Level,
+) -> Bool {
+  any gauge in meter.gauges {
+    goes_over(gauge, in_force(permit, gauge.limit, now, minutes), level)
+  }
+}
+
+// What's safe as a steady level is safe for whatever is played beneath it.
+pub proof fn steady_level_is_safe(meter: Meter, history: History, most: Level, minutes: Int) {
+  require meter.follows(history)
+  require not meter_goes_over(meter, history.permit, history.now(), minutes, most)
+  claim history.can_take(meter.home, meter.band, most, minutes)
+
+  prove every coming: List<Readings> {
+    every gauge in meter.gauges {
+      if 1 <= coming.size <= minutes
+          and history.then_all(coming).keeps_to(meter.home, meter.band, most, history.now()) {
+        not history.then_all(coming).breaks(meter.home, gauge.limit, gauge.limit.minutes)
+      }
+    }
+  } by {
+    limit_is_kept(gauge, meter.home, history, coming, most, minutes)
   }
 }

@@ -18,6 +18,10 @@ pub spec fn History.then(self, readings: Readings) -> History {
   History { permit: @permit, minutes: @minutes + [readings] }
 }
 
+pub spec fn History.then_all(self, coming: [Readings]) -> History {
+  History { permit: @permit, minutes: @minutes + coming }
+}
+
 // The history as it was once its first `count` minutes had been judged.
 pub spec fn History.first(self, count: Int) -> History {
   History { permit: @permit, minutes: @minutes[..min(max(count, 0), @minutes.size)] }
@@ -138,6 +142,25 @@ pub spec fn History.brings(
   } else {
     after.sanctions == before.sanctions
   }
+}
+
+pub spec fn History.will_apply(self, limit: Limit, minutes: Int) -> Bool {
+  any minute in @now()..@now() + minutes { is_in_force(@permit, limit, minute) }
+}
+
+// Whether the meter breaks no limit in the coming minutes, however the sound rises and falls, as
+// long as it reads in each of them, and never more than `most`.
+pub spec fn History.can_take(self, home: Home, band: Band, most: Level, minutes: Int) -> Bool {
+  every coming: List<Readings> {
+    later = @then_all(coming)
+    if 1 <= coming.size <= minutes and later.keeps_to(home, band, most, @now()) {
+      not later.is_over(home, band)
+    }
+  }
+}
+
+pub spec fn History.keeps_to(self, home: Home, band: Band, most: Level, since: Int) -> Bool {
+  every minute in since..@now() { @level(home, band, minute) is some(level) and level <= most }
 }
 
 // However loud it was before, a stage that's down to the limits by its deadline isn't in breach.
