@@ -5,7 +5,7 @@ import ./meter { Gauge, Meter }
 import ./calendar { Minute }
 import ./monitor { Readings }
 import ./permit { Permit }
-import ./rules { History }
+import ./rules { History, in_force }
 import ./sound { Level }
 import ./terms { Home, Limit }
 import ./window
@@ -123,11 +123,6 @@ fn tightest(by_limit: [Headroom]) -> Headroom? {
     is_overdrawn: by_limit.any(headroom => headroom.is_overdrawn),
     lowest_limit: try by_limit.map(headroom => headroom.lowest_limit).min(),
   }
-}
-
-// Whether the limit is in force in each of the coming minutes.
-pub spec fn in_force(permit: Permit, limit: Limit, now: Int, minutes: Int) -> [Bool] {
-  range_list(now, now + minutes).map(minute => rules.is_in_force(permit, limit, minute))
 }
 
 // Whether a steady level would put the average over in a minute when its limit applies.

@@ -2,9 +2,11 @@
 import ./calendar { Minute }
 import ./escalation { Prospect, Standing }
 import ./headroom { Headroom }
+import ./meter { Meter }
 import ./monitor { Monitor }
-import ./programme { Slot }
+import ./programme { Programme, Slot }
 import ./restrictions { Restrictions }
+import ./rules { History }
 import ./sound { Decibels, Level }
 import ./terms { Band, Home }
 import ./window
@@ -43,23 +45,69 @@ pub data StageOutlook {
 pub data Ceiling { home: Text, band: Band, level: Level }
 
 pub fn ahead(monitor: Monitor, minutes: window.Length) -> Outlook {
-  now = monitor.now()
-  meters = monitor.meters.filter_map(meter => {
-    room = try headroom.of_meter(meter, monitor.permit, now, minutes)
-    gauge = meter.gauges.first_where(each => each.limit.name == room.limit.name)
-      else panic("the headroom comes from one of this meter's limits")
-    MeterOutlook {
-      home: meter.home,
-      band: meter.band,
-      latest: meter.latest,
-      average: gauge.window.average(),
-      measured: gauge.window.measured(),
-      headroom: room,
+  claim result.now == monitor.now() and result.minutes == minutes
+
+  // Each band at each home is given a level if a limit is coming, and can take that level.
+  claim every home in monitor.permit.terms.homes {
+    every limit in monitor.permit.terms.limits {
+      if monitor.history.is_coming(limit, home, limit.band, minutes) {
+        any shown in result.meters { shown.home == home and shown.band == limit.band }
+      }
     }
-  })
+  }
+
+  claim every shown in result.meters { shown.is_right_for(monitor.history, minutes) }
+
+  // Each stage is told what its own record comes to.
+  claim result.stages.map(told => told.stage) == monitor.standings.keys()
+  claim every told in result.stages {
+    monitor.standings.get(told.stage) is some(standing)
+      and told.prospect == standing.prospect()
+      and told.is_right_for(monitor, standing, result.meters)
+  }
+
+  meters = monitor.meters.filter_map(meter => for_meter(monitor, meter, minutes))
+  prove every meter in monitor.meters {
+    every limit in monitor.permit.terms.limits {
+      if monitor.history.is_coming(limit, meter.home, meter.band, minutes) {
+        any shown in meters { shown.home == meter.home and shown.band == meter.band }
+      }
+    }
+  }
 
   stages = monitor.standings.map((stage, standing) => for_stage(monitor, stage, standing, meters))
-  Outlook { now, minutes, meters, stages }
+  Outlook { now: monitor.now(), minutes, meters, stages }
+}
+
+fn for_meter(monitor: Monitor, meter: Meter, minutes: window.Length) -> MeterOutlook? {
+  proved require meter.follows(monitor.history)
+  claim (result is not none) == any limit in monitor.permit.terms.limits {
+    monitor.history.is_coming(limit, meter.home, meter.band, minutes)
+  }
+
+  claim if result is some(shown) {
+    shown.home == meter.home
+      and shown.band == meter.band
+      and shown.is_right_for(monitor.history, minutes)
+  }
+
+  room = try headroom.of_meter(meter, monitor.permit, monitor.now(), minutes)
+  prove if not room.is_overdrawn {
+    monitor.history.can_take(meter.home, meter.band, room.level, minutes)
+  } by {
+    headroom.steady_level_is_safe(meter, monitor.history, room.level, minutes)
+  }
+
+  gauge = meter.gauges.first_where(each => each.limit.name == room.limit.name)
+    else panic("the headroom comes from one of this meter's limits")
+  MeterOutlook {
+    home: meter.home,
+    band: meter.band,
+    latest: meter.latest,
+    average: gauge.window.average(),
+    measured: gauge.window.measured(),
+    headroom: room,
+  }
 }
 
 fn for_stage(
@@ -68,6 +116,9 @@ fn for_stage(
   standing: Standing,
   meters: [MeterOutlook],
 ) -> StageOutlook {
+  claim result.stage == stage and result.prospect == standing.prospect()
+  claim result.is_right_for(monitor, standing, meters)
+
   now = monitor.now()
   night = monitor.permit.night_at(now)
   tonight = restrictions.on_night(night, standing.sanctions)
@@ -91,11 +142,64 @@ fn ceiling(room: Headroom, cut: Decibels) -> Level {
   require cut >= 0
   claim result <= room.level
   claim if cut == 0 { result == room.level }
-  claim if cut > 0 {
-    result.units == min(room.level.units, max(room.lowest_limit.units - cut.units, 0))
-  }
+  claim result.units == tenths_allowed(room, cut)
 
   if cut == 0 { return room.level }
   if cut >= room.lowest_limit { return 0 }
   min(Decibels(room.level), room.lowest_limit - cut)
+}
+
+// The rules, for the claims.
+
+spec fn tenths_allowed(room: Headroom, cut: Decibels) -> Int {
+  if cut == 0 { return room.level.units }
+  min(room.level.units, max(room.lowest_limit.units - cut.units, 0))
+}
+
+pub spec fn MeterOutlook.is_right_for(self, history: History, minutes: Int) -> Bool {
+  (@headroom.is_overdrawn or history.can_take(@home, @band, @headroom.level, minutes))
+    and (every limit in history.permit.terms.limits {
+      if history.is_coming(limit, @home, @band, minutes) { @headroom.lowest_limit <= limit.level }
+    })
+    and any limit in history.permit.terms.limits {
+      history.is_coming(limit, @home, @band, minutes) and @headroom.lowest_limit == limit.level
+    }
+}
+
+pub spec fn StageOutlook.is_right_for(
+  self,
+  monitor: Monitor,
+  standing: Standing,
+  meters: [MeterOutlook],
+) -> Bool {
+  now = monitor.now()
+  night = monitor.permit.night_at(now)
+  @restrictions.cut.units == restrictions.tenths_cut(night, standing.sanctions)
+    and @restrictions.curfew == restrictions.curfew_after(night, standing.sanctions)
+    and @lists_overruns(monitor.programme, now, night.ends)
+    and if now < @restrictions.curfew { @has_ceilings_for(meters) } else { @ceilings.is_empty() }
+}
+
+// An act is listed if it has a minute of tonight still to come that's past the curfew.
+spec fn StageOutlook.lists_overruns(self, programme: Programme, now: Int, night_ends: Int) -> Bool {
+  every slot: Slot {
+    last = min(slot.ends, night_ends) - 1
+    @overruns.has(slot)
+      == (programme.slots(@stage).has(slot)
+        and last >= slot.starts
+        and last >= now
+        and last >= @restrictions.curfew)
+  }
+}
+
+spec fn StageOutlook.has_ceilings_for(self, meters: [MeterOutlook]) -> Bool {
+  heard = meters.filter(shown => shown.home.can_hear(@stage))
+  heard.all(shown => @ceilings.any(given => given.is_for(shown, @restrictions.cut)))
+    and @ceilings.all(given => heard.any(shown => given.is_for(shown, @restrictions.cut)))
+}
+
+spec fn Ceiling.is_for(self, shown: MeterOutlook, cut: Decibels) -> Bool {
+  @home == shown.home.name
+    and @band == shown.band
+    and @level.units == tenths_allowed(shown.headroom, cut)
 }

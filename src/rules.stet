@@ -144,8 +144,13 @@ pub spec fn History.brings(
   }
 }
 
-pub spec fn History.will_apply(self, limit: Limit, minutes: Int) -> Bool {
-  any minute in @now()..@now() + minutes { is_in_force(@permit, limit, minute) }
+// Whether the limit is in force in each of the coming minutes.
+pub spec fn in_force(permit: Permit, limit: Limit, now: Int, minutes: Int) -> [Bool] {
+  range_list(now, now + minutes).map(minute => is_in_force(permit, limit, minute))
+}
+
+pub spec fn History.is_coming(self, limit: Limit, home: Home, band: Band, minutes: Int) -> Bool {
+  is_limit_for(@permit, limit, home, band) and in_force(@permit, limit, @now(), minutes).has(true)
 }
 
 // Whether the meter breaks no limit in the coming minutes, however the sound rises and falls, as
