@@ -4,6 +4,7 @@ import ./calendar { Minute }
 import ./monitor { Monitor, Readings, Refusal }
 import ./permit { Permit }
 import ./programme { Programme, Slot }
+import ./rules { History }
 import ./sound { Level }
 import ./terms { Band }
 
@@ -76,6 +77,29 @@ pub fn replay(
   warnings: [Warning],
   until: Minute? = none,
 ) -> Monitor {
+  claim if succeeds {
+    identical(result.permit, old permit) and identical(result.programme, old programme)
+  }
+
+  claim if succeeds {
+    if until is some(minute) {
+      result.now() == minute
+    } else {
+      (every minute, _ in log.by_minute { minute < result.now() })
+        and warnings.all(warning => warning.minute <= result.now())
+    }
+  }
+
+  // Each minute is judged by its own readings, and one that has no row has none.
+  claim if succeeds { log.agrees_with(result.history) }
+
+  // Each stage has its own warnings up to then, and no others.
+  claim if succeeds {
+    every stage, standing in result.standings {
+      standing.warnings == given_to(stage, warnings, result.now())
+    }
+  }
+
   minutes = log.by_minute.keys().sorted()
   now = until else max(
     minutes.last().map(last => last + 1) else permit.starts(),
@@ -83,17 +107,45 @@ pub fn replay(
   )
 
   var monitor = Monitor.new(permit, programme)
-  for warning in warnings {
+  for index, warning in warnings {
+    invariant every stage, standing in monitor.standings {
+      standing.warnings == given_to(stage, warnings[..index], now)
+    }
+
     if warning.minute <= now { monitor.warn(warning.stage, warning.minute) }
   }
 
-  for minute in minutes {
+  for index, minute in minutes {
+    invariant identical(monitor.permit, old permit) and identical(monitor.programme, old programme)
+    invariant every stage, standing in monitor.standings {
+      standing.warnings == given_to(stage, warnings, now)
+    }
+
+    invariant log.agrees_with(monitor.history)
+    invariant every earlier in minutes[..index] { earlier < monitor.now() }
+
     if minute >= now { break }
     monitor.record(minute, log.by_minute.get(minute) else panic("it's one of the keys"))
   }
 
   monitor.advance_to(now)
   monitor
+}
+
+spec fn MeterLog.agrees_with(self, history: History) -> Bool {
+  every index, readings in history.minutes {
+    if @by_minute.get(history.permit.starts() + index) is some(logged) {
+      identical(readings, logged)
+    } else {
+      readings.is_empty()
+    }
+  }
+}
+
+spec fn given_to(stage: Str, warnings: [Warning], now: Int) -> [Minute] {
+  warnings
+    .filter(warning => warning.stage == stage and warning.minute <= now)
+    .map(warning => warning.minute)
 }
 
 // Logs that overlap repeat rows, which is harmless as long as they agree.
