@@ -5,6 +5,7 @@ import random
 import ./monitor { Monitor, Readings }
 import ./permit { Permit }
 import ./programme { Programme, Slot }
+import ./records
 import ./sound { Decibels }
 import ./terms { Band, Cut, EarlierCurfew, Lasts, Shutdown, Step }
 
@@ -192,4 +193,39 @@ pub fn monitor_through(festival: Festival) -> Monitor {
 
   monitor.advance_to(opens + festival.levels.size)
   monitor
+}
+
+// The same by way of CSV files, as the command does it. The rows are shuffled, some are repeated,
+// and a missing reading is written in each of the ways that it can be.
+pub fn monitor_from_files(festival: Festival, seed: u32) -> Monitor {
+  var rng = random.new(seed), rows = List<Text>()
+  for minute, levels in festival.levels {
+    for (home, first) in [("Near", 0), ("Far", 2)] {
+      pair = levels[first..first + 2]
+      if pair.all(level => level is none) and rng.below(2) == 0 { continue }
+      for _ in 0..1 + rng.below(2) {
+        cells = pair.map(level => cell(level, edit rng))
+        rows.push("{date_and_time(minute)},{home},{cells.join(",")}\n")
+      }
+    }
+  }
+
+  rng.shuffle(edit rows)
+  acts = festival.plan.acts.map(slot => {
+    "{slot.stage},{slot.act},{date_and_time(slot.starts)},{date_and_time(slot.ends)}\n"
+  })
+
+  warnings = festival.warnings.reversed().map(each => "{date_and_time(each.minute)},{each.stage}\n")
+  permit = permit_for(festival.plan)
+  records.replay(
+    permit,
+    records.read_stage_times(permit, "stage,act,starts,ends\n" + acts.join("")),
+    records.read_readings(permit, "time,home,overall,bass\n" + rows.join("")),
+    records.read_warnings(permit, "time,stage\n" + warnings.join("")),
+    permit.starts() + festival.levels.size,
+  )
+}
+
+fn cell(level: Int?, edit rng: random.Rng) -> Text {
+  if level is some(tenths) { "{Decibels.units(tenths)}" } else { ["", "0"][rng.below(2)] }
 }

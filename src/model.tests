@@ -303,8 +303,7 @@ fn compare_stage(festival: Festival, coming: Outlook, given: StageOutlook, edit 
   }
 }
 
-fn compare(festival: Festival, minutes: Int, edit seen: Seen) {
-  monitor = monitor_through(festival)
+fn compare(festival: Festival, monitor: Monitor, minutes: Int, edit seen: Seen) {
   compare_record(festival, monitor, edit seen)
   coming = outlook.ahead(monitor, minutes)
   compare_headroom(festival, coming, edit seen)
@@ -316,7 +315,8 @@ test "the library agrees with the model under a permit whose limits hand over an
   set_time_limit(120s)
   var seen = Seen {}
   for seed in 0..500 {
-    compare(random_festival(fixed_plan(), u32(seed)), 1 + seed % 12, edit seen)
+    festival = random_festival(fixed_plan(), u32(seed))
+    compare(festival, monitor_through(festival), 1 + seed % 12, edit seen)
   }
 
   expect seen.incidents > 500 and seen.sanctions > 200 and seen.overdrafts > 10
@@ -326,9 +326,18 @@ test "the library agrees with the model under random permits" {
   set_time_limit(120s)
   var seen = Seen {}
   for seed in 0..1000 {
-    compare(random_festival(random_plan(u32(seed)), u32(seed + 1000)), 1 + seed % 12, edit seen)
+    festival = random_festival(random_plan(u32(seed)), u32(seed + 1000))
+    compare(festival, monitor_through(festival), 1 + seed % 12, edit seen)
   }
 
   expect seen.incidents > 1000 and seen.sanctions > 1000 and seen.overdrafts > 50
   expect seen.lowered_ceilings > 100 and seen.earlier_curfews > 100 and seen.overruns > 100
+}
+
+test "a festival that's read from files agrees with the model too" (seed: u32) {
+  var festival = random_festival(random_plan(seed), seed +% 1), seen = Seen {}
+
+  // A file doesn't say when a warning was written down.
+  for edit warning in festival.warnings { warning.noted = warning.minute }
+  compare(festival, festivals.monitor_from_files(festival, seed), 1 + seed % 12, edit seen)
 }
