@@ -32,6 +32,9 @@ test "a report can be for another time, and look further ahead" with scenarios {
   with_example(() => {
     expect report_at("09T22:28").contains("Kept open until there's a new bass reading at Mill Lane")
     expect report_at("09T22:29").contains("Another breach: a notice (warned at 2027-07-09 22:24)")
+    expect report_at("09T18:00").starts_with("At 2027-07-09 18:00, for the next 5 minutes\n")
+    expect report_at("09T22:49").contains("Next: Sister Marcia, at 2027-07-09 22:50")
+    expect report_at("09T22:50").contains("On: Sister Marcia, until 2027-07-10 01:00")
     expect report_at("10T12:00").contains("No limit applies.")
     expect report_at("10T12:00").contains("Next: Roots Assembly, at 2027-07-10 21:00")
     expect report_at("11T02:00").contains("No more acts")

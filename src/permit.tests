@@ -45,6 +45,8 @@ test refusal {
   "2027-07-11 02:00", "Sunday"            => "Sunday isn't a time such as 2027-07-09 21:30"
   "2027-07-10 01:00", "2027-07-09 01:00"  =>
     "the curfew 2027-07-09 01:00 isn't between its night's opening and that night's end"
+  "2027-07-10 01:00", "2027-07-09 18:00"  =>
+    "the curfew 2027-07-09 18:00 isn't between its night's opening and that night's end"
   "2027-07-11 02:00", "2027-07-11 00:30"  =>
     "the curfew 2027-07-11 01:00 isn't between its night's opening and that night's end"
 }
@@ -56,4 +58,24 @@ test "a term that's misspelled or out of range is refused by name" {
   expect refusal(`"level": 65`, `"level": 650`).contains("limits[0].level")
   expect refusal(`"from": "18:00"`, `"from": "18:00:30"`).contains("limits[0].from")
   expect refusal(`"shutdown"`, `"fine"`).contains("steps[3]")
+}
+
+// Returns why the example permit is refused once one of its lists is emptied.
+fn refusal_without(term: Str) -> Text {
+  (_, some(rest)) = permit_json().cut_text("\"{term}\": [") else panic("it's in the permit")
+  refusal(rest.cut_text("\n  ]").0, "")
+}
+
+test "a permit needs nights, homes, limits and steps" {
+  expect refusal_without(each("nights", "homes", "limits")).contains("needs at least one night")
+  expect refusal_without("steps").contains("can't be empty")
+}
+
+test "a home or a limit may list several names" {
+  listing = permit_json()
+    .replace(`["Dub Tent"]`, `["Dub Tent", "Main"]`)
+    .replace(`"late",`, `"late", "homes": ["Church Farm", "Mill Lane"],`)
+  given = Permit.from_json(listing).terms
+  expect given.homes[1].can_hear("Main") and given.homes[1].can_hear("Dub Tent")
+  expect given.limits[1].protects("Mill Lane") and given.limits[1].protects("Church Farm")
 }

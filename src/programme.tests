@@ -29,6 +29,9 @@ test "a slot that can't be right is refused" {
   var programme = two_acts()
   expect programme.add(permit, slot("Side", "A", "09 18:00", "09 19:00")) fails :unknown_stage
   expect programme.add(permit, slot("Main", "A", "09 23:30", "09 00:30")) fails :backwards
+  expect programme.add(permit, slot("Main", "A", "09 23:30", "09 23:30")) fails :backwards
+  expect programme.add(permit, slot("Main", "A", "09 17:00", "09 18:00")) fails :outside_permit
+  expect programme.add(permit, slot("Main", "A", "11 02:00", "11 03:00")) fails :outside_permit
   expect programme.add(permit, slot("Main", "A", "19 18:00", "19 19:00")) fails :outside_permit
   expect programme.add(permit, slot("Main", "A", "09 19:00", "09 20:01")) fails :overlap
   expect programme.add(permit, slot("Main", "A", "09 21:59", "09 23:00")) fails :overlap

@@ -30,6 +30,8 @@ test "a replay up to some time knows nothing of what came later" {
 
 test "a warning after the last reading isn't lost" {
   expect replayed(loud_rows, "2027-07-09 20:35,Main\n").now() == july("09 20:35")
+  expect replayed(loud_rows, "2027-07-09 20:35,Main\n2027-07-09 20:11,Main\n").now()
+    == july("09 20:35")
 }
 
 test "with no rows, the festival is about to open" {

@@ -29,5 +29,6 @@ test "a budget is rounded down to a level" {
   expect loudest_within(energy(65) - 1) == 64.9
   expect loudest_within(energy(65) * 2) == 68.0
   expect loudest_within(energy(200) * 2) == 200.0
+  expect loudest_within(energy(0)) == 0.0
   expect loudest_within(energy(0) - 1) is none
 }
