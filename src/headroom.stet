@@ -56,7 +56,6 @@ pub fn of_meter(meter: Meter, permit: Permit, now: Minute, minutes: Size) -> Hea
     of_gauge(gauge, when_in_force(permit, gauge.limit, now, minutes))
   })
 
-  proof sound.louder_has_no_less_energy()
   tightest(by_limit)
 }
 

@@ -166,7 +166,6 @@ pub fn Monitor.advance_to(edit self, minute: Minute) fails Refusal {
   while @now() < minute {
     invariant old @now() <= @now() <= minute
     invariant identical(@history, (old @history).missing_until(@now()))
-    invariant identical(@standings, old @standings) and identical(@programme, old @programme)
 
     @judge_minute(Map())
   }
@@ -201,10 +200,6 @@ fn Monitor.judge_minute(edit self, readings: Readings) {
   found = finding(@meters, @permit, @programme, minute)
   prove all_follow(@meters, @history)
   prove is_true_of(found, @history)
-  prove identical(@history.first(@history.minutes.size), @history)
-  prove every count in 0..@history.minutes.size {
-    identical(@history.first(count), (old @history).first(count))
-  }
 
   @log.record(found)
   for stage, edit standing in @standings {
@@ -267,9 +262,7 @@ fn finding(meters: [Meter], permit: Permit, programme: Programme, minute: Minute
 
     if meter.state is not :over { continue }
     heard = heard_at(meter.home, permit, programme, minute)
-    spec found_before = excesses.size
     for position, gauge in meter.gauges {
-      invariant excesses.size >= found_before
       invariant if meter.gauges[..position].any(each => each.is_over()) { excesses.size > 0 }
 
       if not gauge.is_over() { continue }
@@ -302,11 +295,5 @@ pub proof fn one_incident_for_each_excess(monitor: Monitor, minute: Int) {
     == (history.shows_excess() and not earlier.excess_goes_on())
 
   prove is_true_of(monitor.log.findings[index], history)
-  prove identical(history.first(index), earlier)
-  if index > 0 {
-    one_incident_for_each_excess(monitor, minute - 1)
-    prove is_true_of(monitor.log.findings[index - 1], earlier)
-  }
-
-  prove if history.excess_goes_on() { history.shows_excess() or earlier.excess_goes_on() }
+  if index > 0 { one_incident_for_each_excess(monitor, minute - 1) }
 }

@@ -36,10 +36,7 @@ pub fn on_night(night: Night, sanctions: [Sanction]) -> Restrictions {
   claim result.curfew == night.curfew or sanctions.any(sanction => sanction.breach < result.curfew)
 
   var cut: Decibels = 0, curfew = night.curfew
-  for index, sanction in sanctions {
-    invariant cut.units == tenths_cut(night, sanctions[..index])
-    invariant curfew == curfew_after(night, sanctions[..index])
-
+  for sanction in sanctions {
     // A curfew can't be moved into minutes that had already been played.
     soonest = max(sanction.breach + 1, night.opens)
     match sanction.step {

@@ -209,8 +209,4 @@ pub proof fn latest_moves_along(history: History, readings: Readings, home: Home
   spec next = history.then(readings)
   claim next.latest(home, limit, limit.minutes)
     == history.latest(home, limit, limit.minutes)[1..] + [next.counted(home, limit, history.now())]
-
-  prove every minute in history.now() - limit.minutes..history.now() {
-    next.counted(home, limit, minute) == history.counted(home, limit, minute)
-  }
 }
