@@ -52,6 +52,13 @@ pub fn of_meter(meter: Meter, permit: Permit, now: Minute, minutes: Size) -> Hea
       }
   }
 
+  // A limit that's over at any level is still not to be played above.
+  claim every gauge in meter.gauges {
+    if goes_over(gauge, in_force(permit, gauge.limit, now, minutes), 0) {
+      result is some(room) and room.level <= gauge.limit.level
+    }
+  }
+
   by_limit = meter.gauges.filter_map(gauge => {
     of_gauge(gauge, when_in_force(permit, gauge.limit, now, minutes))
   })
@@ -79,6 +86,10 @@ fn of_gauge(gauge: Gauge, applies: [Bool]) -> Headroom? {
   }
 
   claim (result is none) == not applies.has(true)
+  claim if result is some(headroom) and headroom.is_overdrawn {
+    headroom.level == gauge.limit.level
+  }
+
   claim if result is some(headroom) {
     headroom.lowest_limit == gauge.limit.level
       and headroom.is_overdrawn == goes_over(gauge, applies, 0)

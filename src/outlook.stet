@@ -58,6 +58,15 @@ pub fn ahead(monitor: Monitor, minutes: window.Length) -> Outlook {
 
   claim every shown in result.meters { shown.is_right_for(monitor.history, minutes) }
 
+  // It's that meter's headroom, so it's also no lower than it has to be.
+  claim every shown in result.meters {
+    any meter in monitor.meters {
+      meter.home == shown.home
+        and meter.band == shown.band
+        and headroom.of_meter(meter, monitor.permit, monitor.now(), minutes) == shown.headroom
+    }
+  }
+
   // Each stage is told what its own record comes to.
   claim result.stages.map(told => told.stage) == monitor.standings.keys()
   claim every told in result.stages {
@@ -90,6 +99,8 @@ fn for_meter(monitor: Monitor, meter: Meter, minutes: window.Length) -> MeterOut
       and shown.band == meter.band
       and shown.is_right_for(monitor.history, minutes)
   }
+
+  claim result?.headroom == headroom.of_meter(meter, monitor.permit, monitor.now(), minutes)
 
   room = try headroom.of_meter(meter, monitor.permit, monitor.now(), minutes)
   prove if not room.is_overdrawn {
