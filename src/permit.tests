@@ -79,3 +79,19 @@ test "a home or a limit may list several names" {
   expect given.homes[1].can_hear("Main") and given.homes[1].can_hear("Dub Tent")
   expect given.limits[1].protects("Mill Lane") and given.limits[1].protects("Church Farm")
 }
+
+// The claims take `is_in_force` as given, so only tests say that it follows the local clocks.
+test "a limit's hours follow the clocks when they change" {
+  (day, next_day, late_minutes) =
+    each(("2027-03-27", "2027-03-28", 120), ("2027-10-30", "2027-10-31", 240))
+  var given = sample_permit().terms
+  given.nights = [terms.NightTerms { opens: "{day} 18:00", curfew: "{next_day} 03:00" }]
+  given.ends = "{next_day} 06:00"
+
+  permit = Permit.new(given)
+  late = permit.terms.limits[1]
+  starts = permit.calendar.parse("{day} 23:00")
+  for minute in permit.starts()..permit.ends() {
+    expect permit.is_in_force(late, minute) == (starts <= minute < starts + late_minutes)
+  }
+}
