@@ -66,25 +66,48 @@ Everything in src/ but main.stet is the library, and it does no input or output.
 
 ## What's proved, and what's tested
 
-Proved, for calls that return:
-- An average is over its limit exactly when the mean energy of its measured minutes is. Missing
-  minutes can't hide readings that are all too loud, or put an average over with none that is.
-- While a limit applies, a missing reading neither starts nor ends an excess at its meter.
-- Given what each minute showed, every minute of excess is in exactly one incident, which starts with
-  an excess and ends at the first clear minute.
-- Every sanction follows a warning on the stage's record by at least the permit's response time. No
-  warning is punished twice, and the permit's steps come in order.
-- A breach that's put on a stage's record brings just the step that was foretold, from the foretold
-  minute on.
-- Unless a limit is reported as over at any level, minutes with no more energy than its allowed level
-  keep its average legal in each of them, provided that they're all measured.
+[src/rules.stet](src/rules.stet) states the rules from the whole history of readings, and the
+monitor is proved to follow them, for any permit and any order of calls. The proofs start at the
+permit, stage times, readings and warnings as the library is given them, and stop at the monitor and
+at `outlook.ahead`. They're about calls that return, so they don't rule out a panic.
 
-Only tested:
-- The table that turns decibels into energy, at every level from 0 to 200 dB.
-- Which limits are in force, what a minute showed over the whole site, which stages a breach counts
-  against, and the headroom that's finally given, including that a tenth of a decibel more would be
-  over. These are compared with an independent model on 500 random evenings.
-- The cuts and curfews that sanctions come to, the averages that are shown, reading the files, and the
-  report.
+Proved:
+- **Averages.** A limit is broken in a measured minute exactly when the mean energy of the minutes
+  measured in its span and its hours is above the limit's. A reading that's left out, is 0 dB or is in
+  a skipped minute is missing, and isn't averaged at all.
+- **Incidents.** A minute is in an incident exactly when some meter is over, or was over at its last
+  reading and has been under a limit ever since. Each unbroken run of those minutes is one incident.
+- **Sanctions.** A minute sanctions a stage exactly when a warning stands, its time to respond is up,
+  the stage is on, and a home that hears it is over a limit, both on its average and in the minutes
+  since that time ran out and the act began. So a stage is never sanctioned in a minute with no
+  readings, or while those homes have been within their limits in every minute since its time ran out.
+  No warning is punished twice, and the permit's steps come in order.
+- **What another breach would bring.** The step and the time that the outlook gives are those that the
+  next minute is judged by, unless another warning is noted first.
+- **Headroom.** Every meter with a limit ahead is given a level. Unless it's over at any level, nothing
+  played at or below that level breaks a limit in those minutes, provided that the meter reads in each
+  of them. A steady tenth of a decibel more would, unless the level is already 200 dB. It's called over
+  at any level only if a steady 0 dB would be over.
+- **Cuts and curfews.** A stage's cut and curfew are just what its lasting sanctions come to. Until its
+  curfew, its level at each home that hears it is the headroom, or the lowest limit ahead less any cut
+  if that's lower. The acts listed as past the curfew are those with such a minute still to play tonight.
+- **What's accepted.** A minute or a warning is accepted exactly when it's within the permit's dates and
+  its names are known, and for a minute, when it hasn't been judged. A refusal changes nothing. A replay
+  that isn't refused gives the monitor just the readings and warnings up to the report's time.
+
+The proofs take these as given, and they're only tested:
+- The table that turns decibels into energy, at every level from 0 to 200 dB. It's proved only that a
+  louder level never has less.
+- The local time of each minute, and so which limits are in force in it, including on the nights when
+  the clocks change.
+
+Also only tested:
+- Reading the files, the words of the report, and the exit codes.
+- The averages and latest readings that are shown, and the limit that's named beside them. The act that's
+  shown as on or next, each incident's details and the count of missed readings.
+
+An independent model checks the incidents, the sanctions, the missed readings and the outlook on 1,500
+random festivals. A thousand of them have a random permit, with up to four nights and any kinds of step.
+More such festivals go through the CSV readers first.
 
 A month of readings around the clock at 20 homes takes about a second and 200 MB.
