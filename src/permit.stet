@@ -55,6 +55,7 @@ pub fn Permit.covers(self, minute: Minute) -> Bool { @starts() <= minute < @ends
 pub fn Permit.night_at(self, minute: Minute) -> Night {
   claim @nights.has(result)
   claim if @covers(minute) { result.opens <= minute < result.ends }
+  claim if minute >= @ends() { result.ends == @ends() }
 
   @nights.last_where(night => night.opens <= minute) else @nights[0]
 }
