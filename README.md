@@ -76,7 +76,7 @@ Proved:
   measured in its span and its hours is above the limit's. A reading that's left out, is 0 dB or is in
   a skipped minute is missing, and isn't averaged at all.
 - **Incidents.** A minute is in an incident exactly when some meter is over, or was over at its last
-  reading and has been under a limit ever since. Each unbroken run of those minutes is one incident.
+  reading and has had a limit in force ever since. Each unbroken run of such minutes is one incident.
 - **Sanctions.** A minute sanctions a stage exactly when a warning stands, its time to respond is up,
   the stage is on, and a home that hears it is over a limit, both on its average and in the minutes
   since that time ran out and the act began. So a stage is never sanctioned in a minute with no
