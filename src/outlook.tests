@@ -95,3 +95,21 @@ test "an act that has ended is no longer listed as past the curfew" {
   monitor.advance_to(july("09 22:00"))
   expect ahead(monitor, 5).stages[0].overruns.map(slot => slot.act) == ["Main closer"]
 }
+
+// Only the 80 dB holds the average over, but the quiet minutes roll out of it right behind that
+// one.
+test "a stage that's over at any level isn't sanctioned for keeping to its level" {
+  var monitor = sample_monitor()
+  monitor.warn("Main", july("09 19:56"))
+  play(edit monitor, "09 20:00", [80])
+  play(edit monitor, "09 20:01", [50; 9])
+  play(edit monitor, "09 20:10", [70; 4])
+  outlook = ahead(monitor, 5)
+  expect outlook.meters[0].headroom.is_overdrawn
+
+  level = outlook.stages[0].ceilings[0].level
+  play(edit monitor, "09 20:14", [level; 5])
+  expect monitor.standings.get("Main")?.sanctions.size == 0
+  expect monitor.log.incidents.map(incident => incident.ends) == [july("09 20:15")]
+  expect level == 61.3
+}
