@@ -1,6 +1,7 @@
 // Compares the library with a slow, plain model of the rules, on random festivals. The model works
 // in floating point from the whole history, and calls none of the library's code.
 import json
+import random
 import ./escalation { Prospect, Sanction, Threat }
 import ./festivals { Festival, Rule, fixed_plan, monitor_through, random_festival, random_plan }
 import ./incidents { Evidence }
@@ -340,4 +341,65 @@ test "a festival that's read from files agrees with the model too" (seed: u32) {
   // A file doesn't say when a warning was written down.
   for edit warning in festival.warnings { warning.noted = warning.minute }
   compare(festival, festivals.monitor_from_files(festival, seed), 1 + seed % 12, edit seen)
+}
+
+// Whether the stage is sanctioned in the coming minutes, if the meter holds this level and the
+// others read nothing.
+fn Festival.is_sanctioned_at(self, stage: Str, meter: Int, tenths: Int, minutes: Int) -> Bool {
+  var later = copy self, row = List<Int?>.filled(4, none)
+  row[meter] = tenths
+  for _ in 0..minutes { later.levels.push(row) }
+  later.sanctions(stage).size > @sanctions(stage).size
+}
+
+// Whether each of the meter's averages is empty, or was judged in the latest minute.
+fn Festival.is_up_to_date(self, meter: Int) -> Bool {
+  latest = @levels.size - 1
+  @rules_for(meter).all(rule => {
+    @counted(meter, rule, latest).is_empty()
+      or @is_in_force(rule, latest) and @levels[latest][meter] is not none
+  })
+}
+
+// Its sound jumps between quiet, a little too loud and far too loud, and each stage is warned once.
+fn uneven_festival(seed: u32) -> Festival {
+  var rng = random.new(seed), festival = Festival { plan: random_plan(seed + 1) }
+  for _ in 0..1 + rng.below(min(festival.plan.ends - 1, 20)) {
+    festival.levels.push(List<Int?>.filled_by(4, _ => {
+      [some(400), 400, 400, 600, 630, 630, 650, 750, none][rng.below(9)]
+    }))
+  }
+
+  for stage in ["A", "B"] {
+    minute = rng.below(festival.levels.size)
+    festival.warnings.push(festivals.Warning { stage, minute, noted: minute })
+  }
+
+  festival
+}
+
+test "the level that a stage is told brings no sanction that a quieter one would avoid" {
+  set_time_limit(120s)
+  var at_risk = 0
+  for seed in 0..3000 {
+    festival = uneven_festival(u32(seed))
+    minutes = 1 + seed % 12
+    coming = outlook.ahead(monitor_through(festival), minutes)
+    for told in coming.stages {
+      for meter, (home, band) in festivals.meters {
+        ceiling =
+          told.ceilings.first_where(each => each.home == home and each.band == band) else continue
+        if not festival.is_up_to_date(meter) { continue }
+        if festival.is_sanctioned_at(told.stage, meter, 0, minutes) { continue }
+        expect not festival.is_sanctioned_at(told.stage, meter, ceiling.level.units, minutes)
+
+        if told.prospect is :sanction(_) and festival.would_go_over(meter, 0, minutes) {
+          at_risk += 1
+        }
+      }
+    }
+  }
+
+  // Enough of the stages had been warned, and were over at any level.
+  expect at_risk > 300
 }

@@ -96,8 +96,7 @@ test "an act that has ended is no longer listed as past the curfew" {
   expect ahead(monitor, 5).stages[0].overruns.map(slot => slot.act) == ["Main closer"]
 }
 
-// Only the 80 dB holds the average over, but the quiet minutes roll out of it right behind that
-// one.
+// Only the 80 dB holds the average over, but the quiet minutes roll out right behind it.
 test "a stage that's over at any level isn't sanctioned for keeping to its level" {
   var monitor = sample_monitor()
   monitor.warn("Main", july("09 19:56"))
