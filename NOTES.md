@@ -45,7 +45,8 @@ SPEC.md leaves these open. Each has the answer that the program takes today.
 - The allowed level is one figure for all of the coming minutes, so it drops as soon as they reach a
   tighter limit. It may use up all the headroom, and leave less for the minutes after.
 - When not even silence would bring an average within its limit, the row says "OVER at any level", and
-  the level given is no higher than that limit.
+  the level given is that limit. It's lower if playing at the limit would bring the average back within
+  it and then over again, or if another limit is tighter.
 - Readings from outside the permit's dates are left out, with a message. A warning or an act outside
   them is refused, as are unknown names, overlapping acts and two different readings for one minute.
 - A local time that the clocks show twice needs its offset.

@@ -87,7 +87,7 @@ Proved:
 - **Headroom.** Every meter with a limit ahead is given a level. Unless it's over at any level, nothing
   played at or below that level breaks a limit in those minutes, provided that the meter reads in each
   of them. A steady tenth of a decibel more would, unless the level is already 200 dB. It's called over
-  at any level only if a steady 0 dB would be over.
+  at any level only if a steady 0 dB would be over, and its level is then no higher than that limit.
 - **Cuts and curfews.** A stage's cut and curfew are just what its lasting sanctions come to. Until its
   curfew, its level at each home that hears it is the headroom, or the lowest limit ahead less any cut
   if that's lower. The acts listed as past the curfew are those with such a minute still to play tonight.
@@ -102,6 +102,8 @@ The proofs take these as given, and they're only tested:
   the clocks change.
 
 Also only tested:
+- That a crew that's over at any level, and keeps to its level, gets no sanction that silence would
+  have avoided. It needn't hold just after a gap (NOTES.md, question 6).
 - Reading the files, the words of the report, and the exit codes.
 - The averages and latest readings that are shown, and the limit that's named beside them. The act that's
   shown as on or next, each incident's details and the count of missed readings.

@@ -15,8 +15,8 @@ pub data Headroom {
   level: Level,
   // The limit that sets that level.
   limit: Limit,
-  // Not even silence would keep some average within its limit. `level` is then no higher than that
-  // limit, which is enough to stop adding to the excess.
+  // Not even silence would keep some average within its limit. `level` is then that limit, or
+  // lower if playing at the limit would bring the average back within it and then over again.
   is_overdrawn: Bool,
   // The lowest of the limits that will be in force.
   lowest_limit: Level,
@@ -52,10 +52,11 @@ pub fn of_meter(meter: Meter, permit: Permit, now: Minute, minutes: Size) -> Hea
       }
   }
 
-  // A limit that's over at any level is still not to be played above.
+  // A limit that's over at any level is still not to be played above, nor broken again.
   claim every gauge in meter.gauges {
-    if goes_over(gauge, in_force(permit, gauge.limit, now, minutes), 0) {
-      result is some(room) and room.level <= gauge.limit.level
+    applies = in_force(permit, gauge.limit, now, minutes)
+    if goes_over(gauge, applies, 0) {
+      result is some(room) and can_hold(gauge, applies, room.level)
     }
   }
 
@@ -87,7 +88,7 @@ fn of_gauge(gauge: Gauge, applies: [Bool]) -> Headroom? {
 
   claim (result is none) == not applies.has(true)
   claim if result is some(headroom) and headroom.is_overdrawn {
-    headroom.level == gauge.limit.level
+    every level: Level { can_hold(gauge, applies, level) == (level <= headroom.level) }
   }
 
   claim if result is some(headroom) {
@@ -102,11 +103,22 @@ fn of_gauge(gauge: Gauge, applies: [Bool]) -> Headroom? {
   proof sound.louder_has_no_less_energy()
   loudest = sound.loudest_within(try gauge.window.allowance(applies))
   Headroom {
-    level: loudest else gauge.limit.level,
+    level: loudest else level_in_excess(gauge, applies),
     limit: gauge.limit,
     is_overdrawn: loudest is none,
     lowest_limit: gauge.limit.level,
   }
+}
+
+fn level_in_excess(gauge: Gauge, applies: [Bool]) -> Level {
+  claim every level: Level { can_hold(gauge, applies, level) == (level <= result) }
+
+  proof sound.louder_has_no_less_energy()
+  loudest = sound.loudest_within(gauge.window.allowance_in_excess(applies))
+    else panic("the allowance is never below 0 dB")
+
+  // The energies of two levels aren't proved to differ, so this bound is put on the level too.
+  min(loudest, gauge.limit.level)
 }
 
 fn tightest(by_limit: [Headroom]) -> Headroom? {
@@ -141,6 +153,13 @@ spec fn goes_over(gauge: Gauge, applies: [Bool], level: Level) -> Bool {
     applies[index]
       and gauge.window.is_over_after(window.steady(applies, sound.energy(level)), index + 1)
   }
+}
+
+// Whether a steady level is within the limit, and keeps the average there once it has recovered.
+spec fn can_hold(gauge: Gauge, applies: [Bool], level: Level) -> Bool {
+  level <= gauge.limit.level
+    and sound.energy(level) <= gauge.window.limit
+    and not gauge.window.relapses(applies, sound.energy(level), applies.size)
 }
 
 pub spec fn meter_goes_over(

@@ -100,7 +100,34 @@ pub fn Window.allowance(self, applies: [Bool]) -> i128? {
   most
 }
 
-// The same, for just the average that ends `elapsed` minutes from now. The coming minutes in it
+// Returns the most energy that each of the coming minutes may have, for an average that's bound to
+// be over in some of them. That's the limit, unless the average would come back within it and then
+// go over again, as it can when quiet minutes roll out ahead of loud ones.
+pub fn Window.allowance_in_excess(self, applies: [Bool]) -> Energy {
+  claim result <= @limit
+  claim every energy: Energy {
+    if energy <= @limit {
+      (energy > result) == @relapses(applies, energy, applies.size)
+    }
+  }
+
+  var most = @limit, has_recovered = not @is_over()
+  for index, is_in_force in applies {
+    invariant most <= @limit and has_recovered == @recovers_within(index)
+    invariant every energy: Energy {
+      if energy <= @limit { (energy > most) == @relapses(applies, energy, index) }
+    }
+
+    has_recovered = has_recovered or not @is_over_in_last(max(@minutes.size - index - 1, 0))
+    if not (is_in_force and has_recovered) { continue }
+    here = @allowance_after(applies, index + 1)
+    if here >= sound.energy(0) { most = min(most, here) }
+  }
+
+  most
+}
+
+// The allowance for just the average that ends `elapsed` minutes from now. The coming minutes in it
 // share whatever the older ones that are still in it have left spare.
 fn Window.allowance_after(self, applies: [Bool], elapsed: Size) -> i128 {
   require 1 <= elapsed <= applies.size and applies[elapsed - 1]
@@ -161,6 +188,24 @@ pub spec fn averages_above(minutes: [Energy?], limit: Int) -> Bool {
 pub spec fn Window.is_over_after(self, coming: [Energy?], elapsed: Int) -> Bool {
   0 <= elapsed <= coming.size
     and averages_above((@minutes + coming)[elapsed..elapsed + @minutes.size], @limit)
+}
+
+// Whether sound right on the limit would have the average within it, now or in so many minutes.
+spec fn Window.recovers_within(self, elapsed: Int) -> Bool {
+  any gone in 0..=elapsed {
+    not averages_above(@minutes.last_items(max(@minutes.size - gone, 0)), @limit)
+  }
+}
+
+// Whether a steady sound would put the average over in one of the first `count` coming minutes,
+// once it could have recovered, and when 0 dB wouldn't.
+pub spec fn Window.relapses(self, applies: [Bool], energy: Energy, count: Int) -> Bool {
+  any index in 0..min(count, applies.size) {
+    applies[index]
+      and @recovers_within(index + 1)
+      and @is_over_after(steady(applies, energy), index + 1)
+      and not @is_over_after(steady(applies, sound.energy(0)), index + 1)
+  }
 }
 
 pub spec fn steady(applies: [Bool], energy: Energy) -> [Energy?] {
