@@ -90,3 +90,9 @@ test "bad warnings and stage times are refused with their line" {
 test "spaces in the header are ignored, as they are in the rows" {
   expect read_warnings(sample_permit(), "time, stage\n2027-07-09 20:00, Main\n").size == 1
 }
+
+test "a level that the file's end cuts to one digit is missing, and not a near silence" {
+  monitor = replayed("2027-07-09 23:00,Mill Lane,50.0,52.4\n2027-07-09 23:01,Mill Lane,50.0,5", "")
+  expect monitor.log.incidents.map(incident => incident.ends is none) == [true]
+  expect monitor.meters[0].latest == 50.0 and monitor.meters[1].latest is none
+}
