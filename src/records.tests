@@ -96,3 +96,38 @@ test "a level that the file's end cuts to one digit is missing, and not a near s
   expect monitor.log.incidents.map(incident => incident.ends is none) == [true]
   expect monitor.meters[0].latest == 50.0 and monitor.meters[1].latest is none
 }
+
+type Measured = Level where it > 0
+
+// "52" may be a whole row's last cell or the start of 52.4, so only the tenths can be lost.
+test "wherever a file is cut, it's refused, or each reading in it is right to the decibel" (
+  overall: Measured,
+  bass: Measured,
+) {
+  (permit, time) = (sample_permit(), "2027-07-09 20:00")
+  whole = each(
+    "time,home,overall,bass\n{time},Mill Lane,{overall},{bass}\n",
+    "bass, time, home, overall\r\n{bass}, {time}, Mill Lane, {overall}\r\n",
+    "time,home,\"overall\",\"bass\"\n{time},Mill Lane,\"{overall}\",\"{bass}\"\n",
+    "overall,bass,home,time\n{overall},{bass},Mill Lane,{time}\n",
+    "time,home,overall,bass,battery\n{time},Mill Lane,{overall},{bass},15\n",
+  )
+
+  for size in 0..=whole.size {
+    // A file that lacks only its last line break is whole.
+    is_whole = size == whole.size or size == whole.trim_end().size
+    log = read_readings(permit, whole[..size]) catch _ {
+      expect not is_whole
+      continue
+    }
+
+    if is_whole { expect log.by_minute.values().sum(row => row.size) == 2 }
+    for minute, row in log.by_minute {
+      expect minute == july("09 20:00")
+      for (_, band), level in row {
+        written = if band is :overall { overall } else { bass }
+        expect written - 1 < level <= written
+      }
+    }
+  }
+}
