@@ -49,4 +49,6 @@ SPEC.md leaves these open. Each has the answer that the program takes today.
   it and then over again, or if another limit is tighter.
 - Readings from outside the permit's dates are left out, with a message. A warning or an act outside
   them is refused, as are unknown names, overlapping acts and two different readings for one minute.
+- If the readings end in a whole number up to 20 with no line break, that level may have been cut short,
+  so it's missing. Any other last row is read as it stands, and refused if it lacks a cell.
 - A local time that the clocks show twice needs its offset.

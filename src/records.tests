@@ -131,3 +131,13 @@ test "wherever a file is cut, it's refused, or each reading in it is right to th
     }
   }
 }
+
+test "a level of three digits that's cut to one or two is missing too" {
+  log = readings("2027-07-09 20:00,Mill Lane,60," + each("1", "10", "20"))
+  expect log.by_minute.get(july("09 20:00"))?.values() == [60.0]
+}
+
+test "a low reading counts once its row has ended, or if it has its tenth" {
+  log = readings("2027-07-09 20:00,Mill Lane,," + each("5\n", "5\r\n", "5.0"))
+  expect log.by_minute.get(july("09 20:00"))?.values() == [5.0]
+}
