@@ -3,10 +3,10 @@
 # homes, with the longest average and the longest look ahead that it allows.
 import json
 import os
+import resource
 import subprocess
 from datetime import datetime, timedelta
 
-DAYS = 30
 HOMES = [f"Home {number}" for number in range(20)]
 STAGES = [f"Stage {number}" for number in range(8)]
 
@@ -19,36 +19,62 @@ def limit(name, band, level, minutes):
     return {"name": name, "band": band, "level": level, "minutes": minutes, "from": "00:00", "until": "00:00"}
 
 
-with open("permit.json", "w") as file:
-    json.dump({
-        "time_zone": "Europe/London",
-        "nights": [{"opens": time(day * 1440), "curfew": time(day * 1440 + 1439)} for day in range(DAYS + 1)],
-        "ends": time((DAYS + 1) * 1440),
-        "stages": STAGES,
-        "homes": [{"name": home} for home in HOMES],
-        "limits": [limit("short", "overall", 65, 5), limit("daily", "overall", 70, 1440), limit("bass", "bass", 60, 15)],
-        "response_minutes": 5,
-        "steps": [{"penalty": "notice"}],
-    }, file)
+# One stage is warned at 22 minutes past each hour.
+def write_files(days, level_at):
+    with open("permit.json", "w") as file:
+        json.dump({
+            "time_zone": "Europe/London",
+            "nights": [{"opens": time(day * 1440), "curfew": time(day * 1440 + 1439)} for day in range(days + 1)],
+            "ends": time((days + 1) * 1440),
+            "stages": STAGES,
+            "homes": [{"name": home} for home in HOMES],
+            "limits": [limit("short", "overall", 65, 5), limit("daily", "overall", 70, 1440), limit("bass", "bass", 60, 15)],
+            "response_minutes": 5,
+            "steps": [{"penalty": "notice"}],
+        }, file)
 
-with open("stage-times.csv", "w") as file:
-    file.write("stage,act,starts,ends\n")
-    for hour in range(DAYS * 24):
-        file.writelines(f"{stage},Act {hour},{time(hour * 60)},{time(hour * 60 + 60)}\n" for stage in STAGES)
+    with open("stage-times.csv", "w") as file:
+        file.write("stage,act,starts,ends\n")
+        for hour in range(days * 24):
+            file.writelines(f"{stage},Act {hour},{time(hour * 60)},{time(hour * 60 + 60)}\n" for stage in STAGES)
 
-# Every home is too loud from 20 past to half past each hour, and one stage is warned each time.
-with open("readings.csv", "w") as file:
-    file.write("time,home,overall,bass\n")
-    for minute in reversed(range(DAYS * 1440)):
-        at, level = time(minute), 70 if 20 <= minute % 60 < 30 else 55
-        file.writelines(f"{at},{home},{level},50.5\n" for home in HOMES)
+    with open("readings.csv", "w") as file:
+        file.write("time,home,overall,bass\n")
+        for minute in reversed(range(days * 1440)):
+            at, level = time(minute), level_at(minute)
+            file.writelines(f"{at},{home},{level},50.5\n" for home in HOMES)
 
-with open("warnings.csv", "w") as file:
-    file.write("time,stage\n")
-    file.writelines(f"{time(hour * 60 + 22)},{STAGES[hour % 8]}\n" for hour in range(DAYS * 24))
+    with open("warnings.csv", "w") as file:
+        file.write("time,stage\n")
+        file.writelines(f"{time(hour * 60 + 22)},{STAGES[hour % 8]}\n" for hour in range(days * 24))
 
-files = ["permit.json", "stage-times.csv", "readings.csv", "warnings.csv"]
-report = subprocess.run([os.environ["PROGRAM"], *files, "--next", "1440"], check=True, capture_output=True, text=True)
-lines = report.stdout.splitlines()
-for expected in [f"Incidents: {DAYS * 24}", f"Sanctions: {DAYS * 24}", "Readings missing during acts: 0"]:
-    assert expected in lines, f"the report lacks the line: {expected}"
+
+# Returns the lines of the report, and the seconds of CPU time that it took.
+def run(days, level_at):
+    write_files(days, level_at)
+    files = ["permit.json", "stage-times.csv", "readings.csv", "warnings.csv"]
+    before = resource.getrusage(resource.RUSAGE_CHILDREN).ru_utime
+    report = subprocess.run([os.environ["PROGRAM"], *files, "--next", "1440"], check=True, capture_output=True, text=True)
+    return report.stdout.splitlines(), resource.getrusage(resource.RUSAGE_CHILDREN).ru_utime - before
+
+
+def expect_lines(lines, incidents, sanctions):
+    for expected in [f"Incidents: {incidents}", f"Sanctions: {sanctions}", "Readings missing during acts: 0"]:
+        assert expected in lines, f"the report lacks the line: {expected}"
+
+
+def loud_each_hour(minute):
+    return 70 if 20 <= minute % 60 < 30 else 55
+
+
+def always_loud(minute):
+    return 70
+
+
+lines, usual_seconds = run(30, loud_each_hour)
+expect_lines(lines, incidents=30 * 24, sanctions=30 * 24)
+
+# It has six times as many minutes of excess, all in one incident.
+lines, seconds = run(30, always_loud)
+expect_lines(lines, incidents=1, sanctions=30 * 24)
+assert seconds < 12 * usual_seconds, f"one long incident took {seconds:.1f} s, and many short ones {usual_seconds:.1f} s"
