@@ -1,6 +1,7 @@
 #!/usr/bin/env python3
 # Runs the built program on far more than a festival: a month of readings around the clock at 20
-# homes, with the longest average and the longest look ahead that it allows.
+# homes, with the longest average and the longest look ahead that it allows. It also checks that the
+# time grows in step with the readings.
 import json
 import os
 import resource
@@ -50,11 +51,12 @@ def write_files(days, level_at):
 
 
 # Returns the lines of the report, and the seconds of CPU time that it took.
-def run(days, level_at):
+def run(days, level_at, minutes_ahead=1440):
     write_files(days, level_at)
     files = ["permit.json", "stage-times.csv", "readings.csv", "warnings.csv"]
+    command = [os.environ["PROGRAM"], *files, "--next", str(minutes_ahead)]
     before = resource.getrusage(resource.RUSAGE_CHILDREN).ru_utime
-    report = subprocess.run([os.environ["PROGRAM"], *files, "--next", "1440"], check=True, capture_output=True, text=True)
+    report = subprocess.run(command, check=True, capture_output=True, text=True)
     return report.stdout.splitlines(), resource.getrusage(resource.RUSAGE_CHILDREN).ru_utime - before
 
 
@@ -70,6 +72,24 @@ def loud_each_hour(minute):
 def always_loud(minute):
     return 70
 
+
+def always_quiet(minute):
+    return 55
+
+
+def mostly_missing(minute):
+    return 70 if minute % 3 == 0 else ""
+
+
+def in_and_out(minute):
+    return 73 if minute % 6 == 0 else 50
+
+
+# Eight times the readings should take about eight times as long, whatever they show. Work that grows
+# with the square of their number takes up to 64 times as long.
+for level_at in [always_quiet, loud_each_hour, in_and_out, mostly_missing, always_loud]:
+    short, long = (run(days, level_at, minutes_ahead=5)[1] for days in [2, 16])
+    assert long < 24 * short, f"{level_at.__name__}: 2 days took {short:.2f} s, and 16 took {long:.2f} s"
 
 lines, usual_seconds = run(30, loud_each_hour)
 expect_lines(lines, incidents=30 * 24, sanctions=30 * 24)
