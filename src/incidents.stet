@@ -27,9 +27,10 @@ pub data Incident {
 pub data Evidence {
   worst: Excess,
   minutes_over: Size = 0,
-  homes: List<Text> = [],
-  limits: List<Text> = [],
-  acts: List<Slot> = [],
+  // Each is in the order that its members first had a part in the incident.
+  homes: Set<Text> = Set(),
+  limits: Set<Text> = Set(),
+  acts: Set<Slot> = Set(),
 }
 
 pub type IncidentLog {
@@ -105,8 +106,8 @@ fn Evidence.add(edit self, excesses: [Excess]) {
   @minutes_over += 1
   for excess in excesses {
     if excess.amount() > @worst.amount() { @worst = excess }
-    @homes.push_unique(excess.home)
-    @limits.push_unique(excess.limit.name)
-    for slot in excess.heard { @acts.push_unique(slot) }
+    @homes.add(excess.home)
+    @limits.add(excess.limit.name)
+    @acts.extend(excess.heard)
   }
 }

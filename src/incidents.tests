@@ -44,6 +44,6 @@ test "an incident keeps its worst excess, and each home and act once" {
   evidence = log.incidents[0].evidence
   expect evidence.worst.home == "Church Farm" and evidence.worst.amount() == 4.0
   expect evidence.minutes_over == 3
-  expect evidence.homes == ["Mill Lane", "Church Farm"]
+  expect evidence.homes.keys() == ["Mill Lane", "Church Farm"]
   expect evidence.acts.map(slot => slot.act) == ["Roots", "Steppers"]
 }

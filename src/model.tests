@@ -234,8 +234,7 @@ fn compare_evidence(festival: Festival, evidence: Evidence, starts: Int, ends: I
   }
 
   expect evidence.minutes_over == minutes.size and evidence.worst.amount().units == worst
-  expect evidence.homes.sorted() == homes.keys().sorted()
-  expect evidence.limits.sorted() == limits.keys().sorted()
+  expect evidence.homes == homes and evidence.limits == limits
   expect evidence.acts.map(slot => slot.act).sorted() == acts.keys().sorted()
 }
 

@@ -12,7 +12,7 @@ test "an excess that runs across acts and into the late limit is one incident" {
   expect monitor.log.incidents.size == 1
   incident = monitor.log.incidents[0]
   expect incident.starts == july("09 21:50") and incident.ends == july("09 23:14")
-  expect incident.evidence.limits == ["evening", "late"]
+  expect incident.evidence.limits.keys() == ["evening", "late"]
   expect incident.evidence.acts.size == 4
 }
 
@@ -24,7 +24,7 @@ test "an excess that passes from one home and band to another is one incident" {
   monitor.record(july("09 20:01"), both)
 
   expect monitor.log.incidents.size == 1
-  expect monitor.log.incidents[0].evidence.homes == ["Mill Lane", "Church Farm"]
+  expect monitor.log.incidents[0].evidence.homes.keys() == ["Mill Lane", "Church Farm"]
 }
 
 test "a long gap doesn't split an incident, but a measured lull does" {

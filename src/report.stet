@@ -115,7 +115,7 @@ fn incident_lines(monitor: Monitor) -> List<Text> {
     acts = evidence.acts.map(slot => "{slot.act} ({slot.stage})")
     lines.extend([
       "  {local.show(incident.starts)} {ending}, over for {count_minutes(evidence.minutes_over)}",
-      "    Limits: {evidence.limits.join(", ")}. Homes: {evidence.homes.join(", ")}",
+      "    Limits: {evidence.limits.keys().join(", ")}. Homes: {evidence.homes.keys().join(", ")}",
       "    Worst: {worst.amount()} dB over {worst.limit.name} at {worst.home}, {local.show(worst.minute)}",
       "    Playing: {if acts.is_empty() { "nobody" } else { acts.join(", ") }}",
     ])
