@@ -50,14 +50,20 @@ def write_files(days, level_at):
         file.writelines(f"{time(hour * 60 + 22)},{STAGES[hour % 8]}\n" for hour in range(days * 24))
 
 
+# The split between user and system time is only sampled, but their sum is exact.
+def cpu_seconds():
+    usage = resource.getrusage(resource.RUSAGE_CHILDREN)
+    return usage.ru_utime + usage.ru_stime
+
+
 # Returns the lines of the report, and the seconds of CPU time that it took.
 def run(days, level_at, minutes_ahead=1440):
     write_files(days, level_at)
     files = ["permit.json", "stage-times.csv", "readings.csv", "warnings.csv"]
     command = [os.environ["PROGRAM"], *files, "--next", str(minutes_ahead)]
-    before = resource.getrusage(resource.RUSAGE_CHILDREN).ru_utime
+    before = cpu_seconds()
     report = subprocess.run(command, check=True, capture_output=True, text=True)
-    return report.stdout.splitlines(), resource.getrusage(resource.RUSAGE_CHILDREN).ru_utime - before
+    return report.stdout.splitlines(), cpu_seconds() - before
 
 
 def expect_lines(lines, incidents, sanctions):
