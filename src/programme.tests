@@ -1,3 +1,5 @@
+import ./monitor { Monitor }
+import ./report
 import ./samples { july, sample_permit }
 
 fn slot(stage: Str, act: Str, starts: Str, ends: Str) -> Slot {
@@ -36,4 +38,12 @@ test "a slot that can't be right is refused" {
   expect programme.add(permit, slot("Main", "A", "09 19:00", "09 20:01")) fails :overlap
   expect programme.add(permit, slot("Main", "A", "09 21:59", "09 23:00")) fails :overlap
   expect programme.add(permit, slot("Dub Tent", "A", "09 20:00", "09 22:00")) succeeds
+}
+
+test "an act with no end is refused, so the crew still gets its report" {
+  permit = sample_permit()
+  var programme = Programme.new()
+  endless = Slot { stage: "Main", act: "A", starts: permit.starts(), ends: Int.max_value() }
+  _ = programme.add(permit, endless) catch _ {}
+  expect report.write(Monitor.new(permit, programme), 5).contains("Main\n  No more acts\n")
 }
