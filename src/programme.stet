@@ -8,6 +8,13 @@ pub data Slot { stage: Text, act: Text, starts: Minute, ends: Minute }
 pub type Programme { slots_by_stage: Map<Text, List<Slot>> }
   claim every _, slots in @slots_by_stage { are_in_order(slots) }
 
+  // The calendar can show each act's times.
+  claim every _, slots in @slots_by_stage {
+    every slot in slots {
+      calendar.is_in_range(slot.starts) and calendar.is_in_range(slot.ends)
+    }
+  }
+
 // No slot is empty, and none overlaps another.
 spec fn are_in_order(slots: [Slot]) -> Bool {
   every later, slot in slots {
