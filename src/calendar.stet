@@ -8,7 +8,7 @@ import zone
 pub type Minute = Int
 
 // Whether a Moment can stand for the minute, which it can within 18,000 years of 1970.
-pub spec fn is_in_range(minute: Int) -> Bool { -9_607_679_205 <= minute <= 9_607_679_205 }
+pub fn is_in_range(minute: Int) -> Bool { -9_607_679_205 <= minute <= 9_607_679_205 }
 
 pub type Calendar { zone: zone.Zone }
 

@@ -55,6 +55,9 @@ pub fn Programme.add(edit self, permit: Permit, take slot: Slot) fails SlotProbl
 
   // With a mistyped date, the stage would seem to be off and so answer for nothing.
   if slot.ends <= permit.starts() or slot.starts >= permit.ends() { fail :outside_permit }
+  if not calendar.is_in_range(slot.starts) or not calendar.is_in_range(slot.ends) {
+    fail :outside_permit
+  }
 
   edit slots = @slots_by_stage.get_or_insert(slot.stage, [])
   position = slots.partition_point(earlier => earlier.ends <= slot.starts)

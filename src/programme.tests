@@ -44,6 +44,6 @@ test "an act with no end is refused, so the crew still gets its report" {
   permit = sample_permit()
   var programme = Programme.new()
   endless = Slot { stage: "Main", act: "A", starts: permit.starts(), ends: Int.max_value() }
-  _ = programme.add(permit, endless) catch _ {}
+  expect programme.add(permit, endless) fails :outside_permit
   expect report.write(Monitor.new(permit, programme), 5).contains("Main\n  No more acts\n")
 }
