@@ -9,16 +9,32 @@ SPEC.md leaves these open. Each has the answer that the program takes today.
 2. **Whose sound is it?** A meter at a home can't tell stages apart. An excess counts against every
    stage that is on and that the home hears, and only those that were warned can escalate.
 3. **Does a late limit average over the minutes before it starts?** No. A limit counts only the
-   minutes in its own hours, so its first minutes are judged on a shorter average.
+   minutes in its own hours, so its first minutes are judged on a shorter average. Under a 55 dB limit
+   from 23:00, one minute of 56 dB at 23:00 sanctions a warned stage, though no five minutes average
+   more than 52. The same goes after a long gap. The alternative is to wait for a full average.
 4. **How long may a gap keep an incident open?** Until the meter that was over reads again, or no
-   limit applies to it. Excesses at other homes in the meantime join the same incident.
+   limit applies to it. Excesses at other homes in the meantime join the same incident. So if a meter dies
+   while it's over, the rest of the night is one incident. The alternative is a time limit on a gap.
 5. **Does a stage stop at its curfew?** The stage times say who is playing, so an act that's listed
    past a curfew still answers for an excess. The report names such acts, so that their times can be
-   mended. Playing past a curfew, or above a cut, isn't itself a breach.
+   mended. Playing past a curfew, or above a cut, isn't itself a breach, so a stage can ignore its cut
+   at no cost. An act that runs on past its listed end answers for nothing, however loud it is. The
+   alternative is to count each of those as a breach.
 6. **Should the allowed level allow for a meter that drops out?** It doesn't. A missing minute counts
    as right on the limit, so a crew that was told to play below the limit gets no credit for that
    minute. It can then be over although it did as it was told, and a warned stage answers for that
-   like any other breach. Asking again each minute gives a level that takes the gap into account.
+   like any other breach. Asking again each minute doesn't always help: after ten minutes of 50 dB,
+   five of 69 and five missing, a warned stage is sanctioned in the next minute even at 20 dB, though it
+   was never seen to be over. The alternatives are a more cautious level, or excusing such a breach.
+7. **Which readings mean that a meter has dropped out?** An empty cell and 0. A meter that logs 0.1 or
+   its own noise floor is believed, which ends incidents and earns headroom as silence would. One that
+   logs -1 or NaN has its file refused. The alternative is a floor in the permit, below which a reading
+   is missing.
+8. **Should a crew that's over be told to end the excess as soon as it can?** It isn't. It's told to keep
+   to the limit while the loud minutes roll out. The alternative ends an incident sooner, but can ask
+   for near silence.
+9. **Does a warning ever lapse?** No. One on Friday lets a minute of Saturday's first act, 0.1 dB over,
+   bring a step. The alternative is a warning that lasts for its night.
 
 ## Rules that must always hold
 1. Loudness is averaged as energy, and never as decibels.
@@ -46,7 +62,8 @@ SPEC.md leaves these open. Each has the answer that the program takes today.
   tighter limit. It may use up all the headroom, and leave less for the minutes after.
 - When not even silence would bring an average within its limit, the row says "OVER at any level", and
   the level given is that limit. It's lower if playing at the limit would bring the average back within
-  it and then over again, or if another limit is tighter.
+  it and then over again, or if another limit is tighter. The row names the limit that sets the level,
+  which needn't be the one that's over.
 - Readings from outside the permit's dates are left out, with a message. A warning or an act outside
   them is refused, as are unknown names, overlapping acts and two different readings for one minute.
 - If the readings end in a whole number up to 20 with no line break, that level may have been cut short,

@@ -45,7 +45,7 @@ The permit is JSON, as in [example/permit.json](example/permit.json):
 | `time_zone` | A name such as `Europe/London`. |
 | `nights`, `ends` | When each night `opens`, and its `curfew`. A night lasts until the next opens, and the last until `ends`. |
 | `stages`, `homes` | Their names. A home hears every stage, unless it lists those that it `hears`. |
-| `limits` | The `level` that a `band` (`overall` or `bass`) may average over so many `minutes` (up to 1440), daily `from` one time `until` another. Equal times mean all day. It protects every home, unless it lists its `homes`. |
+| `limits` | The `level` that a `band` (`overall` or `bass`) may average over so many `minutes` (up to 1440), daily `from` one time `until` another, which is the first minute that it doesn't cover. Equal times mean all day. It protects every home, unless it lists its `homes`. |
 | `response_minutes` | How long a stage has to turn down after a warning. |
 | `steps` | The `penalty` for each unheeded warning in turn: `notice`, `cut` (by `decibels`), `earlier_curfew` (by `minutes`) or `shutdown`. All but a notice have `lasts`, which is `night` or `festival`. The last step repeats. |
 
@@ -67,9 +67,9 @@ Everything in src/ but main.stet is the library, and it does no input or output.
 ## What's proved, and what's tested
 
 [src/rules.stet](src/rules.stet) states the rules from the whole history of readings, and the
-monitor is proved to follow them, for any permit and any order of calls. The proofs start at the
-permit, stage times, readings and warnings as the library is given them, and stop at the monitor and
-at `outlook.ahead`. They're about calls that return, so they don't rule out a panic.
+monitor is proved to follow them, for any permit and any order of calls. The proofs start at a
+loaded `Permit`, and at the stage times, readings and warnings as the library is given them. They stop
+at the monitor and at `outlook.ahead`. They're about calls that return, so they don't rule out a panic.
 
 Proved:
 - **Averages.** A limit is broken in a measured minute exactly when the mean energy of the minutes
@@ -96,6 +96,7 @@ Proved:
   that isn't refused gives the monitor just the readings and warnings up to the report's time.
 
 The proofs take these as given, and they're only tested:
+- That a loaded `Permit` has the nights, curfews, limits and steps that its terms state.
 - The table that turns decibels into energy, at every level from 0 to 200 dB. It's proved only that a
   louder level never has less.
 - The local time of each minute, and so which limits are in force in it, including on the nights when
