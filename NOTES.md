@@ -10,8 +10,8 @@ SPEC.md leaves these open. Each has the answer that the program takes today.
    stage that is on and that the home hears, and only those that were warned can escalate.
 3. **Does a late limit average over the minutes before it starts?** No. A limit counts only the
    minutes in its own hours, so its first minutes are judged on a shorter average. Under a 55 dB limit
-   from 23:00, one minute of 56 dB at 23:00 sanctions a warned stage, though no five minutes average
-   more than 52. The same goes after a long gap. The alternative is to wait for a full average.
+   from 23:00, one minute of 56 dB at 23:00 sanctions a warned stage, even if the next four are 45 dB.
+   The same goes after a long gap. The alternative is to wait for a full average.
 4. **How long may a gap keep an incident open?** Until the meter that was over reads again, or no
    limit applies to it. Excesses at other homes in the meantime join the same incident. So if a meter dies
    while it's over, the rest of the night is one incident. The alternative is a time limit on a gap.
