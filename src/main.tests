@@ -99,3 +99,212 @@ test "no incident is shown as open once the permit has ended" with scenarios {
     expect not report_at("11T02:00").contains("Kept open")
   })
 }
+
+fn evening_permit(more_limits: Str = "") -> Text {
+  """
+    \{"time_zone": "Europe/London",
+      "nights": [\{"opens": "2027-07-09 20:00", "curfew": "2027-07-09 23:00"}],
+      "ends": "2027-07-09 23:00", "stages": ["Main"], "homes": [\{"name": "Mill Lane"}],
+      "limits": [\{"name": "evening", "band": "overall", "level": 65, "minutes": 15,
+        "from": "20:00", "until": "23:00"}{more_limits}],
+      "response_minutes": 5,
+      "steps": [\{"penalty": "notice"}, \{"penalty": "cut", "decibels": 3, "lasts": "night"}]}
+    """
+}
+
+// Main is on from 20:00, and is warned as it starts.
+fn with_one_stage(scene: fn()) {
+  scenarios.run(main, autostart: false, () => {
+    write_file("permit.json", evening_permit())
+    write_file(
+      "stage-times.csv",
+      "stage,act,starts,ends\nMain,The Lanterns,2027-07-09 20:00,2027-07-09 23:00\n",
+    )
+
+    write_file("warnings.csv", "time,stage\n2027-07-09 20:00,Main\n")
+    scene()
+  })
+}
+
+// From 20:00 on, each run is so many minutes with the same overall and bass cells.
+fn run_with_readings(runs: [(Int, Str)]) -> CommandResult {
+  var text = "time,home,overall,bass\n", minute = 0
+  for (minutes, cells) in runs {
+    for _ in 0..minutes {
+      text.add("2027-07-09 20:{minute.zero_pad(2)},Mill Lane,{cells}\n")
+      minute += 1
+    }
+  }
+
+  write_file("readings.csv", text)
+  run_command(all_files)
+}
+
+test "a quiet minute after a gap brings no sanction" with scenarios {
+  with_one_stage(() => {
+    result = run_with_readings([(10, "50,"), (5, "69,"), (5, ","), (1, "40,")])
+    expect result == CommandResult {
+      stdout: """
+        At 2027-07-09 20:21, for the next 5 minutes
+
+        Home       Band     Latest  Average  Allowed  Limit
+        Mill Lane  overall    40.0     66.1     65.0  evening: 65.0 dB over 15 min, 10 measured  OVER at any level
+
+        Main
+          On: The Lanterns, until 2027-07-09 23:00
+          Curfew: 2027-07-09 23:00
+          Keep overall to: 65.0 dB at Mill Lane
+          Another breach: a notice (warned at 2027-07-09 20:00)
+
+        Incidents: 1
+          2027-07-09 20:20 and still open, over for 1 minute
+            Limits: evening. Homes: Mill Lane
+            Worst: 1.1 dB over evening at Mill Lane, 2027-07-09 20:20
+            Playing: The Lanterns (Main)
+
+        Sanctions: 0
+
+        Readings missing during acts: 5
+          Mill Lane, overall: 5 minutes
+
+        """,
+    }
+  })
+}
+
+test "nor does the level that was told, if the meter drops some of it" with scenarios {
+  with_one_stage(() => {
+    result = run_with_readings([(10, "50,"), (5, "69,"), (1, "61.5,"), (2, ","), (2, "61.5,")])
+    expect result == CommandResult {
+      stdout: """
+        At 2027-07-09 20:20, for the next 5 minutes
+
+        Home       Band     Latest  Average  Allowed  Limit
+        Mill Lane  overall    61.5     65.4     65.0  evening: 65.0 dB over 15 min, 13 measured  OVER at any level
+
+        Main
+          On: The Lanterns, until 2027-07-09 23:00
+          Curfew: 2027-07-09 23:00
+          Keep overall to: 65.0 dB at Mill Lane
+          Another breach: a notice (warned at 2027-07-09 20:00)
+
+        Incidents: 1
+          2027-07-09 20:18 and still open, over for 2 minutes
+            Limits: evening. Homes: Mill Lane
+            Worst: 0.4 dB over evening at Mill Lane, 2027-07-09 20:19
+            Playing: The Lanterns (Main)
+
+        Sanctions: 0
+
+        Readings missing during acts: 2
+          Mill Lane, overall: 2 minutes
+
+        """,
+    }
+  })
+}
+
+test "a gap excuses a minute on the limit, and the warning stands for the next" with scenarios {
+  with_one_stage(() => {
+    result = run_with_readings([(10, "50,"), (5, "69,"), (5, ","), (1, "65.0,"), (1, "65.1,")])
+    expect result == CommandResult {
+      stdout: """
+        At 2027-07-09 20:22, for the next 5 minutes
+
+        Home       Band     Latest  Average  Allowed  Limit
+        Mill Lane  overall    65.1     66.7     65.0  evening: 65.0 dB over 15 min, 10 measured  OVER at any level
+
+        Main
+          On: The Lanterns, until 2027-07-09 23:00
+          Curfew: 2027-07-09 23:00
+          Keep overall to: 65.0 dB at Mill Lane
+          Another breach: a warning
+
+        Incidents: 1
+          2027-07-09 20:20 and still open, over for 2 minutes
+            Limits: evening. Homes: Mill Lane
+            Worst: 1.7 dB over evening at Mill Lane, 2027-07-09 20:21
+            Playing: The Lanterns (Main)
+
+        Sanctions: 1
+          2027-07-09 20:21 Main: a notice (warned at 2027-07-09 20:00)
+
+        Readings missing during acts: 5
+          Mill Lane, overall: 5 minutes
+
+        """,
+    }
+  })
+}
+
+test "a gap in the other band excuses nothing" with scenarios {
+  with_one_stage(() => {
+    write_file("permit.json", evening_permit("""
+      , \{"name": "evening bass", "band": "bass", "level": 62, "minutes": 15,
+        "from": "20:00", "until": "23:00"}
+      """))
+    result = run_with_readings([(10, "50,50"), (4, "69,50"), (1, "69,"), (2, "64,"), (3, "64,50")])
+    expect result == CommandResult {
+      stdout: """
+        At 2027-07-09 20:20, for the next 5 minutes
+
+        Home       Band     Latest  Average  Allowed  Limit
+        Mill Lane  overall    64.0     65.5     65.0  evening: 65.0 dB over 15 min, 15 measured       OVER at any level
+        Mill Lane  bass       50.0     50.0     65.6  evening bass: 62.0 dB over 15 min, 12 measured
+
+        Main
+          On: The Lanterns, until 2027-07-09 23:00
+          Curfew: 2027-07-09 23:00
+          Keep overall to: 65.0 dB at Mill Lane
+          Keep bass to: 65.6 dB at Mill Lane
+          Another breach: a warning
+
+        Incidents: 1
+          2027-07-09 20:17 and still open, over for 3 minutes
+            Limits: evening. Homes: Mill Lane
+            Worst: 0.5 dB over evening at Mill Lane, 2027-07-09 20:19
+            Playing: The Lanterns (Main)
+
+        Sanctions: 1
+          2027-07-09 20:17 Main: a notice (warned at 2027-07-09 20:00)
+
+        Readings missing during acts: 3
+          Mill Lane, bass: 3 minutes
+
+        """,
+    }
+  })
+}
+
+test "nor does a gap that has rolled out of the average" with scenarios {
+  with_one_stage(() => {
+    result = run_with_readings([(1, "50,"), (1, ","), (8, "50,"), (5, "69,"), (5, "64,")])
+    expect result == CommandResult {
+      stdout: """
+        At 2027-07-09 20:20, for the next 5 minutes
+
+        Home       Band     Latest  Average  Allowed  Limit
+        Mill Lane  overall    64.0     65.5     65.0  evening: 65.0 dB over 15 min, 15 measured  OVER at any level
+
+        Main
+          On: The Lanterns, until 2027-07-09 23:00
+          Curfew: 2027-07-09 23:00
+          Keep overall to: 65.0 dB at Mill Lane
+          Another breach: a warning
+
+        Incidents: 1
+          2027-07-09 20:17 and still open, over for 3 minutes
+            Limits: evening. Homes: Mill Lane
+            Worst: 0.5 dB over evening at Mill Lane, 2027-07-09 20:19
+            Playing: The Lanterns (Main)
+
+        Sanctions: 1
+          2027-07-09 20:17 Main: a notice (warned at 2027-07-09 20:00)
+
+        Readings missing during acts: 1
+          Mill Lane, overall: 1 minute
+
+        """,
+    }
+  })
+}
