@@ -402,3 +402,30 @@ test "the level that a stage is told brings no sanction that a quieter one would
   // Enough of the stages had been warned, and were over at any level.
   expect at_risk > 300
 }
+
+test "a stage that keeps to its levels isn't sanctioned, whichever readings go missing" {
+  set_time_limit(120s)
+  var excused = 0
+  for seed in 0..3000 {
+    var rng = random.new(u32(seed)), before = monitor_through(uneven_festival(u32(seed)))
+    coming = outlook.ahead(before, 1 + seed % 12)
+    for told in coming.stages {
+      heard = coming.meters.filter(shown => shown.home.can_hear(told.stage))
+      if heard.any(shown => shown.headroom.is_overdrawn) { continue }
+
+      var after = copy before
+      for minute in coming.now..min(coming.now + coming.minutes, before.permit.ends()) {
+        read = told.ceilings.filter(_ => rng.below(2) == 0)
+        after.record(minute, Map.of(read, each => ((each.home, each.band), each.level)))
+      }
+
+      expect after.standings.get(told.stage) == before.standings.get(told.stage)
+      if told.prospect is :sanction(_) and after.log.incidents != before.log.incidents {
+        excused += 1
+      }
+    }
+  }
+
+  // Enough of the stages had been warned, and then had an average over its limit.
+  expect excused > 50
+}

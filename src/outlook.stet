@@ -3,7 +3,7 @@ import ./calendar { Minute }
 import ./escalation { Prospect, Standing }
 import ./headroom { Headroom }
 import ./meter { Meter }
-import ./monitor { Monitor }
+import ./monitor { Monitor, Readings }
 import ./programme { Programme, Slot }
 import ./restrictions { Restrictions }
 import ./rules { History }
@@ -158,6 +158,32 @@ fn ceiling(room: Headroom, cut: Decibels) -> Level {
   if cut == 0 { return room.level }
   if cut >= room.lowest_limit { return 0 }
   min(Decibels(room.level), room.lowest_limit - cut)
+}
+
+// A stage that keeps to the levels it was told is never in breach in those minutes, whichever
+// readings go missing, unless a home that hears it was over at any level.
+pub proof fn keeping_to_the_levels_is_enough(
+  monitor: Monitor,
+  minutes: window.Length,
+  told: StageOutlook,
+  coming: [Readings],
+  programme: Programme,
+  deadline: Int,
+) {
+  spec given = ahead(monitor, minutes)
+  spec later = monitor.history.then_all(coming)
+
+  require given.stages.has(told) and given.now < told.restrictions.curfew
+  require every shown in given.meters {
+    if shown.home.can_hear(told.stage) { not shown.headroom.is_overdrawn }
+  }
+
+  require 1 <= coming.size <= minutes
+  require every each in told.ceilings {
+    later.never_above(each.home, each.band, each.level, given.now)
+  }
+
+  claim not later.is_breach(programme, told.stage, deadline)
 }
 
 // The rules, for the claims.

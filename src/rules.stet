@@ -168,6 +168,13 @@ pub spec fn History.keeps_to(self, home: Home, band: Band, most: Level, since: I
   every minute in since..@now() { @level(home, band, minute) is some(level) and level <= most }
 }
 
+// Whether the meter has read no more than `most` from `since` on, however many minutes it missed.
+pub spec fn History.never_above(self, home: Str, band: Band, most: Level, since: Int) -> Bool {
+  every minute in since..@now() {
+    if @minutes.get(minute - @permit.starts())?.get((home, band)) is some(level) { level <= most }
+  }
+}
+
 // However loud it was before, a stage that's down to the limits by its deadline isn't in breach.
 // Nor does it answer for missing minutes, or for a home that can't hear it.
 pub proof fn turning_down_is_enough(
