@@ -3,12 +3,6 @@
 ## Open questions
 SPEC.md leaves these open. Each has the answer that the program takes today.
 
-6. **Should the allowed level allow for a meter that drops out?** It doesn't. A missing minute counts
-   as right on the limit, so a crew that was told to play below the limit gets no credit for that
-   minute. It can then be over although it did as it was told, and a warned stage answers for that
-   like any other breach. Asking again each minute doesn't always help: after ten minutes of 50 dB,
-   five of 69 and five missing, a warned stage is sanctioned in the next minute even at 20 dB, though it
-   was never seen to be over. The alternatives are a more cautious level, or excusing such a breach.
 7. **Which readings mean that a meter has dropped out?** An empty cell and 0. A meter that logs 0.1 or
    its own noise floor is believed, which ends incidents and earns headroom as silence would. One that
    logs -1 or NaN has its file refused. The alternative is a floor in the permit, below which a reading
@@ -23,6 +17,8 @@ SPEC.md leaves these open. Each has the answer that the program takes today.
 5. A crew that keeps to the level it was told doesn't break a limit in those minutes, provided that
    the meter reads in each of them, and unless it was told that it's over at any level.
 6. What the crew is told another breach would bring is what it does bring.
+7. A stage that keeps to the level it was told is never sanctioned in those minutes, whichever
+   readings go missing, unless it was told that it's over at any level.
 
 ## Other rules
 - An average is over the measured minutes alone, which is the same as taking each missing one to be
@@ -41,6 +37,12 @@ SPEC.md leaves these open. Each has the answer that the program takes today.
   curfew, or above a cut, isn't itself a breach.
 - A breach counts against a stage only if the minutes since its time to respond ran out, and since its
   act began, are over the limit by themselves too. So turning down to the limit in time is enough.
+- An average has a gap when some minute of its span, within its limit's hours and the permit's dates,
+  has no reading for that home and band. While it has one, that limit counts against a stage only in a
+  minute whose own reading is above the limit's level. An excused minute is no breach, so it leaves the
+  warning and its time to respond as they were. It's still part of an incident.
+- The excuse ends as the gap rolls out. So a stage that's over at any level can be sanctioned in that
+  minute while it keeps to its level, where playing more quietly would have brought the average back.
 - A warning counts whether or not there was an excess at the time. It never lapses, but stands across
   acts and nights until it brings a step. Repeating it neither restarts the time to respond nor stores
   up a step.

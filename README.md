@@ -79,9 +79,12 @@ Proved:
   reading and has had a limit in force ever since. Each unbroken run of such minutes is one incident.
 - **Sanctions.** A minute sanctions a stage exactly when a warning stands, its time to respond is up,
   the stage is on, and a home that hears it is over a limit, both on its average and in the minutes
-  since that time ran out and the act began. So a stage is never sanctioned in a minute with no
-  readings, or while those homes have been within their limits in every minute since its time ran out.
-  No warning is punished twice, and the permit's steps come in order.
+  since that time ran out and the act began. If that average has a gap, the minute's own reading has to
+  be above the limit too. So a stage is never sanctioned in a minute with no readings, or while those
+  homes have been within their limits in every minute since its time ran out. No warning is punished
+  twice, and the permit's steps come in order.
+- **Keeping to the levels.** A stage that keeps to all the levels it was told is never sanctioned in those
+  minutes, whichever readings go missing, unless a home that hears it was over at any level.
 - **What another breach would bring.** The step and the time that the outlook gives are those that the
   next minute is judged by, unless another warning is noted first.
 - **Headroom.** Every meter with a limit ahead is given a level. Unless it's over at any level, nothing
@@ -104,7 +107,7 @@ The proofs take these as given, and they're only tested:
 
 Also only tested:
 - That a crew that's over at any level, and keeps to its level, gets no sanction that silence would
-  have avoided. It needn't hold just after a gap (NOTES.md, question 6).
+  have avoided. It needn't hold while an average has a gap, and NOTES.md says why.
 - Reading the files, the words of the report, and the exit codes.
 - The averages and latest readings that are shown, and the limit that's named beside them. The act that's
   shown as on or next, each incident's details and the count of missed readings.

@@ -191,3 +191,23 @@ pub proof fn steady_level_is_safe(meter: Meter, history: History, most: Level, m
     limit_is_kept(gauge, meter.home, history, coming, most, minutes)
   }
 }
+
+// A level above the limit leaves room for a missing minute, and under any other a gap is excused.
+pub proof fn steady_level_is_blameless(meter: Meter, history: History, most: Level, minutes: Int) {
+  require meter.follows(history)
+  require not meter_goes_over(meter, history.permit, history.now(), minutes, most)
+  claim history.is_blameless_at(meter.home, meter.band, most, minutes)
+
+  prove every coming: List<Readings> {
+    every gauge in meter.gauges {
+      later = history.then_all(coming)
+      if 1 <= coming.size <= minutes
+          and later.never_above(meter.home.name, meter.band, most, history.now())
+          and not later.is_excused(meter.home, gauge.limit) {
+        not later.breaks(meter.home, gauge.limit, gauge.limit.minutes)
+      }
+    }
+  } by {
+    limit_is_kept(gauge, meter.home, history, coming, most, minutes)
+  }
+}

@@ -15,7 +15,11 @@ proof fn limit_is_kept(
   spec applies = in_force(history.permit, limit, now, minutes)
 
   require gauge.follows(history, home) and not goes_over(gauge, applies, most)
-  require 1 <= coming.size <= minutes and later.keeps_to(home, limit.band, most, now)
+  require 1 <= coming.size <= minutes and later.never_above(home.name, limit.band, most, now)
+  require limit.level <= most
+    or every minute in max(later.now() - limit.minutes, now)..later.now() {
+      not later.is_missed(home, limit, minute)
+    }
 
   claim not later.breaks(home, limit, limit.minutes)
 

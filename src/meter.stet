@@ -16,8 +16,15 @@ pub type Meter {
   pub readonly state: State = :clear,
 }
 
-// `applies` says whether the limit was in force in the latest minute.
-pub data Gauge { limit: Limit, window: Window, applies: Bool = false }
+pub data Gauge {
+  limit: Limit,
+  window: Window,
+  // Whether the limit was in force in the latest minute.
+  applies: Bool = false,
+  // How many more minutes it takes for the average's gap to roll out, or 0 if it has none. The
+  // window can't tell a missing minute from one outside the limit's hours, which is no gap.
+  gap_lasts: Size = 0,
+}
 
 pub type State =
   | clear
@@ -49,6 +56,7 @@ pub fn Meter.record(edit self, permit: Permit, minute: Minute, level: Level?) {
     prove every index, gauge in @gauges { gauge.follows(history.then(readings), @home) } by {
       prove (old @gauges)[index].follows(history, @home)
       rules.latest_moves_along(history, readings, @home, gauge.limit)
+      rules.gap_moves_along(history, readings, @home, gauge.limit, (old @gauges)[index].gap_lasts)
       prove gauge.applies == rules.is_in_force(history.permit, gauge.limit, minute)
       prove history.then(readings).counted(@home, gauge.limit, minute)
         == gauge.window.minutes[gauge.window.minutes.size - 1]
@@ -80,6 +88,8 @@ pub fn Meter.record(edit self, permit: Permit, minute: Minute, level: Level?) {
 
     // What was played legally before a tighter limit began isn't held against that limit.
     gauge.window.push(if gauge.applies { energy } else { none })
+    is_missed = gauge.applies and level is none
+    gauge.gap_lasts = if is_missed { gauge.limit.minutes } else { max(gauge.gap_lasts - 1, 0) }
   }
 
   prove every index, gauge in @gauges {
@@ -88,6 +98,12 @@ pub fn Meter.record(edit self, permit: Permit, minute: Minute, level: Level?) {
       and gauge.applies == permit.is_in_force(gauge.limit, minute)
       and gauge.window.minutes
         == (old @gauges)[index].window.minutes[1..] + [if gauge.applies { energy } else { none }]
+      and gauge.gap_lasts
+        == if gauge.applies and level is none {
+          gauge.limit.minutes
+        } else {
+          max((old @gauges)[index].gap_lasts - 1, 0)
+        }
   }
 
   @latest = level
@@ -103,7 +119,8 @@ pub fn Meter.record(edit self, permit: Permit, minute: Minute, level: Level?) {
 // Whether any limit was in force in the latest minute.
 pub fn Meter.has_limit(self) -> Bool { @gauges.any(gauge => gauge.applies) }
 
-// Whether it's over a limit that the latest `count` minutes are over by themselves too.
+// Whether it's over a limit that the latest `count` minutes are over by themselves too, and that no
+// gap excuses.
 pub fn Meter.is_over_in_last(self, count: Size) -> Bool {
   claim every history: History {
     if @follows(history) {
@@ -121,10 +138,16 @@ pub fn Meter.is_over_in_last(self, count: Size) -> Bool {
     }
   }
 
-  @state is :over and @gauges.any(gauge => gauge.is_over() and gauge.window.is_over_in_last(count))
+  level = @latest else return false
+  @gauges.any(gauge => {
+    gauge.is_over() and not gauge.excuses(level) and gauge.window.is_over_in_last(count)
+  })
 }
 
 pub fn Gauge.is_over(self) -> Bool { @applies and @window.is_over() }
+
+// An average with a gap may be over only for want of the quiet minutes that went unmeasured.
+fn Gauge.excuses(self, level: Level) -> Bool { @gap_lasts > 0 and level <= @limit.level }
 
 // Whether the meter holds just what the rules make of this history.
 pub spec fn Meter.follows(self, history: History) -> Bool {
@@ -148,4 +171,5 @@ pub spec fn Gauge.follows(self, history: History, home: Home) -> Bool {
   @window.limit == sound.energy(@limit.level)
     and @window.minutes == history.latest(home, @limit, @limit.minutes)
     and @applies == rules.is_in_force(history.permit, @limit, history.now() - 1)
+    and history.gap_rolls_out_in(home, @limit, @gap_lasts)
 }

@@ -91,6 +91,16 @@ fn Festival.standing_warning(self, stage: Str, sanctions: [Sanction], minute: In
   known.map(each => each.minute).filter(warned => warned > used_up).min()
 }
 
+// An average with a gap counts against a stage only in a minute that's above the limit by itself.
+fn Festival.is_excused(self, meter: Int, rule: Rule, minute: Int) -> Bool {
+  if @levels[minute][meter] is some(tenths) and tenths > rule.tenths { return false }
+  for earlier in minute - rule.length + 1..=minute {
+    if @is_in_force(rule, earlier) and @levels[earlier][meter] is none { return true }
+  }
+
+  false
+}
+
 fn Festival.sanctions(self, stage: Str) -> List<Sanction> {
   var sanctions = List<Sanction>(), step = 0
   for minute in 0..@levels.size {
@@ -98,7 +108,9 @@ fn Festival.sanctions(self, stage: Str) -> List<Sanction> {
     since = max(warned + @plan.response_minutes, @act_began(stage, minute) else continue)
     is_breach = minute >= since and every_meter.any(meter => {
       hears(meter, stage) and @rules_for(meter).any(rule => {
-        @breaks(meter, rule, minute) and @breaks(meter, rule, minute, since)
+        @breaks(meter, rule, minute)
+          and @breaks(meter, rule, minute, since)
+          and not @is_excused(meter, rule, minute)
       })
     })
 

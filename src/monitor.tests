@@ -98,6 +98,27 @@ test "a missing minute is never a breach" {
   expect breaches(monitor, "Main") == ""
 }
 
+// The meter misses 20:05.
+test "a gap excuses a stage until it has rolled out, and not a minute longer" {
+  var monitor = sample_monitor()
+  monitor.warn("Main", july("09 20:00"))
+  play(edit monitor, "09 20:00", [50; 5])
+  play(edit monitor, "09 20:06", [50; 4])
+  play(edit monitor, "09 20:10", [69; 5])
+  play(edit monitor, "09 20:15", [64; 10])
+  expect monitor.log.incidents[0].starts == july("09 20:16")
+  expect breaches(monitor, "Main") == "09 20:20"
+}
+
+// The other meters never read at all.
+test "minutes before a limit's hours are no gap, and nor are those that another meter misses" {
+  var monitor = sample_monitor()
+  play(edit monitor, "09 23:00", [60])
+  monitor.warn("Main", july("09 22:50"))
+  play(edit monitor, "09 23:01", [55])
+  expect breaches(monitor, "Main") == "09 23:01"
+}
+
 test "warnings and steps carry over to later acts and nights" {
   var monitor = sample_monitor()
   monitor.warn("Main", july("09 20:00"))

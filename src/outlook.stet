@@ -105,8 +105,10 @@ fn for_meter(monitor: Monitor, meter: Meter, minutes: window.Length) -> MeterOut
   room = try headroom.of_meter(meter, monitor.permit, monitor.now(), minutes)
   prove if not room.is_overdrawn {
     monitor.history.can_take(meter.home, meter.band, room.level, minutes)
+      and monitor.history.is_blameless_at(meter.home, meter.band, room.level, minutes)
   } by {
     headroom.steady_level_is_safe(meter, monitor.history, room.level, minutes)
+    headroom.steady_level_is_blameless(meter, monitor.history, room.level, minutes)
   }
 
   gauge = meter.gauges.first_where(each => each.limit.name == room.limit.name)
@@ -184,6 +186,30 @@ pub proof fn keeping_to_the_levels_is_enough(
   }
 
   claim not later.is_breach(programme, told.stage, deadline)
+
+  prove told.has_ceilings_for(given.meters)
+  prove every shown in given.meters {
+    every count: Int {
+      if shown.home.can_hear(told.stage) {
+        not later.is_over_in_last(shown.home, shown.band, count)
+      }
+    }
+  } by {
+    prove shown.is_right_for(monitor.history, minutes)
+    prove any each in told.ceilings { each.is_for(shown, told.restrictions.cut) }
+    prove later.never_above(shown.home.name, shown.band, shown.headroom.level, given.now)
+  }
+
+  prove every home in monitor.permit.terms.homes {
+    every limit in monitor.permit.terms.limits {
+      if limit.protects(home.name) and later.breaks(home, limit, limit.minutes) {
+        any shown in given.meters { shown.home == home and shown.band == limit.band }
+      }
+    }
+  } by {
+    prove rules.in_force(monitor.permit, limit, given.now, minutes)[coming.size - 1]
+    prove monitor.history.is_coming(limit, home, limit.band, minutes)
+  }
 }
 
 // The rules, for the claims.
@@ -195,6 +221,7 @@ spec fn tenths_allowed(room: Headroom, cut: Decibels) -> Int {
 
 pub spec fn MeterOutlook.is_right_for(self, history: History, minutes: Int) -> Bool {
   (@headroom.is_overdrawn or history.can_take(@home, @band, @headroom.level, minutes))
+    and (@headroom.is_overdrawn or history.is_blameless_at(@home, @band, @headroom.level, minutes))
     and (every limit in history.permit.terms.limits {
       if history.is_coming(limit, @home, @band, minutes) { @headroom.lowest_limit <= limit.level }
     })

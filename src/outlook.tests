@@ -53,7 +53,7 @@ test "a stage that's shut down is given no level to play at" {
 }
 
 // A missing minute counts as right on the limit, which here is louder than the crew was told.
-test "a level below the limit is safe only if the meter keeps reading" {
+test "a level below the limit can be over if the meter drops out, but brings no sanction" {
   var monitor = sample_monitor()
   monitor.warn("Main", july("09 20:05"))
   play(edit monitor, "09 20:00", [50; 10])
@@ -69,7 +69,7 @@ test "a level below the limit is safe only if the meter keeps reading" {
   play(edit monitor, "09 20:15", [61.5])
   play(edit monitor, "09 20:18", [61.5; 2])
   expect monitor.log.incidents.map(incident => incident.starts) == [july("09 20:18")]
-  expect monitor.standings.get("Main")?.sanctions.size == 1
+  expect monitor.standings.get("Main")?.sanctions.size == 0
 }
 
 test "a cut comes off the lowest limit ahead, even if another limit sets the headroom" {
@@ -111,4 +111,23 @@ test "a stage that's over at any level isn't sanctioned for keeping to its level
   expect monitor.standings.get("Main")?.sanctions.size == 0
   expect monitor.log.incidents.map(incident => incident.ends) == [july("09 20:15")]
   expect level == 61.3
+}
+
+// The meter misses 20:05, which excuses 20:15 to 20:19.
+test "a stage that's over at any level can be sanctioned at its level once a gap has rolled out" {
+  var monitor = sample_monitor()
+  monitor.warn("Main", july("09 20:00"))
+  play(edit monitor, "09 20:00", [50; 5])
+  play(edit monitor, "09 20:06", [50; 4])
+  play(edit monitor, "09 20:10", [69; 5])
+  play(edit monitor, "09 20:15", [65; 2])
+  room = ahead(monitor, 5).meters[0].headroom
+  expect room.is_overdrawn and room.level == 65.0
+
+  var quiet = copy monitor
+  play(edit quiet, "09 20:17", [40; 5])
+  expect quiet.standings.get("Main")?.sanctions.size == 0
+
+  play(edit monitor, "09 20:17", [65; 5])
+  expect monitor.standings.get("Main")?.sanctions.last()?.breach == july("09 20:20")
 }

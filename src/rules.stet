@@ -99,12 +99,37 @@ pub spec fn History.excess_goes_on(self) -> Bool {
   }
 }
 
-// Whether some limit is broken, and is broken too by just the latest `count` minutes.
+// Whether the limit was in force in that minute, and had no reading for it.
+pub spec fn History.is_missed(self, home: Home, limit: Limit, minute: Int) -> Bool {
+  is_in_force(@permit, limit, minute) and @level(home, limit.band, minute) is none
+}
+
+pub spec fn History.has_gap(self, home: Home, limit: Limit) -> Bool {
+  any minute in @now() - limit.minutes..@now() { @is_missed(home, limit, minute) }
+}
+
+// Whether it takes just `count` more minutes for every missed one to roll out of the average.
+pub spec fn History.gap_rolls_out_in(self, home: Home, limit: Limit, count: Int) -> Bool {
+  gap_ends = @now() - limit.minutes + count
+  0 <= count <= limit.minutes
+    and (count == 0 or @is_missed(home, limit, gap_ends - 1))
+    and every minute in gap_ends..@now() { not @is_missed(home, limit, minute) }
+}
+
+// While an average has a gap, only a minute that's above the limit itself counts against a stage.
+pub spec fn History.is_excused(self, home: Home, limit: Limit) -> Bool {
+  @has_gap(home, limit)
+    and not (@level(home, limit.band, @now() - 1) is some(level) and level > limit.level)
+}
+
+// Whether some limit is broken with no excuse, and is broken too by just the latest `count`
+// minutes.
 pub spec fn History.is_over_in_last(self, home: Home, band: Band, count: Int) -> Bool {
   any limit in @permit.terms.limits {
     is_limit_for(@permit, limit, home, band)
       and @breaks(home, limit, limit.minutes)
       and @breaks(home, limit, min(count, limit.minutes))
+      and not @is_excused(home, limit)
   }
 }
 
@@ -175,6 +200,25 @@ pub spec fn History.never_above(self, home: Str, band: Band, most: Level, since:
   }
 }
 
+// Whether the meter holds nothing against a stage in the coming minutes, as long as it never reads
+// more than `most`.
+pub spec fn History.is_blameless_at(
+  self,
+  home: Home,
+  band: Band,
+  most: Level,
+  minutes: Int,
+) -> Bool {
+  every coming: List<Readings> {
+    every count: Int {
+      later = @then_all(coming)
+      if 1 <= coming.size <= minutes and later.never_above(home.name, band, most, @now()) {
+        not later.is_over_in_last(home, band, count)
+      }
+    }
+  }
+}
+
 // However loud it was before, a stage that's down to the limits by its deadline isn't in breach.
 // Nor does it answer for missing minutes, or for a home that can't hear it.
 pub proof fn turning_down_is_enough(
@@ -216,4 +260,23 @@ pub proof fn latest_moves_along(history: History, readings: Readings, home: Home
   spec next = history.then(readings)
   claim next.latest(home, limit, limit.minutes)
     == history.latest(home, limit, limit.minutes)[1..] + [next.counted(home, limit, history.now())]
+}
+
+// And so does its gap, unless the new minute is missed too.
+pub proof fn gap_moves_along(
+  history: History,
+  readings: Readings,
+  home: Home,
+  limit: Limit,
+  count: Int,
+) {
+  require history.gap_rolls_out_in(home, limit, count)
+
+  spec next = history.then(readings)
+  spec is_missed = next.is_missed(home, limit, history.now())
+  claim next.gap_rolls_out_in(
+    home,
+    limit,
+    if is_missed { limit.minutes } else { max(count - 1, 0) },
+  )
 }

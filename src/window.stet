@@ -142,7 +142,8 @@ fn Window.allowance_after(self, applies: [Bool], elapsed: Size) -> i128 {
   @limit + kept.sum(minute => spare_in(minute, @limit)).floor_div(sharers)
 }
 
-// Nobody plays at one steady level, but anything no louder than a safe steady sound is safe too.
+// Nobody plays at one steady level, but anything no louder than a safe steady sound is safe too. A
+// missing minute is as loud as the limit, until it has rolled out.
 pub proof fn quieter_is_safe(
   window: Window,
   applies: [Bool],
@@ -151,8 +152,12 @@ pub proof fn quieter_is_safe(
   elapsed: Int,
 ) {
   require 1 <= elapsed <= applies.size == played.size
-  require every index, minute in played {
-    if minute is some(known) { applies[index] and known <= energy } else { not applies[index] }
+  require every index in max(elapsed - window.minutes.size, 0)..elapsed {
+    if played[index] is some(known) {
+      applies[index] and known <= energy
+    } else {
+      not applies[index] or window.limit <= energy
+    }
   }
 
   claim if window.is_over_after(played, elapsed) {
