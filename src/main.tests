@@ -308,3 +308,37 @@ test "nor does a gap that has rolled out of the average" with scenarios {
     }
   })
 }
+
+test "a meter that dies and logs 0.1 isn't taken for silence" with scenarios {
+  with_one_stage(() => {
+    write_file("warnings.csv", "time,stage\n")
+    result = run_with_readings([(15, "68,"), (10, "0.1,")])
+    expect result == CommandResult {
+      stdout: """
+        At 2027-07-09 20:25, for the next 5 minutes
+
+        Home       Band     Latest  Average  Allowed  Limit
+        Mill Lane  overall       -     68.0     65.0  evening: 65.0 dB over 15 min, 5 measured  OVER at any level
+
+        Main
+          On: The Lanterns, until 2027-07-09 23:00
+          Curfew: 2027-07-09 23:00
+          Keep overall to: 65.0 dB at Mill Lane
+          Another breach: a warning
+
+        Incidents: 1
+          2027-07-09 20:00 and still open, over for 15 minutes
+            Limits: evening. Homes: Mill Lane
+            Worst: 3.0 dB over evening at Mill Lane, 2027-07-09 20:00
+            Playing: The Lanterns (Main)
+            Kept open until there's a new overall reading at Mill Lane
+
+        Sanctions: 0
+
+        Readings missing during acts: 10
+          Mill Lane, overall: 10 minutes
+
+        """,
+    }
+  })
+}
