@@ -169,6 +169,11 @@ fn permit_for(plan: Plan) -> Permit {
     """)
 }
 
+// What a meter logs for a minute that it didn't measure, if it logs anything.
+fn dead_reading(edit rng: random.Rng) -> Int? {
+  [none, none, none, some(0), 200, rng.below(200)][rng.below(6)]
+}
+
 pub fn monitor_through(festival: Festival) -> Monitor {
   permit = permit_for(festival.plan)
   opens = permit.starts()
@@ -177,7 +182,7 @@ pub fn monitor_through(festival: Festival) -> Monitor {
     programme.add(permit, Slot { ..slot, starts: opens + slot.starts, ends: opens + slot.ends })
   }
 
-  var monitor = Monitor.new(permit, programme)
+  var monitor = Monitor.new(permit, programme), rng = random.new(u32(festival.levels.size))
   for minute, row in festival.levels {
     for warning in festival.warnings {
       if warning.noted == minute { monitor.warn(warning.stage, opens + warning.minute) }
@@ -185,7 +190,8 @@ pub fn monitor_through(festival: Festival) -> Monitor {
 
     var readings: Readings = Map()
     for meter, (home, band) in meters {
-      if row[meter] is some(tenths) { readings[(home, band)] = Decibels.units(tenths) }
+      tenths = row[meter] else dead_reading(edit rng) else continue
+      readings[(home, band)] = Decibels.units(tenths)
     }
 
     if not readings.is_empty() { monitor.record(opens + minute, readings) }
@@ -227,5 +233,6 @@ pub fn monitor_from_files(festival: Festival, seed: u32) -> Monitor {
 }
 
 fn cell(level: Int?, edit rng: random.Rng) -> Text {
-  if level is some(tenths) { "{Decibels.units(tenths)}" } else { ["", "0"][rng.below(2)] }
+  tenths = level else dead_reading(edit rng) else return ""
+  "{Decibels.units(tenths)}"
 }

@@ -32,10 +32,10 @@ pub spec fn History.missing_until(self, minute: Int) -> History {
   History { permit: @permit, minutes: @minutes + range_list(@now(), minute).map(_ => Readings()) }
 }
 
-// A reading is missing if it was left out, or was 0 dB.
+// A reading is missing if it was left out, or was 20 dB or less.
 pub spec fn History.level(self, home: Home, band: Band, minute: Int) -> Level? {
   readings = try @minutes.get(minute - @permit.starts())
-  if readings.get((home.name, band)) is some(level) and level != 0 { level } else { none }
+  if readings.get((home.name, band)) is some(level) and level > 20 { level } else { none }
 }
 
 pub spec fn is_in_force(permit: Permit, limit: Limit, minute: Int) -> Bool {
@@ -253,6 +253,22 @@ pub proof fn turning_down_is_enough(
   } by {
     window.excess_has_a_loud_minute(history.latest(home, limit, count), sound.energy(limit.level))
   }
+}
+
+// A reading of 20 dB or less ends no excess. It leaves each average just as no reading would, so it
+// earns no headroom.
+pub proof fn dead_meter_is_not_silence(history: History, readings: Readings, home: Home, limit: Limit) {
+  require readings.get((home.name, limit.band)) is some(level) and level <= 20
+
+  spec next = history.then(readings)
+  claim if history.is_still_over(home, limit.band) and next.has_limit(home, limit.band) {
+    next.is_still_over(home, limit.band)
+  }
+
+  claim next.latest(home, limit, limit.minutes)
+    == history.then(Readings()).latest(home, limit, limit.minutes)
+
+  prove identical(next.first(history.minutes.size), history)
 }
 
 // A new minute changes nothing about the earlier ones, so an average just moves along by one.
