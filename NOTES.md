@@ -1,21 +1,14 @@
 # Notes
 
-## Open questions
-SPEC.md leaves these open. Each has the answer that the program takes today.
-
-7. **Which readings mean that a meter has dropped out?** An empty cell and 0. A meter that logs 0.1 or
-   its own noise floor is believed, which ends incidents and earns headroom as silence would. One that
-   logs -1 or NaN has its file refused. The alternative is a floor in the permit, below which a reading
-   is missing.
-
 ## Rules that must always hold
 1. Loudness is averaged as energy, and never as decibels.
-2. A missing minute is never treated as silence: it earns no headroom, and ends no incident.
+2. A missing minute is never treated as silence: it earns no headroom, and ends no incident. The same
+   goes for a reading of 20 dB or less.
 3. One unbroken excess is exactly one incident, across acts, homes, bands and changes of limit.
 4. A stage escalates only after it has been warned and given the stated time to respond, and one
    warning never costs it two steps.
 5. A crew that keeps to the level it was told doesn't break a limit in those minutes, provided that
-   the meter reads in each of them, and unless it was told that it's over at any level.
+   none of them is missing, and unless it was told that it's over at any level.
 6. What the crew is told another breach would bring is what it does bring.
 7. A stage that keeps to the level it was told is never sanctioned in those minutes, whichever
    readings go missing, unless it was told that it's over at any level.
@@ -53,6 +46,8 @@ SPEC.md leaves these open. Each has the answer that the program takes today.
   coming minutes. A curfew is never moved to before the end of the minute that earned it.
 - The allowed level is one figure for all of the coming minutes, so it drops as soon as they reach a
   tighter limit. It may use up all the headroom, and leave less for the minutes after.
+- The levels told, and "OVER at any level", are worked out from 0 dB up. So a level can be 20 dB or
+  less, although a reading that low would be missing.
 - When not even silence would bring an average within its limit, the row says "OVER at any level", and
   the level given is that limit. It's lower if playing at the limit would bring the average back within
   it and then over again, or if another limit is tighter. The row names the limit that sets the level,
@@ -60,6 +55,6 @@ SPEC.md leaves these open. Each has the answer that the program takes today.
   keep to that level while the loud minutes roll out.
 - Readings from outside the permit's dates are left out, with a message. A warning or an act outside
   them is refused, as are unknown names, overlapping acts and two different readings for one minute.
-- If the readings end in a whole number up to 20 with no line break, that level may have been cut short,
-  so it's missing. Any other last row is read as it stands, and refused if it lacks a cell.
+- A last row with no line break is read as it stands, and refused if it lacks a cell. A level that has
+  lost a digit before its point is 20 or less, and so is missing like any other such reading.
 - A local time that the clocks show twice needs its offset.

@@ -35,8 +35,11 @@ Levels are in decibels, to a tenth. Each CSV file needs its header, and its rows
 | File | Columns | |
 |-|-|-|
 | Stage times | `stage,act,starts,ends` | |
-| Readings | `time,home,overall,bass` | For the minute that starts at `time`. An empty cell, a 0 or no row is a missing reading. |
+| Readings | `time,home,overall,bass` | For the minute that starts at `time`. |
 | Warnings | `time,stage` | |
+
+A reading is missing if its cell is empty or it has no row. So is one of 20.0 dB or less, which is what
+a dead meter logs, and that goes for the library too. A meter that's stuck above 20 dB is believed.
 
 The permit is JSON, as in [example/permit.json](example/permit.json):
 
@@ -73,8 +76,8 @@ at the monitor and at `outlook.ahead`. They're about calls that return, so they 
 
 Proved:
 - **Averages.** A limit is broken in a measured minute exactly when the mean energy of the minutes
-  measured in its span and its hours is above the limit's. A reading that's left out, is 0 dB or is in
-  a skipped minute is missing, and isn't averaged at all.
+  measured in its span and its hours is above the limit's. A reading that's left out, is 20 dB or
+  less, or is in a skipped minute is missing. It isn't averaged at all, so it earns no headroom.
 - **Incidents.** A minute is in an incident exactly when some meter is over, or was over at its last
   reading and has had a limit in force ever since. Each unbroken run of such minutes is one incident.
 - **Sanctions.** A minute sanctions a stage exactly when a warning stands, its time to respond is up,
@@ -88,9 +91,10 @@ Proved:
 - **What another breach would bring.** The step and the time that the outlook gives are those that the
   next minute is judged by, unless another warning is noted first.
 - **Headroom.** Every meter with a limit ahead is given a level. Unless it's over at any level, nothing
-  played at or below that level breaks a limit in those minutes, provided that the meter reads in each
-  of them. A steady tenth of a decibel more would, unless the level is already 200 dB. It's called over
+  played at or below that level breaks a limit in those minutes, provided that none of them is
+  missing. A steady tenth of a decibel more would, unless the level is already 200 dB. It's called over
   at any level only if a steady 0 dB would be over, and its level is then no higher than that limit.
+  Those last two are about the sound itself, as if a meter could measure it down to 0 dB.
 - **Cuts and curfews.** A stage's cut and curfew are just what its lasting sanctions come to. Until its
   curfew, its level at each home that hears it is the headroom, or the lowest limit ahead less any cut
   if that's lower. The acts listed as past the curfew are those with such a minute still to play tonight.

@@ -19,6 +19,12 @@ test "an excess that can't be undone in time leaves the limit itself to hold to"
   expect ahead(monitor, 5).is_overdrawn and ahead(monitor, 5).level == 65.0
 }
 
+test "a level can be lower than any reading that's believed" {
+  var monitor = sample_monitor()
+  play(edit monitor, "09 23:00", [48.9, 59.4])
+  expect not ahead(monitor, 1).is_overdrawn and ahead(monitor, 1).level == 19.7
+}
+
 test "there's no headroom to give while no limit applies" {
   monitor = sample_monitor()
   expect of_meter(monitor.meters[0], monitor.permit, july("10 09:00"), 5) is none

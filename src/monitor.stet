@@ -9,7 +9,7 @@ import ./rules { History }
 import ./sound { Level }
 import ./terms { Band, Home }
 
-// One minute's levels, by home and band. One that's left out is missing.
+// One minute's levels, by home and band. One that's left out, or is 20 dB or less, is missing.
 pub type Readings = Map<(Text, Band), Level>
 
 pub type Monitor {
@@ -171,9 +171,9 @@ pub fn Monitor.advance_to(edit self, minute: Minute) fails Refusal {
   }
 }
 
-// Nowhere outdoors is 0 dB. It's what a meter logs when it has dropped out.
+// No home is as quiet as 20 dB. It's what a meter logs when it has dropped out.
 pub fn as_measured(reading: Level?) -> Level? {
-  if reading is some(level) and level > 0 { level } else { none }
+  if reading is some(level) and level > 20 { level } else { none }
 }
 
 fn Monitor.judge_minute(edit self, readings: Readings) {

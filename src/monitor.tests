@@ -38,11 +38,14 @@ test "a long gap doesn't split an incident, but a measured lull does" {
   expect monitor.log.incidents.size == 2
 }
 
-test "a reading of 0 dB is a missing minute" {
+test "a reading of 20 dB or less is a missing minute" {
   var monitor = sample_monitor()
-  play(edit monitor, "09 20:00", [66, 0, 0, 0])
+  play(edit monitor, "09 20:00", [66, 0, 0.1, 20])
   expect monitor.log.incidents[0].ends is none
   expect monitor.missed.get(("Mill Lane", :overall)) == 3
+
+  play(edit monitor, "09 20:04", [20.1])
+  expect monitor.log.incidents[0].ends == july("09 20:04")
 }
 
 test "a minute that can't be judged is refused" {

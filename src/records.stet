@@ -53,7 +53,7 @@ pub fn read_warnings(permit: Permit, text: Str) -> List<Warning> {
 
 pub fn read_readings(permit: Permit, text: Str) -> MeterLog {
   var log = MeterLog {}
-  each_row<ReadingRow>(without_cut_level(text), row => {
+  each_row<ReadingRow>(text, row => {
     minute = read_time(permit, row.time)
     if not permit.has_home(row.home) { fail refused(:unknown_home) }
     if permit.covers(minute) {
@@ -146,21 +146,6 @@ spec fn given_to(stage: Str, warnings: [Warning], now: Int) -> [Minute] {
   warnings
     .filter(warning => warning.stage == stage and warning.minute <= now)
     .map(warning => warning.minute)
-}
-
-// A log that's still being written can end partway through a level, and the 5 of 52.4 would pass
-// for a near silence. So this empties a last cell that could be the start of a far higher level:
-// a whole number up to 20, with no line break after it.
-fn without_cut_level(text: Str) -> Str {
-  (before, some(cell)) = text.cut_last(',') else return text
-  could_be_cut = cell.trim_chars(" ").to_int() is some(digits) and 0 <= digits <= 20
-  if could_be_cut and has_level_last(text) { text[..before.size + 1] } else { text }
-}
-
-// A bad header is left for `each_row` to report.
-fn has_level_last(text: Str) -> Bool {
-  reader = csv.named_reader(text, ',') catch _ { return false }
-  reader.names.last() is some(name) and Band.from_name(name.trim()) is not none
 }
 
 // Logs that overlap repeat rows, which is harmless as long as they agree.

@@ -97,12 +97,10 @@ test "a level that the file's end cuts to one digit is missing, and not a near s
   expect monitor.meters[0].latest == 50.0 and monitor.meters[1].latest is none
 }
 
-type Measured = Level where it > 0
-
 // "52" may be a whole row's last cell or the start of 52.4, so only the tenths can be lost.
 test "wherever a file is cut, it's refused, or each reading in it is right to the decibel" (
-  overall: Measured,
-  bass: Measured,
+  overall: Level,
+  bass: Level,
 ) {
   (permit, time) = (sample_permit(), "2027-07-09 20:00")
   whole = each(
@@ -121,7 +119,11 @@ test "wherever a file is cut, it's refused, or each reading in it is right to th
       continue
     }
 
-    if is_whole { expect log.by_minute.values().sum(row => row.size) == 2 }
+    believed = [overall, bass].count(level => level > 20)
+    if is_whole {
+      expect log.by_minute.values().sum(row => row.size) == believed
+    }
+
     for minute, row in log.by_minute {
       expect minute == july("09 20:00")
       for (_, band), level in row {
@@ -137,7 +139,8 @@ test "a level of three digits that's cut to one or two is missing too" {
   expect log.by_minute.get(july("09 20:00"))?.values() == [60.0]
 }
 
-test "a low reading counts once its row has ended, or if it has its tenth" {
-  log = readings("2027-07-09 20:00,Mill Lane,," + each("5\n", "5\r\n", "5.0"))
-  expect log.by_minute.get(july("09 20:00"))?.values() == [5.0]
+test "20.0 is missing and 20.1 is believed, however the row ends" {
+  ending = each("", "\n", "\r\n")
+  log = readings("2027-07-09 20:00,Mill Lane,20.1," + each("5", "5.0", "20.0") + ending)
+  expect log.by_minute.get(july("09 20:00"))?.values() == [20.1]
 }

@@ -257,7 +257,12 @@ pub proof fn turning_down_is_enough(
 
 // A reading of 20 dB or less ends no excess. It leaves each average just as no reading would, so it
 // earns no headroom.
-pub proof fn dead_meter_is_not_silence(history: History, readings: Readings, home: Home, limit: Limit) {
+pub proof fn dead_meter_is_not_silence(
+  history: History,
+  readings: Readings,
+  home: Home,
+  limit: Limit,
+) {
   require readings.get((home.name, limit.band)) is some(level) and level <= 20
 
   spec next = history.then(readings)
