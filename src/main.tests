@@ -342,3 +342,43 @@ test "a meter that dies and logs 0.1 isn't taken for silence" with scenarios {
     }
   })
 }
+
+test "a meter that logs -1 or NaN doesn't stop the report" with scenarios {
+  with_one_stage(() => {
+    write_file("warnings.csv", "time,stage\n")
+    cells: List<Text> = ["60,", "-1,", "NaN,", "20.0,", "-inf,", "-999.99,", "nan,", "20.1,"]
+    result = run_with_readings(cells.map(each => (1, each[..])))
+    expect result == CommandResult {
+      stdout: """
+        At 2027-07-09 20:08, for the next 5 minutes
+
+        Home       Band     Latest  Average  Allowed  Limit
+        Mill Lane  overall    20.1     57.0     66.2  evening: 65.0 dB over 15 min, 2 measured
+
+        Main
+          On: The Lanterns, until 2027-07-09 23:00
+          Curfew: 2027-07-09 23:00
+          Keep overall to: 66.2 dB at Mill Lane
+          Another breach: a warning
+
+        Incidents: 0
+
+        Sanctions: 0
+
+        Readings missing during acts: 6
+          Mill Lane, overall: 6 minutes
+
+        """,
+    }
+  })
+}
+
+test "any other cell that isn't a level still does" with scenarios {
+  with_one_stage(() => {
+    write_file("warnings.csv", "time,stage\n")
+    expect run_with_readings([(1, "60,"), (1, "loud,"), (1, "60,")]) == refusal(
+      1,
+      "readings.csv: overall: must be a number with at most 1 decimal places, on line 3",
+    )
+  })
+}
