@@ -233,6 +233,6 @@ pub fn monitor_from_files(festival: Festival, seed: u32) -> Monitor {
 }
 
 fn cell(level: Int?, edit rng: random.Rng) -> Text {
-  tenths = level else dead_reading(edit rng) else return ""
+  tenths = level else dead_reading(edit rng) else return ["", "", "-1", "NaN", "-inf"][rng.below(5)]
   "{Decibels.units(tenths)}"
 }

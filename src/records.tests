@@ -144,3 +144,50 @@ test "20.0 is missing and 20.1 is believed, however the row ends" {
   log = readings("2027-07-09 20:00,Mill Lane,20.1," + each("5", "5.0", "20.0") + ending)
   expect log.by_minute.get(july("09 20:00"))?.values() == [20.1]
 }
+
+// The cell is in each band, and both before and after a reading of the same minute.
+fn expect_as_empty(cell: Str) {
+  row = "2027-07-09 20:00,Mill Lane"
+  rows = "{row},?,?\n{row},60,?\n{row},?,?\n2027-07-09 20:01,Mill Lane,?,?\n2027-07-09 17:00,Mill Lane,?,?"
+  expect readings(rows.replace("?", cell)) == readings(rows.replace("?", ""))
+}
+
+test "any negative number is read as an empty cell" (whole: u64, fraction: u64, exponent: i16) {
+  expect_as_empty(
+    each(
+      "-{whole}",
+      " -{whole}.{fraction} ",
+      "\"-.{fraction}\"",
+      "-{whole}{fraction}{whole}",
+      "-{whole}.{fraction}e{exponent}",
+      "-{whole}E+999",
+    )
+  )
+}
+
+test "so are NaN and -inf, in any letter case" {
+  expect_as_empty(each("n", "N") + each("a", "A") + each("n", "N"))
+  expect_as_empty("-" + each("i", "I") + each("n", "N") + each("f", "F"))
+}
+
+test "a cell that only looks like one of those is refused, with its line" {
+  cell = each(
+    "-",
+    "-.",
+    "--1",
+    "- 1",
+    "-1x",
+    "-1.2.3",
+    "-1e",
+    "inf",
+    "+inf",
+    "-infinity",
+    "-nan",
+    "nano",
+    "6e1",
+    "1E1",
+    "19.99",
+  )
+  expect bad_reading("2027-07-09 20:01,Mill Lane,60,{cell}")
+    == "bass: must be a number with at most 1 decimal places, on line 3"
+}
