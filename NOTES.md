@@ -1,5 +1,10 @@
 # Notes
 
+## Open questions
+1. **Is a low level with two decimal places, such as 0.05 or 19.99, missing or a mistake?** Its file is
+   refused, as for any level that's finer than a tenth. So is one with `-nan` or `-infinity`, which some
+   loggers write. The alternative is to take those as missing too.
+
 ## Rules that must always hold
 1. Loudness is averaged as energy, and never as decibels.
 2. A missing minute is never treated as silence: it earns no headroom, and ends no incident. The same
@@ -55,6 +60,7 @@
   keep to that level while the loud minutes roll out.
 - Readings from outside the permit's dates are left out, with a message. A warning or an act outside
   them is refused, as are unknown names, overlapping acts and two different readings for one minute.
-- A last row with no line break is read as it stands, and refused if it lacks a cell. A level that has
-  lost a digit before its point is 20 or less, and so is missing like any other such reading.
+- A last row with no line break is read as it stands, and refused if it lacks a cell or ends in one
+  such as `-` or `Na`. A level that has lost a digit before its point is 20 or less, and so is missing.
+- A negative number is missing however it's written, as with `-999.99` or `-1e3`.
 - A local time that the clocks show twice needs its offset.

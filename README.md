@@ -39,7 +39,8 @@ Levels are in decibels, to a tenth. Each CSV file needs its header, and its rows
 | Warnings | `time,stage` | |
 
 A reading is missing if its cell is empty or it has no row. So is one of 20.0 dB or less, which is what
-a dead meter logs, and that goes for the library too. A meter that's stuck above 20 dB is believed.
+a dead meter logs, and that goes for the library too. In the file, any negative number is missing too,
+and so are `NaN` and `-inf`, in any letter case. A meter that's stuck above 20 dB is believed.
 
 The permit is JSON, as in [example/permit.json](example/permit.json):
 

@@ -5,7 +5,7 @@ import ./monitor { Monitor, Readings, Refusal }
 import ./permit { Permit }
 import ./programme { Programme, Slot }
 import ./rules { History }
-import ./sound { Level }
+import ./sound { Decibels, Level }
 import ./terms { Band }
 
 pub data InvalidRecord { reason: Text }
@@ -21,7 +21,7 @@ pub data MeterLog {
 
 data SlotRow { stage: Text, act: Text, starts: Text, ends: Text }
 data WarningRow { time: Text, stage: Text }
-data ReadingRow { time: Text, home: Text, overall: Level?, bass: Level? }
+data ReadingRow { time: Text, home: Text, overall: Text, bass: Text }
 
 SlotRow is csv.Csv
 WarningRow is csv.Csv
@@ -54,12 +54,13 @@ pub fn read_warnings(permit: Permit, text: Str) -> List<Warning> {
 pub fn read_readings(permit: Permit, text: Str) -> MeterLog {
   var log = MeterLog {}
   each_row<ReadingRow>(text, row => {
+    (overall, bass) = (read_level(:overall, row.overall), read_level(:bass, row.bass))
     minute = read_time(permit, row.time)
     if not permit.has_home(row.home) { fail refused(:unknown_home) }
     if permit.covers(minute) {
       edit readings = log.by_minute.get_or_insert(minute, Map())
-      add_level(edit readings, row.home, :overall, row.overall)
-      add_level(edit readings, row.home, :bass, row.bass)
+      add_level(edit readings, row.home, :overall, overall)
+      add_level(edit readings, row.home, :bass, bass)
     } else {
       log.rows_outside_permit += 1
     }
@@ -146,6 +147,27 @@ spec fn given_to(stage: Str, warnings: [Warning], now: Int) -> [Minute] {
   warnings
     .filter(warning => warning.stage == stage and warning.minute <= now)
     .map(warning => warning.minute)
+}
+
+// Returns none if the cell is empty, or has what a meter logs in place of a level.
+fn read_level(band: Band, cell: Str) -> Level? {
+  if cell.is_empty() or is_fault_code(cell) { return none }
+
+  // As the csv package does for a decimal, this takes 625e-1, but not 6e1, which may have lost
+  // digits.
+  is_scaled_up = (cell.has('e') or cell.has('E')) and not cell.has('-')
+  number = if is_scaled_up { none } else { Decibels.read(cell) }
+  decibels = number
+    else fail InvalidRecord { reason: "{band}: must be a number with at most 1 decimal places" }
+  Level.of(decibels) else fail InvalidRecord { reason: "{band}: must be 0 to 200" }
+}
+
+// That's NaN, -inf or a negative number, however large or precise.
+fn is_fault_code(cell: Str) -> Bool {
+  if cell.equals_no_case_ascii("nan") or cell.equals_no_case_ascii("-inf") { return true }
+  if not cell.starts_with("-") { return false }
+  _ = cell.parse_float() catch problem { return problem is :too_large }
+  true
 }
 
 // Logs that overlap repeat rows, which is harmless as long as they agree.

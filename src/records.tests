@@ -191,3 +191,9 @@ test "a cell that only looks like one of those is refused, with its line" {
   expect bad_reading("2027-07-09 20:01,Mill Lane,60,{cell}")
     == "bass: must be a number with at most 1 decimal places, on line 3"
 }
+
+test "a level can be written in several ways" {
+  cell = each("62.5", "+62.5", "062.50", "\" 62.5 \"", "625e-1")
+  log = readings("2027-07-09 20:00,Mill Lane,{cell},\n")
+  expect log.by_minute.get(july("09 20:00"))?.values() == [62.5]
+}
