@@ -208,7 +208,6 @@ pub proof fn keeping_to_the_levels_is_enough(
     }
   } by {
     prove rules.in_force(monitor.permit, limit, given.now, minutes)[coming.size - 1]
-    prove monitor.history.is_coming(limit, home, limit.band, minutes)
   }
 }
 

@@ -272,8 +272,6 @@ pub proof fn dead_meter_is_not_silence(
 
   claim next.latest(home, limit, limit.minutes)
     == history.then(Readings()).latest(home, limit, limit.minutes)
-
-  prove identical(next.first(history.minutes.size), history)
 }
 
 // A new minute changes nothing about the earlier ones, so an average just moves along by one.
