@@ -87,8 +87,9 @@ Proved:
   be above the limit too. So a stage is never sanctioned in a minute with no readings, or while those
   homes have been within their limits in every minute since its time ran out. No warning is punished
   twice, and the permit's steps come in order.
-- **Keeping to the levels.** A stage that keeps to all the levels it was told is never sanctioned in those
-  minutes, whichever readings go missing, unless a home that hears it was over at any level.
+- **Keeping to the levels.** A stage is told its levels until its curfew. If it keeps to all of them, it's
+  never sanctioned in those minutes, whichever readings go missing, unless a home that hears it was
+  over at any level.
 - **What another breach would bring.** The step and the time that the outlook gives are those that the
   next minute is judged by, unless another warning is noted first.
 - **Headroom.** Every meter with a limit ahead is given a level. Unless it's over at any level, nothing
@@ -113,7 +114,8 @@ The proofs take these as given, and they're only tested:
 Also only tested:
 - That a crew that's over at any level, and keeps to its level, gets no sanction that silence would
   have avoided. It needn't hold while an average has a gap, and NOTES.md says why.
-- Reading the files, the words of the report, and the exit codes.
+- Reading the files, including that a negative number, `NaN` or `-inf` is missing.
+- The words of the report, and the exit codes.
 - The averages and latest readings that are shown, and the limit that's named beside them. The act that's
   shown as on or next, each incident's details and the count of missed readings.
 
