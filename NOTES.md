@@ -1,9 +1,12 @@
 # Notes
 
 ## Open questions
-1. **Is a low level with two decimal places, such as 0.05 or 19.99, missing or a mistake?** Its file is
-   refused, as for any level that's finer than a tenth. So is one with `-nan` or `-infinity`, which some
-   loggers write. The alternative is to take those as missing too.
+1. **Should a stage that's listed past its curfew, but is silent, stop a home having the last word?** It
+   does. It's on but has no share, so it's never within one, and the live stages that are within theirs
+   are cleared. To say that it has stopped, end its act in the stage times.
+2. **Which cut applies when the coming minutes reach into the next night?** Tonight's, as in the "Cut"
+   line, even for a stage that's only live once that cut has lapsed. Its desk levels are then lower than
+   they need be until the next night opens.
 
 ## Rules that must always hold
 1. Loudness is averaged as energy, and never as decibels.
@@ -12,11 +15,16 @@
 3. One unbroken excess is exactly one incident, across acts, homes, bands and changes of limit.
 4. A stage escalates only after it has been warned and given the stated time to respond, and one
    warning never costs it two steps.
-5. A crew that keeps to the level it was told doesn't break a limit in those minutes, provided that
-   none of them is missing, and unless it was told that it's over at any level.
+5. A crew that keeps to the level it was told for a home doesn't break a limit in those minutes,
+   provided that none of them is missing, and unless it was told that it's over at any level.
 6. What the crew is told another breach would bring is what it does bring.
-7. A stage that keeps to the level it was told is never sanctioned in those minutes, whichever
-   readings go missing, unless it was told that it's over at any level.
+7. A stage that keeps to the levels it was told for the homes is never sanctioned in those minutes,
+   whichever readings go missing, unless it was told that it's over at any level.
+8. If every stage keeps to its desk levels, their sound at a home, by the drops, never adds up to more
+   than Allowed.
+9. A live stage whose desk shows it keeping to its steady levels is never sanctioned in those minutes,
+   whatever the other acts play, unless the home has the last word.
+10. A missing desk reading never clears its stage.
 
 ## Other rules
 - An average is over the measured minutes alone, which is the same as taking each missing one to be
@@ -29,7 +37,7 @@
 - A gap keeps an incident open until the meter that was over reads again, or no limit applies to it.
   Excesses at other homes in the meantime join the same incident.
 - A meter at a home can't tell stages apart. An excess counts against every stage that is on and that
-  the home hears, and only those that were warned can escalate.
+  the home hears, unless its desk clears it, and only those that were warned can escalate.
 - The stage times say who is playing. An act that's listed past a curfew still answers for an excess,
   and the report names it. One that runs on past its listed end answers for nothing. Playing past a
   curfew, or above a cut, isn't itself a breach.
@@ -62,5 +70,16 @@
   them is refused, as are unknown names, overlapping acts and two different readings for one minute.
 - A last row with no line break is read as it stands, and refused if it lacks a cell or ends in one
   such as `-` or `Na`. A level that has lost a digit before its point is 20 or less, and so is missing.
-- A negative number is missing however it's written, as with `-999.99` or `-1e3`.
+- A number up to 20 is missing however it's written, as with `0.05`, `1e1` or `-999.99`. One that's above
+  20 by less than a tenth, however little, is refused.
 - A local time that the clocks show twice needs its offset.
+- A drop is never missing. One of 20 dB or less is believed, a negative one or `NaN` is a mistake, and so
+  is a repeated row, even if it agrees.
+- A share can be below 0 dB. Only the desk level that comes of it is kept within 0 to 200.
+- A stage that's past tonight's curfew gets desk levels, though no "Keep" lines, if it's live on the next
+  night within the coming minutes.
+- A desk reading of 20 dB or less is missing, so a stage that's silent, or is told 20 dB or less, can't be
+  cleared. While one stage that a home hears is on with no desk reading, that home has no last word.
+- Every stage is judged by the cuts and curfews that stood as the minute began.
+- A desk clears one minute at a time. A cleared minute stays in the averages by which later minutes are
+  judged, and it's counted as cleared only if no other limit or home sanctioned the stage in it.
