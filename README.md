@@ -39,8 +39,9 @@ Levels are in decibels, to a tenth. Each CSV file needs its header, and its rows
 | Warnings | `time,stage` | |
 
 A reading is missing if its cell is empty or it has no row. So is one of 20.0 dB or less, which is what
-a dead meter logs, and that goes for the library too. In the file, any negative number is missing too,
-and so are `NaN` and `-inf`, in any letter case. A meter that's stuck above 20 dB is believed.
+a dead meter logs, and that goes for the library too. In the file, that's any number up to 20, however
+negative and with however many decimals. `NaN`, `-NaN`, `-inf` and `-infinity` are missing too, in any
+letter case. A meter that's stuck above 20 dB is believed.
 
 The permit is JSON, as in [example/permit.json](example/permit.json):
 
@@ -114,7 +115,7 @@ The proofs take these as given, and they're only tested:
 Also only tested:
 - That a crew that's over at any level, and keeps to its level, gets no sanction that silence would
   have avoided. It needn't hold while an average has a gap, and NOTES.md says why.
-- Reading the files, including that a negative number, `NaN` or `-inf` is missing.
+- Reading the files, including which cells are missing.
 - The words of the report, and the exit codes.
 - The averages and latest readings that are shown, and the limit that's named beside them. The act that's
   shown as on or next, each incident's details and the count of missed readings.

@@ -233,6 +233,7 @@ pub fn monitor_from_files(festival: Festival, seed: u32) -> Monitor {
 }
 
 fn cell(level: Int?, edit rng: random.Rng) -> Text {
-  tenths = level else dead_reading(edit rng) else return ["", "", "-1", "NaN", "-inf"][rng.below(5)]
+  codes = ["", "", "-1", "NaN", "-inf", "-nan", "-Infinity", "0.05"]
+  tenths = level else dead_reading(edit rng) else return codes[rng.below(codes.size)]
   "{Decibels.units(tenths)}"
 }

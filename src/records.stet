@@ -162,12 +162,20 @@ fn read_level(band: Band, cell: Str) -> Level? {
   Level.of(decibels) else fail InvalidRecord { reason: "{band}: must be 0 to 200" }
 }
 
-// That's NaN, -inf or a negative number, however large or precise.
+const fault_words: List<Text> = ["nan", "-nan", "-inf", "-infinity"]
+
+// That's one of those words, or a number up to 20, however negative or precise.
 fn is_fault_code(cell: Str) -> Bool {
-  if cell.equals_no_case_ascii("nan") or cell.equals_no_case_ascii("-inf") { return true }
-  if not cell.starts_with("-") { return false }
-  _ = cell.parse_float() catch problem { return problem is :too_large }
-  true
+  if fault_words.any(word => cell.equals_no_case_ascii(word)) { return true }
+  number = cell.parse_float() catch problem {
+    return problem is :too_large and cell.starts_with("-")
+  }
+
+  if number != 20.0 { return number < 20.0 }
+
+  // A number that's a hair to either side of 20 is rounded to it, so only its digits can tell.
+  digits = cell.lower_ascii().cut('e').0.trim_chars(ascii_set("+0."))
+  digits == "2" or digits.starts_with("1")
 }
 
 // Logs that overlap repeat rows, which is harmless as long as they agree.

@@ -165,9 +165,22 @@ test "any negative number is read as an empty cell" (whole: u64, fraction: u64, 
   )
 }
 
-test "so are NaN and -inf, in any letter case" {
-  expect_as_empty(each("n", "N") + each("a", "A") + each("n", "N"))
-  expect_as_empty("-" + each("i", "I") + each("n", "N") + each("f", "F"))
+test "so is any number up to 20, however many decimals it has" (whole: u8, fraction: u64) {
+  expect_as_empty(each("{whole % 20}.{fraction}", "+0{whole % 20}.{fraction}{fraction}"))
+}
+
+test "even one that's written with an exponent, or is 20 to within a float's precision" {
+  (nines, zeros) = ("9".repeat(40), "0".repeat(40))
+  expect_as_empty(
+    each("0.05", "19.99", "1E1", "2e1", "1e-999", ".2E+2", "19.{nines}", "20.{zeros}")
+  )
+}
+
+test "so are NaN, -NaN, -inf and -infinity, in any letter case" {
+  expect_as_empty(each("", "-") + each("n", "N") + each("a", "A") + each("n", "N"))
+  expect_as_empty(
+    "-" + each("i", "I") + each("n", "N") + each("f", "F") + each("", "inity", "INITY", "iNitY")
+  )
 }
 
 test "a cell that only looks like one of those is refused, with its line" {
@@ -181,12 +194,15 @@ test "a cell that only looks like one of those is refused, with its line" {
     "-1e",
     "inf",
     "+inf",
-    "-infinity",
-    "-nan",
+    "infinity",
+    "-infinit",
+    "+nan",
     "nano",
     "6e1",
-    "1E1",
-    "19.99",
+    "1e999",
+    "20.01",
+    "20.0000000000000000000000001",
+    "2.0000000000000000000000002E1",
   )
   expect bad_reading("2027-07-09 20:01,Mill Lane,60,{cell}")
     == "bass: must be a number with at most 1 decimal places, on line 3"
