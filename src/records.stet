@@ -1,6 +1,7 @@
 // Reads the promoters' CSV files, whose rows may be in any order, and replays them.
 import csv
 import ./calendar { Minute }
+import ./drops { Drop, Drops, Survey }
 import ./monitor { Monitor, Readings, Refusal }
 import ./permit { Permit }
 import ./programme { Programme, Slot }
@@ -22,10 +23,12 @@ pub data MeterLog {
 data SlotRow { stage: Text, act: Text, starts: Text, ends: Text }
 data WarningRow { time: Text, stage: Text }
 data ReadingRow { time: Text, home: Text, overall: Text, bass: Text }
+data DropRow { stage: Text, home: Text, overall: Text, bass: Text }
 
 SlotRow is csv.Csv
 WarningRow is csv.Csv
 ReadingRow is csv.Csv
+DropRow is csv.Csv
 
 pub fn read_stage_times(permit: Permit, text: Str) -> Programme {
   var programme = Programme.new()
@@ -54,7 +57,7 @@ pub fn read_warnings(permit: Permit, text: Str) -> List<Warning> {
 pub fn read_readings(permit: Permit, text: Str) -> MeterLog {
   var log = MeterLog {}
   each_row<ReadingRow>(text, row => {
-    (overall, bass) = (read_level(:overall, row.overall), read_level(:bass, row.bass))
+    (overall, bass) = (read_reading(:overall, row.overall), read_reading(:bass, row.bass))
     minute = read_time(permit, row.time)
     if not permit.has_home(row.home) { fail refused(:unknown_home) }
     if permit.covers(minute) {
@@ -67,6 +70,20 @@ pub fn read_readings(permit: Permit, text: Str) -> MeterLog {
   })
 
   log
+}
+
+pub fn read_drops(permit: Permit, text: Str) -> Drops {
+  var survey = Survey.new()
+  each_row<DropRow>(text, row => {
+    (overall, bass) = (read_level(:overall, row.overall), read_level(:bass, row.bass))
+    survey.add(permit, Drop { stage: row.stage, home: row.home, overall, bass }) catch problem {
+      fail InvalidRecord { reason: problem.message }
+    }
+  })
+
+  Drops.new(permit, survey) catch missing {
+    fail InvalidRecord { reason: "there's no row for {missing.stage} at {missing.home}" }
+  }
 }
 
 // Judges every minute before `until`, given the warnings up to then. By default that's just after
@@ -150,8 +167,13 @@ spec fn given_to(stage: Str, warnings: [Warning], now: Int) -> [Minute] {
 }
 
 // Returns none if the cell is empty, or has what a meter logs in place of a level.
+fn read_reading(band: Band, cell: Str) -> Level? {
+  if is_fault_code(cell) { none } else { read_level(band, cell) }
+}
+
+// Returns none if the cell is empty.
 fn read_level(band: Band, cell: Str) -> Level? {
-  if cell.is_empty() or is_fault_code(cell) { return none }
+  if cell.is_empty() { return none }
 
   // As the csv package does for a decimal, this takes 625e-1, but not 6e1, which may have lost
   // digits.

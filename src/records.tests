@@ -1,4 +1,4 @@
-import ./samples { july, sample_permit }
+import ./samples { drops_csv, july, permit_json, sample_permit }
 
 const stage_times =
   "stage,act,starts,ends\nMain,\"Roots, Rock\",2027-07-09 20:00,2027-07-09 21:00\n"
@@ -212,4 +212,44 @@ test "a level can be written in several ways" {
   cell = each("62.5", "+62.5", "062.50", "\" 62.5 \"", "625e-1")
   log = readings("2027-07-09 20:00,Mill Lane,{cell},\n")
   expect log.by_minute.get(july("09 20:00"))?.values() == [62.5]
+}
+
+test "a drop is read for each stage, home and band, and is believed however small" {
+  table = read_drops(sample_permit(), drops_csv.replace("30,25", "0,200").replace("38", "5.5"))
+  expect table.get("Main", "Mill Lane", :overall) == 0.0
+  expect table.get("Main", "Mill Lane", :bass) == 200.0
+  expect table.get("Dub Tent", "Mill Lane", :overall) == 5.5
+  expect table.get("Dub Tent", "Church Farm", :bass) == 28.0
+  expect table.get("Main", "Church Farm", :overall) is none
+}
+
+// The row takes the place of the one for the Dub Tent at Mill Lane.
+fn bad_drop(row: Str) -> Text {
+  text = drops_csv.replace("Dub Tent,Mill Lane,38,31.5\n", row)
+  _ = read_drops(sample_permit(), text) catch InvalidRecord(e) { return e.reason }
+  "accepted"
+}
+
+test bad_drop {
+  ""                              => "there's no row for Dub Tent at Mill Lane"
+  "Side,Mill Lane,38,31\n"        => "the permit has no such stage, on line 3"
+  "Dub Tent,Mill,38,31\n"         => "the permit has no such home, on line 3"
+  "Main,Church Farm,38,31\n"      => "that home doesn't hear that stage, on line 3"
+  "Main,Mill Lane,30,25\n"        => "that stage already has a drop for that home, on line 3"
+  "Dub Tent,Mill Lane,,31\n"      => "overall: can't be empty, since a limit protects that home in that band, on line 3"
+  "Dub Tent,Mill Lane,38,\n"      => "bass: can't be empty, since a limit protects that home in that band, on line 3"
+  "Dub Tent,Mill Lane,-1,31\n"    => "overall: must be 0 to 200, on line 3"
+  "Dub Tent,Mill Lane,38,200.1\n" => "bass: must be 0 to 200, on line 3"
+  "Dub Tent,Mill Lane,0.05,31\n"  => "overall: must be a number with at most 1 decimal places, on line 3"
+  "Dub Tent,Mill Lane,38,NaN\n"   => "bass: must be a number with at most 1 decimal places, on line 3"
+}
+
+test "a home that no limit protects needs its rows, but they may be empty" {
+  permit = Permit.from_json(permit_json().replace(`"band"`, `"homes": ["Mill Lane"], "band"`))
+  table = read_drops(permit, drops_csv.replace("40,28", ","))
+  expect table.get("Dub Tent", "Church Farm", :bass) is none
+  expect read_drops(
+    permit,
+    drops_csv.replace("Dub Tent,Church Farm,40,28\n", ""),
+  ) fails InvalidRecord { reason: "there's no row for Dub Tent at Church Farm" }
 }

@@ -12,6 +12,15 @@ pub fn permit_json() -> Text { permit_bytes.utf8_lossy() }
 
 pub fn sample_permit() -> Permit { Permit.from_json(permit_bytes) }
 
+// Church Farm hears only the Dub Tent.
+pub const drops_csv = """
+  stage,home,overall,bass
+  Main,Mill Lane,30,25
+  Dub Tent,Mill Lane,38,31.5
+  Dub Tent,Church Farm,40,28
+
+  """
+
 // Takes a day of July 2027 and a time, as in "09 21:30".
 pub fn july(day_and_time: Str) -> Minute {
   sample_permit().calendar.parse("2027-07-{day_and_time}")
