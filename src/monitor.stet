@@ -1,5 +1,6 @@
 // Follows a festival minute by minute. This is the library's way in.
 import ./calendar { Minute }
+import ./drops { Drops }
 import ./escalation { Standing }
 import ./incidents { Excess, Finding, IncidentLog }
 import ./meter { Meter }
@@ -16,6 +17,7 @@ pub type Monitor {
   pub readonly permit: Permit,
   // Replace it when the stage times change. Minutes that have passed aren't judged again.
   pub programme: Programme,
+  pub readonly drops: Drops?,
   pub readonly meters: List<Meter>,
   pub readonly log: IncidentLog,
   pub readonly standings: Map<Text, Standing>,
@@ -66,9 +68,14 @@ pub table Refusal | message: Str {
   outside_permit  | "that time is outside the permit's dates"
 }
 
-// Starts as the first night opens.
-pub fn Monitor.new(take permit: Permit, take programme: Programme) -> Monitor {
+// Starts as the first night opens. Any drops have to have been checked against this permit.
+pub fn Monitor.new(
+  take permit: Permit,
+  take programme: Programme,
+  take drops: Drops? = none,
+) -> Monitor {
   claim identical(result.permit, old permit) and identical(result.programme, old programme)
+  claim identical(result.drops, old drops)
   claim result.history.minutes.is_empty()
   claim every _, standing in result.standings { standing.warnings.is_empty() }
 
@@ -87,7 +94,7 @@ pub fn Monitor.new(take permit: Permit, take programme: Programme) -> Monitor {
   }
 
   log = IncidentLog.new(permit.starts())
-  Monitor { permit, programme, meters, log, standings, history: proof_only(history) }
+  Monitor { permit, programme, drops, meters, log, standings, history: proof_only(history) }
 }
 
 fn meters_at(home: Home, permit: Permit) -> List<Meter> {

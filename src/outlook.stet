@@ -1,5 +1,6 @@
 // What the crew needs to know about the coming minutes.
 import ./calendar { Minute }
+import ./desk_levels { DeskLevel }
 import ./escalation { Prospect, Standing }
 import ./headroom { Headroom }
 import ./meter { Meter }
@@ -38,6 +39,8 @@ pub data StageOutlook {
   overruns: List<Slot>,
   // For each home that hears the stage. It's empty once the curfew has come.
   ceilings: List<Ceiling>,
+  // By band, if the monitor has drops and the stage is live in any of the coming minutes.
+  desk_levels: List<DeskLevel>,
   prospect: Prospect,
 }
 
@@ -84,7 +87,8 @@ pub fn ahead(monitor: Monitor, minutes: window.Length) -> Outlook {
     }
   }
 
-  stages = monitor.standings.map((stage, standing) => for_stage(monitor, stage, standing, meters))
+  stages =
+    monitor.standings.map((stage, standing) => for_stage(monitor, stage, standing, meters, minutes))
   Outlook { now: monitor.now(), minutes, meters, stages }
 }
 
@@ -128,6 +132,7 @@ fn for_stage(
   stage: Str,
   standing: Standing,
   meters: [MeterOutlook],
+  minutes: window.Length,
 ) -> StageOutlook {
   claim result.stage == stage and result.prospect == standing.prospect()
   claim result.is_right_for(monitor, standing, meters)
@@ -146,6 +151,7 @@ fn for_stage(
     restrictions: tonight,
     overruns: monitor.programme.between(stage, max(now, tonight.curfew), night.ends),
     ceilings,
+    desk_levels: desk_levels.for_stage(monitor, minutes, meters, stage, tonight.cut),
     prospect: standing.prospect(),
   }
 }

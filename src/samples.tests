@@ -3,6 +3,7 @@ import ./calendar { Minute }
 import ./monitor { Monitor }
 import ./permit { Permit }
 import ./programme { Programme, Slot }
+import ./records
 import ./sound { Level }
 import ./terms { Band }
 
@@ -27,7 +28,7 @@ pub fn july(day_and_time: Str) -> Minute {
 }
 
 // On both nights, each stage has one act from 20:00 and another from 22:00 until the curfew.
-pub fn sample_monitor() -> Monitor {
+pub fn sample_monitor(drops: Str? = none) -> Monitor {
   permit = sample_permit()
   var programme = Programme.new()
   for stage in permit.terms.stages {
@@ -43,7 +44,7 @@ pub fn sample_monitor() -> Monitor {
     }
   }
 
-  Monitor.new(permit, programme)
+  Monitor.new(permit, programme, drops.map(text => records.read_drops(permit, text)))
 }
 
 // Records overall levels at Mill Lane, which hears both stages, for consecutive minutes.

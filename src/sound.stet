@@ -65,6 +65,14 @@ pub fn loudest_within(budget: i128) -> Level? {
   Decibels.units(fits)
 }
 
+// Returns how much quieter each of so many equal sounds is than their total. That's 10·log10 of
+// their number, rounded up.
+pub fn split(sounds: Int) -> Level {
+  require sounds >= 1
+
+  200 - (loudest_within(energy(200) / sounds) else panic("an Int is less than 10^20"))
+}
+
 // Returns the average level of some minutes whose energies add up to `total`. It's rounded up, so
 // it's above a limit exactly when the true average is.
 pub fn average(total: i128, minutes: Int) -> Level {

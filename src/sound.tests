@@ -32,3 +32,19 @@ test "a budget is rounded down to a level" {
   expect loudest_within(energy(0)) == 0.0
   expect loudest_within(energy(0) - 1) is none
 }
+
+test split {
+  1    => 0.0
+  2    => 3.1
+  3    => 4.8
+  10   => 10.0
+  11   => 10.5
+  1000 => 30.0
+}
+
+test "a split is 10·log10 of the number of sounds, rounded up" {
+  for sounds in 1..=10_000 {
+    exact = 10.0 * F64(sounds).log10()
+    expect exact - 1e-9 <= F64(split(sounds)) < exact + 0.1 - 1e-9
+  }
+}
