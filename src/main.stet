@@ -1,4 +1,4 @@
-// allowance PERMIT STAGE_TIMES READINGS WARNINGS [--at TIME] [--next MINUTES]
+// allowance PERMIT STAGE_TIMES READINGS WARNINGS [--at TIME] [--next MINUTES] [--drops FILE]
 //
 // Reads the promoters' files, replays them through the library, and prints a report.
 import cli
@@ -19,6 +19,7 @@ data Options {
   warnings: cli.File,
   at: Text?,                // report as of this time, and not just after the last reading
   next: window.Length = 5,  // how many minutes to look ahead
+  drops: cli.File?,         // how much quieter each stage is at each home than at its desk
 }
 
 Options is cli.Cli {
@@ -28,6 +29,7 @@ Options is cli.Cli {
   warnings as "WARNINGS"
   at as "--at TIME"
   next as "--next MINUTES"
+  drops as "--drops FILE"
 }
 
 data Failure { exit_code: u8, message: Text }
@@ -45,12 +47,13 @@ fn run(options: Options) {
   programme = read_csv(options.stage_times, text => records.read_stage_times(permit, text))
   log = read_csv(options.readings, text => records.read_readings(permit, text))
   warnings = read_csv(options.warnings, text => records.read_warnings(permit, text))
+  drops = options.drops.map(file => read_csv(file, text => records.read_drops(permit, text)))
   if log.rows_outside_permit > 0 {
     rows = log.rows_outside_permit.with_noun("row", "rows")
     io.print_error("allowance: left out {rows} of readings from outside the permit's dates")
   }
 
-  monitor = records.replay(permit, programme, log, warnings, until) catch _ {
+  monitor = records.replay(permit, programme, log, warnings, until, drops) catch _ {
     panic("every name and time was checked as it was read")
   }
 

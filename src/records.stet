@@ -94,9 +94,12 @@ pub fn replay(
   log: MeterLog,
   warnings: [Warning],
   until: Minute? = none,
+  take drops: Drops? = none,
 ) -> Monitor {
   claim if succeeds {
-    identical(result.permit, old permit) and identical(result.programme, old programme)
+    identical(result.permit, old permit)
+      and identical(result.programme, old programme)
+      and identical(result.drops, old drops)
   }
 
   claim if succeeds {
@@ -124,7 +127,7 @@ pub fn replay(
     warnings.map(warning => warning.minute).max() else permit.starts(),
   )
 
-  var monitor = Monitor.new(permit, programme)
+  var monitor = Monitor.new(permit, programme, drops)
   for index, warning in warnings {
     invariant every stage, standing in monitor.standings {
       standing.warnings == given_to(stage, warnings[..index], now)

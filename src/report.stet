@@ -82,6 +82,10 @@ fn stage_lines(stage: StageOutlook, permit: Permit, now: Minute) -> List<Text> {
     if not levels.is_empty() { lines.push("  Keep {band.name} to: {levels.join(", ")}") }
   }
 
+  for level in stage.desk_levels {
+    lines.push("  Desk {level.band.name}: {level.steady} dB steady, {level.at_most} dB at most")
+  }
+
   lines.push("  Another breach: {describe_prospect(stage.prospect, local, now)}")
   lines
 }
