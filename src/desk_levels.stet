@@ -39,7 +39,7 @@ pub fn for_stage(
 
 fn is_live_ahead(monitor: Monitor, stage: Str, minutes: window.Length) -> Bool {
   for minute in monitor.now()..monitor.now() + minutes {
-    if shares.is_live(monitor, stage, minute) { return true }
+    if shares.status(monitor, stage, minute).is_live { return true }
   }
 
   false

@@ -43,7 +43,7 @@ pub fn Survey.add(edit self, permit: Permit, take drop: Drop) fails DropProblem 
 }
 
 // A survey that leaves nothing out. It's good only for the permit that it was checked against.
-pub type Drops { survey: Survey }
+pub type Drops { survey: Frozen<Survey> }
 
 pub data MissingDrop { stage: Text, home: Text }
 
@@ -56,7 +56,7 @@ pub fn Drops.new(permit: Permit, take survey: Survey) -> Drops fails MissingDrop
     }
   }
 
-  Drops { survey }
+  Drops { survey: Frozen.of(survey) }
 }
 
 // There's always one if the home hears the stage, and a limit protects it in that band.

@@ -1,5 +1,6 @@
 // One band at one home, with a rolling average for each limit that protects it.
 import ./calendar { Minute }
+import ./clearing { Desks }
 import ./monitor { Readings }
 import ./permit { Permit }
 import ./rules { History }
@@ -139,9 +140,19 @@ pub fn Meter.is_over_in_last(self, count: Size) -> Bool {
   }
 
   level = @latest else return false
-  @gauges.any(gauge => {
-    gauge.is_over() and not gauge.excuses(level) and gauge.window.is_over_in_last(count)
+  @gauges.any(gauge => gauge.is_over_in_last(count, level))
+}
+
+// Whether the stage's desk clears it of each such limit.
+pub fn Meter.is_cleared(self, desks: Desks, stage: Str, count: Size) -> Bool {
+  level = @latest else return true
+  @gauges.all(gauge => {
+    not gauge.is_over_in_last(count, level) or desks.clears(stage, @home, gauge.limit, level)
   })
+}
+
+fn Gauge.is_over_in_last(self, count: Size, level: Level) -> Bool {
+  @is_over() and not @excuses(level) and @window.is_over_in_last(count)
 }
 
 pub fn Gauge.is_over(self) -> Bool { @applies and @window.is_over() }

@@ -1,5 +1,6 @@
 // Follows a festival minute by minute. This is the library's way in.
 import ./calendar { Minute }
+import ./clearing { Desks }
 import ./drops { Drops }
 import ./escalation { Standing }
 import ./incidents { Excess, Finding, IncidentLog }
@@ -10,7 +11,8 @@ import ./rules { History }
 import ./sound { Level }
 import ./terms { Band, Home }
 
-// One minute's levels, by home and band. One that's left out, or is 20 dB or less, is missing.
+// One minute's levels, by band and by home, or for the desks by stage. One that's left out, or is
+// 20 dB or less, is missing.
 pub type Readings = Map<(Text, Band), Level>
 
 pub type Monitor {
@@ -23,6 +25,8 @@ pub type Monitor {
   pub readonly standings: Map<Text, Standing>,
   // How many readings each meter missed while a limit applied and its home could hear an act.
   pub readonly missed: Map<(Text, Band), Int> = Map(),
+  // In how many minutes each stage's desk spared it a sanction, if there were any.
+  pub readonly cleared: Map<Text, Int> = Map(),
   // All that it has been told of the minutes that it has judged.
   pub readonly history: ProofOnly<History>,
 }
@@ -66,6 +70,7 @@ pub table Refusal | message: Str {
   unknown_stage   | "the permit has no such stage"
   already_judged  | "that minute has already been judged"
   outside_permit  | "that time is outside the permit's dates"
+  no_drops        | "desk readings need drops"
 }
 
 // Starts as the first night opens. Any drops have to have been checked against this permit.
@@ -133,11 +138,13 @@ pub fn Monitor.warn(edit self, stage: Str, minute: Minute) fails Refusal {
 }
 
 // Judges a minute by all of its readings. Any minutes that were skipped to reach it are missing.
-pub fn Monitor.record(edit self, minute: Minute, readings: Readings) fails Refusal {
+pub fn Monitor.record(edit self, minute: Minute, readings: Readings, at_desks: Readings = Map())
+    fails Refusal {
   claim if fails { identical(self, old self) }
   claim succeeds
     == (old @now() <= minute < @permit.ends()
-      and every key, _ in readings { @permit.has_home(key.0) })
+      and every key, _ in readings { @permit.has_home(key.0) }
+      and every key, _ in at_desks { @permit.has_stage(key.0) and @drops is not none })
   claim if succeeds {
     identical(@history, (old @history).missing_until(minute).then(readings))
   }
@@ -154,8 +161,10 @@ pub fn Monitor.record(edit self, minute: Minute, readings: Readings) fails Refus
 
   if not @permit.covers(minute) { fail :outside_permit }
   if readings.any((key, _) => not @permit.has_home(key.0)) { fail :unknown_home }
+  if at_desks.any((key, _) => not @permit.has_stage(key.0)) { fail :unknown_stage }
+  if not at_desks.is_empty() and @drops is none { fail :no_drops }
   @advance_to(minute)
-  @judge_minute(readings)
+  @judge_minute(readings, at_desks)
 }
 
 // Lets time pass with no readings, until `minute` is the next to be judged.
@@ -174,7 +183,7 @@ pub fn Monitor.advance_to(edit self, minute: Minute) fails Refusal {
     invariant old @now() <= @now() <= minute
     invariant identical(@history, (old @history).missing_until(@now()))
 
-    @judge_minute(Map())
+    @judge_minute(Map(), Map())
   }
 }
 
@@ -183,7 +192,7 @@ pub fn as_measured(reading: Level?) -> Level? {
   if reading is some(level) and level > 20 { level } else { none }
 }
 
-fn Monitor.judge_minute(edit self, readings: Readings) {
+fn Monitor.judge_minute(edit self, readings: Readings, at_desks: Readings) {
   proved require @now() < @permit.ends()
   claim identical(@history, (old @history).then(readings))
   claim identical(@programme, old @programme)
@@ -194,6 +203,7 @@ fn Monitor.judge_minute(edit self, readings: Readings) {
   }
 
   minute = @now()
+  desks = Desks.of(self, minute, at_desks)
   for edit meter in @meters {
     key = (Text(meter.home.name), meter.band)
     level = as_measured(readings.get(key))
@@ -210,28 +220,38 @@ fn Monitor.judge_minute(edit self, readings: Readings) {
 
   @log.record(found)
   for stage, edit standing in @standings {
-    escalate(edit standing, stage, @meters, @programme, minute, @history)
+    was_spared = escalate(edit standing, stage, @meters, @programme, desks, minute, @history)
+    if was_spared { @cleared.increment(stage) }
   }
 }
 
+// Returns whether the stage's desk spared it a sanction.
 fn escalate(
   edit standing: Standing,
   stage: Str,
   meters: [Meter],
   programme: Programme,
+  desks: Desks?,
   minute: Minute,
   history: ProofOnly<History>,
-) {
+) -> Bool {
   proved require minute == history.now() - 1 and all_follow(meters, history)
   claim history.brings(programme, stage, (old standing).prospect(), old standing, standing)
   claim standing.steps == old standing.steps
     and standing.response_minutes == old standing.response_minutes
   claim if meters.all(meter => meter.latest is none) { identical(standing, old standing) }
 
-  :sanction(threat) = standing.prospect() else return
-  slot = programme.playing(stage, minute) else return
+  :sanction(threat) = standing.prospect() else return false
+  slot = programme.playing(stage, minute) else return false
   since = max(threat.deadline, slot.starts)
-  if is_breaching(stage, meters, since, minute, history) { standing.breach(minute) }
+  if not is_breaching(stage, meters, since, minute, history) { return false }
+  if desks is some(shown) and is_cleared(stage, meters, shown, minute - since + 1) { return true }
+  standing.breach(minute)
+  false
+}
+
+fn is_cleared(stage: Str, meters: [Meter], desks: Desks, count: Size) -> Bool {
+  meters.all(meter => not meter.home.can_hear(stage) or meter.is_cleared(desks, stage, count))
 }
 
 // An average stays high for a while after a stage has turned down. So it counts against the stage

@@ -1,0 +1,38 @@
+// Whether a stage's desk clears it of an excess at a home.
+import ./calendar { Minute }
+import ./drops { Drops }
+import ./monitor { Monitor, Readings }
+import ./shares { Status, share }
+import ./sound { Level }
+import ./terms { Home, Limit }
+
+// One minute's desk readings, and how every stage stood before any was sanctioned for that minute.
+pub type Desks { drops: Drops, readings: Readings, stages: List<Status> }
+
+// Returns none if there's nothing by which a stage could be cleared.
+pub fn Desks.of(monitor: Monitor, minute: Minute, readings: Readings) -> Desks? {
+  if readings.is_empty() { return none }
+  drops = try monitor.drops
+  stages = monitor.permit.terms.stages.map(stage => shares.status(monitor, stage, minute))
+  Desks { drops, readings, stages }
+}
+
+// Whether the limit doesn't count against the stage, at a home that hears it and read `at_home`.
+pub fn Desks.clears(self, stage: Str, home: Home, limit: Limit, at_home: Level) -> Bool {
+  sharers = @stages.count(each => each.is_live and home.can_hear(each.stage))
+  is_within = @stages.any(each => each.stage == stage and @is_within(each, home, limit, sharers))
+
+  // If the desks can't account for what the home heard, they or the drops are wrong.
+  has_last_word = at_home > limit.level and @stages.all(each => {
+    not (each.is_on and home.can_hear(each.stage)) or @is_within(each, home, limit, sharers)
+  })
+
+  is_within and not has_last_word
+}
+
+fn Desks.is_within(self, status: Status, home: Home, limit: Limit, sharers: Int) -> Bool {
+  if not status.is_live { return false }
+  level = monitor.as_measured(@readings.get((status.stage, limit.band))) else return false
+  drop = @drops.get(status.stage, home.name, limit.band) else panic("the drops are this permit's")
+  level - drop <= share(limit.level, sharers) - status.cut
+}

@@ -1,0 +1,118 @@
+import ./samples { drops_csv, july, play, sample_monitor }
+
+// Both stages are on, so Main's share of the 65 dB at Mill Lane is 91.9 dB at its desk, and the Dub
+// Tent's is 99.9. The home has read 70 dB for 15 minutes, with no gap, and Main's time to respond
+// is up.
+fn warned_monitor() -> Monitor {
+  var monitor = sample_monitor(drops_csv)
+  monitor.warn("Main", july("09 20:00"))
+  play(edit monitor, "09 19:50", [70; 15])
+  monitor
+}
+
+fn overall(levels: [(Str, Level?)]) -> Readings {
+  var readings: Readings = Map()
+  for (place, level) in levels {
+    if level is some(known) { readings[(place, :overall)] = known }
+  }
+
+  readings
+}
+
+fn sanctions(monitor: Monitor, stage: Str) -> Int {
+  monitor.standings.get(stage)?.sanctions.size else panic("it's in the permit")
+}
+
+// Judges the next minute, and says what became of Main.
+fn judge(edit monitor: Monitor, home: Level, main: Level?, dub_tent: Level?) -> Text {
+  before = copy monitor
+  at_desks = overall([("Main", main), ("Dub Tent", dub_tent)])
+  monitor.record(monitor.now(), overall([("Mill Lane", home)]), at_desks)
+  is_cleared = monitor.cleared.get("Main") != before.cleared.get("Main")
+  is_sanctioned = monitor.standings.get("Main") != before.standings.get("Main")
+  expect not (is_cleared and is_sanctioned)
+  if is_cleared { "cleared" } else if is_sanctioned { "sanctioned" } else { "nothing" }
+}
+
+fn verdict(home: Level, main: Level?, dub_tent: Level?) -> Text {
+  var monitor = warned_monitor()
+  judge(edit monitor, home, main, dub_tent)
+}
+
+test "a stage is cleared at or under its share, while another is over its own" {
+  expect verdict(70, 91.9, 100) == "cleared"
+  expect verdict(70, 20.1, 100) == "cleared"
+  expect verdict(70, 92, 100) == "sanctioned"
+}
+
+test "a missing desk reading never clears its stage" {
+  expect verdict(70, each(none, some(0), some(20)), 110) == "sanctioned"
+}
+
+test "the home has the last word only if every stage is shown to be within its share" {
+  expect verdict(70, 91.9, 99.9) == "sanctioned"
+  expect verdict(70, 91.9, each(none, some(20))) == "cleared"
+}
+
+test "and only if that minute itself is above the limit" {
+  var monitor = warned_monitor()
+  expect judge(edit monitor, 70, 91.9, 110) == "cleared"
+  expect judge(edit monitor, 65, 91.9, 99.9) == "cleared"
+  expect judge(edit monitor, 65.1, 91.9, 99.9) == "sanctioned"
+  expect monitor.cleared.get("Main") == 2
+}
+
+test "a minute that would have brought no sanction isn't counted as cleared" {
+  expect verdict(65, 91.9, 110) == "nothing"
+}
+
+test "a desk that clears one band doesn't clear the other" {
+  var monitor = warned_monitor(), at_home = overall([("Mill Lane", 70)])
+  at_home[("Mill Lane", :bass)] = 70
+  monitor.record(monitor.now(), at_home, overall([("Main", 91.9)]))
+  expect sanctions(monitor, "Main") == 1 and monitor.cleared.is_empty()
+}
+
+// The stage ignores so many warnings, and then Main's time to respond to a new one runs out.
+fn after_ignoring(stage: Str, warnings: Int) -> Monitor {
+  var monitor = sample_monitor(drops_csv)
+  for index in 0..warnings {
+    monitor.warn(stage, july("09 21:{index}0"))
+    play(edit monitor, "09 21:{index}5", [70])
+  }
+
+  monitor.warn("Main", july("09 21:45"))
+  monitor.advance_to(july("09 21:50"))
+  monitor
+}
+
+test "a cut comes off a stage's share" {
+  var monitor = after_ignoring("Main", 2)
+  expect judge(edit monitor, 70, 88.9, 110) == "cleared"
+  expect judge(edit monitor, 70, 89, 110) == "sanctioned"
+}
+
+test "a stage that's on past its curfew has no share, and takes the last word from the home" {
+  var monitor = after_ignoring("Dub Tent", 4)
+  expect judge(edit monitor, 70, 95, 50) == "cleared"
+  expect judge(edit monitor, 70, 95.1, 50) == "sanctioned"
+
+  var shut_down = after_ignoring("Main", 4)
+  expect judge(edit shut_down, 70, 50, 110) == "sanctioned"
+}
+
+// Under its new cut, Main would be over its share, and that would clear the Dub Tent.
+test "one stage's sanction doesn't change how another is judged in the same minute" {
+  var monitor = after_ignoring("Main", 1)
+  monitor.warn("Dub Tent", july("09 21:45"))
+  expect judge(edit monitor, 70, 91.9, 99.9) == "sanctioned"
+  expect sanctions(monitor, "Dub Tent") == 1
+}
+
+test "desk readings need drops, and a stage that's in the permit" {
+  var monitor = sample_monitor(drops_csv), without = sample_monitor()
+  minute = july("09 20:00")
+  expect monitor.record(minute, Map(), overall([("Mill Lane", 90)])) fails :unknown_stage
+  expect without.record(minute, Map(), overall([("Main", 90)])) fails :no_drops
+  expect monitor.now() == july("09 18:00") and without.now() == july("09 18:00")
+}
