@@ -1,4 +1,5 @@
-// allowance PERMIT STAGE_TIMES READINGS WARNINGS [--at TIME] [--next MINUTES] [--drops FILE]
+// allowance PERMIT STAGE_TIMES READINGS WARNINGS [--at TIME] [--next MINUTES]
+//   [--drops FILE [--desks FILE]]
 //
 // Reads the promoters' files, replays them through the library, and prints a report.
 import cli
@@ -6,7 +7,7 @@ import io
 import system
 import ./calendar { Minute }
 import ./permit { Permit }
-import ./records
+import ./records { MeterLog }
 import ./report
 import ./window
 
@@ -20,6 +21,7 @@ data Options {
   at: Text?,                // report as of this time, and not just after the last reading
   next: window.Length = 5,  // how many minutes to look ahead
   drops: cli.File?,         // how much quieter each stage is at each home than at its desk
+  desks: cli.File?,         // the readings at the stages' desks, which need --drops
 }
 
 Options is cli.Cli {
@@ -30,6 +32,7 @@ Options is cli.Cli {
   at as "--at TIME"
   next as "--next MINUTES"
   drops as "--drops FILE"
+  desks as "--desks FILE"
 }
 
 data Failure { exit_code: u8, message: Text }
@@ -39,6 +42,10 @@ const cannot_start: u8 = 2
 const output_lost: u8 = 3
 
 fn run(options: Options) {
+  if options.desks is not none and options.drops is none {
+    fail Failure { exit_code: cannot_start, message: "--desks needs --drops" }
+  }
+
   permit = Permit.from_json(read(options.permit)) catch permit.InvalidPermit(e) {
     fail invalid(options.permit, e.reason)
   }
@@ -48,18 +55,24 @@ fn run(options: Options) {
   log = read_csv(options.readings, text => records.read_readings(permit, text))
   warnings = read_csv(options.warnings, text => records.read_warnings(permit, text))
   drops = options.drops.map(file => read_csv(file, text => records.read_drops(permit, text)))
-  if log.rows_outside_permit > 0 {
-    rows = log.rows_outside_permit.with_noun("row", "rows")
-    io.print_error("allowance: left out {rows} of readings from outside the permit's dates")
-  }
+  desks = options.desks.map(file => read_csv(file, text => records.read_desks(permit, text)))
+    else MeterLog {}
+  mention_left_out(log, "readings")
+  mention_left_out(desks, "desk readings")
 
-  monitor = records.replay(permit, programme, log, warnings, until, drops) catch _ {
+  monitor = records.replay(permit, programme, log, warnings, until, drops, desks) catch _ {
     panic("every name and time was checked as it was read")
   }
 
   io.with_stdout(add => add(report.write(monitor, options.next))) catch e {
     fail Failure { exit_code: output_lost, message: "the report is incomplete: {e}" }
   }
+}
+
+fn mention_left_out(log: MeterLog, what: Str) {
+  if log.rows_outside_permit == 0 { return }
+  rows = log.rows_outside_permit.with_noun("row", "rows")
+  io.print_error("allowance: left out {rows} of {what} from outside the permit's dates")
 }
 
 fn read(file: cli.File) -> Text {

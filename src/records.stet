@@ -13,6 +13,7 @@ pub data InvalidRecord { reason: Text }
 
 pub data Warning { stage: Text, minute: Minute }
 
+// What the meters at the homes read, or those at the desks.
 pub data MeterLog {
   by_minute: Map<Minute, Readings> = Map(),
   // Meters run before and after a festival. Those rows are left out, since no limit applies to
@@ -23,11 +24,13 @@ pub data MeterLog {
 data SlotRow { stage: Text, act: Text, starts: Text, ends: Text }
 data WarningRow { time: Text, stage: Text }
 data ReadingRow { time: Text, home: Text, overall: Text, bass: Text }
+data DeskRow { time: Text, stage: Text, overall: Text, bass: Text }
 data DropRow { stage: Text, home: Text, overall: Text, bass: Text }
 
 SlotRow is csv.Csv
 WarningRow is csv.Csv
 ReadingRow is csv.Csv
+DeskRow is csv.Csv
 DropRow is csv.Csv
 
 pub fn read_stage_times(permit: Permit, text: Str) -> Programme {
@@ -60,13 +63,19 @@ pub fn read_readings(permit: Permit, text: Str) -> MeterLog {
     (overall, bass) = (read_reading(:overall, row.overall), read_reading(:bass, row.bass))
     minute = read_time(permit, row.time)
     if not permit.has_home(row.home) { fail refused(:unknown_home) }
-    if permit.covers(minute) {
-      edit readings = log.by_minute.get_or_insert(minute, Map())
-      add_level(edit readings, row.home, :overall, overall)
-      add_level(edit readings, row.home, :bass, bass)
-    } else {
-      log.rows_outside_permit += 1
-    }
+    log.add(permit, minute, "home", row.home, overall, bass)
+  })
+
+  log
+}
+
+pub fn read_desks(permit: Permit, text: Str) -> MeterLog {
+  var log = MeterLog {}
+  each_row<DeskRow>(text, row => {
+    (overall, bass) = (read_reading(:overall, row.overall), read_reading(:bass, row.bass))
+    minute = read_time(permit, row.time)
+    if not permit.has_stage(row.stage) { fail refused(:unknown_stage) }
+    log.add(permit, minute, "stage", row.stage, overall, bass)
   })
 
   log
@@ -87,7 +96,7 @@ pub fn read_drops(permit: Permit, text: Str) -> Drops {
 }
 
 // Judges every minute before `until`, given the warnings up to then. By default that's just after
-// the last reading, or the time of the last warning if that's later.
+// the last reading at a home, or the time of the last warning if that's later.
 pub fn replay(
   take permit: Permit,
   take programme: Programme,
@@ -95,6 +104,7 @@ pub fn replay(
   warnings: [Warning],
   until: Minute? = none,
   take drops: Drops? = none,
+  desks: MeterLog = MeterLog {},
 ) -> Monitor {
   claim if succeeds {
     identical(result.permit, old permit)
@@ -121,6 +131,7 @@ pub fn replay(
     }
   }
 
+  if drops is none and not desks.by_minute.is_empty() { fail Refusal.no_drops }
   minutes = log.by_minute.keys().sorted()
   now = until else max(
     minutes.last().map(last => last + 1) else permit.starts(),
@@ -136,6 +147,7 @@ pub fn replay(
     if warning.minute <= now { monitor.warn(warning.stage, warning.minute) }
   }
 
+  // In a minute with no readings at the homes, there's nothing for a desk to clear.
   for index, minute in minutes {
     invariant identical(monitor.permit, old permit) and identical(monitor.programme, old programme)
     invariant every stage, standing in monitor.standings {
@@ -146,7 +158,8 @@ pub fn replay(
     invariant every earlier in minutes[..index] { earlier < monitor.now() }
 
     if minute >= now { break }
-    monitor.record(minute, log.by_minute.get(minute) else panic("it's one of the keys"))
+    readings = log.by_minute.get(minute) else panic("it's one of the keys")
+    monitor.record(minute, readings, desks.by_minute.get(minute) else Map())
   }
 
   monitor.advance_to(now)
@@ -203,13 +216,32 @@ fn is_fault_code(cell: Str) -> Bool {
   digits == "2" or digits.starts_with("1")
 }
 
+// `kind` says whether `place` is a home or a stage.
+fn MeterLog.add(
+  edit self,
+  permit: Permit,
+  minute: Minute,
+  kind: Str,
+  place: Str,
+  overall: Level?,
+  bass: Level?,
+) {
+  if permit.covers(minute) {
+    edit readings = @by_minute.get_or_insert(minute, Map())
+    add_level(edit readings, kind, place, :overall, overall)
+    add_level(edit readings, kind, place, :bass, bass)
+  } else {
+    @rows_outside_permit += 1
+  }
+}
+
 // Logs that overlap repeat rows, which is harmless as long as they agree.
-fn add_level(edit readings: Readings, home: Str, band: Band, cell: Level?) {
+fn add_level(edit readings: Readings, kind: Str, place: Str, band: Band, cell: Level?) {
   level = monitor.as_measured(cell) else return
-  earlier = readings.get_or_insert((home, band), level)
+  earlier = readings.get_or_insert((place, band), level)
   if earlier != level {
     fail InvalidRecord {
-      reason: "an earlier row gives {earlier} dB {band} for that home and minute",
+      reason: "an earlier row gives {earlier} dB {band} for that {kind} and minute",
     }
   }
 }

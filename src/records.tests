@@ -253,3 +253,9 @@ test "a home that no limit protects needs its rows, but they may be empty" {
     drops_csv.replace("Dub Tent,Church Farm,40,28\n", ""),
   ) fails InvalidRecord { reason: "there's no row for Dub Tent at Church Farm" }
 }
+
+test "a replay refuses desk readings without drops, even if no home has read" {
+  permit = sample_permit()
+  desks = read_desks(permit, "time,stage,overall,bass\n2027-07-09 20:00,Main,90,\n")
+  expect replay(permit, Programme.new(), MeterLog {}, [], desks: desks) fails :no_drops
+}

@@ -19,9 +19,7 @@ pub fn write(monitor: Monitor, minutes: window.Length) -> Text {
     headroom_lines(coming.meters),
   ]
 
-  for stage in coming.stages {
-    sections.push(stage_lines(stage, monitor.permit, coming.now))
-  }
+  for stage in coming.stages { sections.push(stage_lines(stage, monitor)) }
 
   sections.push(incident_lines(monitor))
   sections.push(sanction_lines(monitor))
@@ -54,8 +52,9 @@ fn headroom_lines(meters: [MeterOutlook]) -> List<Text> {
   unicode.format_table(rows, [:left, :left, :right, :right, :right]).lines().map(line => Text(line))
 }
 
-fn stage_lines(stage: StageOutlook, permit: Permit, now: Minute) -> List<Text> {
-  local = permit.calendar
+fn stage_lines(stage: StageOutlook, monitor: Monitor) -> List<Text> {
+  now = monitor.now()
+  local = monitor.permit.calendar
   var lines: List<Text> = [stage.stage]
   lines.push(match stage.slot {
     some(slot) if slot.starts <= now => "  On: {slot.act}, until {local.show(slot.ends)}"
@@ -64,7 +63,7 @@ fn stage_lines(stage: StageOutlook, permit: Permit, now: Minute) -> List<Text> {
   })
 
   curfew = stage.restrictions.curfew
-  lost = permit.night_at(now).curfew - curfew
+  lost = monitor.permit.night_at(now).curfew - curfew
   early = if lost > 0 { ", {count_minutes(lost)} early" } else { "" }
   passed = if now >= curfew { ". The stage has to be silent." } else { "" }
   lines.push("  Curfew: {local.show(curfew)}{early}{passed}")
@@ -84,6 +83,10 @@ fn stage_lines(stage: StageOutlook, permit: Permit, now: Minute) -> List<Text> {
 
   for level in stage.desk_levels {
     lines.push("  Desk {level.band.name}: {level.steady} dB steady, {level.at_most} dB at most")
+  }
+
+  if monitor.cleared.get(stage.stage) is some(minutes) {
+    lines.push("  Cleared by its desk: {count_minutes(minutes)}")
   }
 
   lines.push("  Another breach: {describe_prospect(stage.prospect, local, now)}")
