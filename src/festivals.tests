@@ -2,6 +2,7 @@
 // from the first opening, which is half an hour before midnight. Levels are tenths of a decibel.
 import json
 import random
+import ./drops { Drops }
 import ./monitor { Monitor, Readings }
 import ./permit { Permit }
 import ./programme { Programme, Slot }
@@ -16,6 +17,8 @@ pub const meters: [(Str, Band); 4] = [
   ("Far", :overall),
   ("Far", :bass),
 ]
+
+pub const stages: [Str; 2] = ["A", "B"]
 
 // A limit, for one home or for both.
 pub data Rule {
@@ -43,7 +46,15 @@ pub data Plan {
 pub data Warning { stage: Text, minute: Int, noted: Int }
 
 // `levels` has a row for each minute so far, and in it a reading for each meter.
-pub data Festival { plan: Plan, levels: List<List<Int?>> = [], warnings: List<Warning> = [] }
+pub data Festival {
+  plan: Plan,
+  levels: List<List<Int?>> = [],
+  warnings: List<Warning> = [],
+  // By stage and meter. It's empty if the festival has no drops.
+  drops: Map<(Text, Int), Int> = Map(),
+  // By minute, stage and band.
+  desks: Map<(Int, Text, Band), Int> = Map(),
+}
 
 fn act(stage: Str, starts: Int, ends: Int) -> Slot {
   Slot { stage, act: "{stage}{starts}", starts, ends }
@@ -138,6 +149,39 @@ pub fn random_festival(take plan: Plan, seed: u32) -> Festival {
   festival
 }
 
+// Adds drops, and desk readings that are mostly near a share of one of the limits.
+pub fn with_desks(take festival: Festival, seed: u32) -> Festival {
+  var rng = random.new(seed)
+  for stage in stages {
+    for meter in 0..meters.size {
+      festival.drops[(stage, meter)] = [0, 300, 300, 300, 300, 300, 310, 1500][rng.below(8)]
+    }
+
+    choices = [700, 800, 849, 869, 879, 880, 889, 900, 910, 920, 950]
+    loudness = 1 + rng.below(choices.size)
+    for minute in 0..festival.levels.size {
+      for band in Band.all {
+        if rng.below(8) > 0 {
+          festival.desks[(minute, stage, band)] = choices[rng.below(loudness)]
+        }
+      }
+    }
+  }
+
+  festival
+}
+
+fn drops_for(festival: Festival, permit: Permit) -> Drops? {
+  if festival.drops.is_empty() { return none }
+  var text = "stage,home,overall,bass\n"
+  for (stage, first) in [("A", 0), ("B", 0), ("B", 2)] {
+    cells = [first, first + 1].map(meter => "{Decibels.units(festival.drops[(stage, meter)])}")
+    text.add("{stage},{meters[first].0},{cells.join(",")}\n")
+  }
+
+  records.read_drops(permit, text)
+}
+
 fn clock(minute: Int) -> Text {
   of_day = (23 * 60 + 30 + minute) % 1440
   "{(of_day / 60).zero_pad(2)}:{(of_day % 60).zero_pad(2)}"
@@ -174,6 +218,19 @@ fn dead_reading(edit rng: random.Rng) -> Int? {
   [none, none, none, some(0), 200, rng.below(200)][rng.below(6)]
 }
 
+fn desk_readings(festival: Festival, minute: Int, edit rng: random.Rng) -> Readings {
+  var readings: Readings = Map()
+  if festival.drops.is_empty() { return readings }
+  for stage in stages {
+    for band in Band.all {
+      tenths = festival.desks.get((minute, stage, band)) else dead_reading(edit rng) else continue
+      readings[(stage, band)] = Decibels.units(tenths)
+    }
+  }
+
+  readings
+}
+
 pub fn monitor_through(festival: Festival) -> Monitor {
   permit = permit_for(festival.plan)
   opens = permit.starts()
@@ -182,7 +239,8 @@ pub fn monitor_through(festival: Festival) -> Monitor {
     programme.add(permit, Slot { ..slot, starts: opens + slot.starts, ends: opens + slot.ends })
   }
 
-  var monitor = Monitor.new(permit, programme), rng = random.new(u32(festival.levels.size))
+  var monitor = Monitor.new(permit, programme, drops_for(festival, permit))
+  var rng = random.new(u32(festival.levels.size))
   for minute, row in festival.levels {
     for warning in festival.warnings {
       if warning.noted == minute { monitor.warn(warning.stage, opens + warning.minute) }
@@ -194,7 +252,8 @@ pub fn monitor_through(festival: Festival) -> Monitor {
       readings[(home, band)] = Decibels.units(tenths)
     }
 
-    if not readings.is_empty() { monitor.record(opens + minute, readings) }
+    at_desks = desk_readings(festival, minute, edit rng)
+    if not readings.is_empty() { monitor.record(opens + minute, readings, at_desks) }
   }
 
   monitor.advance_to(opens + festival.levels.size)
@@ -229,7 +288,20 @@ pub fn monitor_from_files(festival: Festival, seed: u32) -> Monitor {
     records.read_readings(permit, "time,home,overall,bass\n" + rows.join("")),
     records.read_warnings(permit, "time,stage\n" + warnings.join("")),
     permit.starts() + festival.levels.size,
+    drops_for(festival, permit),
+    records.read_desks(permit, desks_file(festival, edit rng)),
   )
+}
+
+fn desks_file(festival: Festival, edit rng: random.Rng) -> Text {
+  var rows = List<Text>()
+  for (minute, stage, _), _ in festival.desks {
+    cells = Band.all.map(band => cell(festival.desks.get((minute, stage, band)), edit rng))
+    rows.push("{date_and_time(minute)},{stage},{cells.join(",")}\n")
+  }
+
+  rng.shuffle(edit rows)
+  "time,stage,overall,bass\n" + rows.join("")
 }
 
 fn cell(level: Int?, edit rng: random.Rng) -> Text {

@@ -3,7 +3,9 @@
 import json
 import random
 import ./escalation { Prospect, Sanction, Threat }
-import ./festivals { Festival, Rule, fixed_plan, monitor_through, random_festival, random_plan }
+import ./festivals {
+  Festival, Rule, fixed_plan, monitor_through, random_festival, random_plan, stages, with_desks,
+}
 import ./incidents { Evidence }
 import ./monitor { Monitor }
 import ./outlook { Outlook, StageOutlook }
@@ -101,26 +103,82 @@ fn Festival.is_excused(self, meter: Int, rule: Rule, minute: Int) -> Bool {
   false
 }
 
-fn Festival.sanctions(self, stage: Str) -> List<Sanction> {
-  var sanctions = List<Sanction>(), step = 0
-  for minute in 0..@levels.size {
-    warned = @standing_warning(stage, sanctions, minute) else continue
-    since = max(warned + @plan.response_minutes, @act_began(stage, minute) else continue)
-    is_breach = minute >= since and every_meter.any(meter => {
-      hears(meter, stage) and @rules_for(meter).any(rule => {
-        @breaks(meter, rule, minute)
-          and @breaks(meter, rule, minute, since)
-          and not @is_excused(meter, rule, minute)
-      })
-    })
+// A stage's sanctions, and the minutes in which its desk spared it one.
+data Record { sanctions: List<Sanction> = [], cleared: Int = 0 }
 
-    if not is_breach { continue }
-    sanctions.push(Sanction { step: @plan.steps[step], warned, breach: minute })
-    if step < @plan.steps.size - 1 { step += 1 }
+type Records = Map<Text, Record>
+
+fn Festival.is_live(self, records: Records, stage: Str, minute: Int) -> Bool {
+  @act_began(stage, minute) is not none
+    and minute < @night_at(records[stage].sanctions, minute).curfew
+}
+
+fn share(tenths: Int, sharers: Int) -> Int {
+  (F64(tenths) - 100.0 * F64(sharers).log10() + 1e-9).floor().to_int() else panic("it's a level")
+}
+
+fn Festival.is_within_share(
+  self,
+  records: Records,
+  stage: Str,
+  meter: Int,
+  rule: Rule,
+  minute: Int,
+) -> Bool {
+  at_desk = @desks.get((minute, stage, rule.band)) else return false
+  live = stages.filter(each => hears(meter, each) and @is_live(records, each, minute))
+  cut = @night_at(records[stage].sanctions, minute).cut
+  live.has(stage) and at_desk - @drops[(stage, meter)] <= share(rule.tenths, live.size) - cut
+}
+
+fn Festival.is_cleared(
+  self,
+  records: Records,
+  stage: Str,
+  meter: Int,
+  rule: Rule,
+  minute: Int,
+) -> Bool {
+  if not @is_within_share(records, stage, meter, rule, minute) { return false }
+  if @levels[minute][meter] is some(tenths) and tenths <= rule.tenths { return true }
+  on = stages.filter(each => hears(meter, each) and @act_began(each, minute) is not none)
+  on.any(each => not @is_within_share(records, each, meter, rule, minute))
+}
+
+fn Festival.records(self) -> Records {
+  var records: Records = Map.of(stages, stage => (Text(stage), Record {}))
+  for minute in 0..@levels.size {
+    before = copy records
+    for stage, edit record in records {
+      warned = @standing_warning(stage, record.sanctions, minute) else continue
+      since = max(warned + @plan.response_minutes, @act_began(stage, minute) else continue)
+      cleared = every_meter.flat_map(meter => {
+        @rules_for(meter)
+          .filter(
+            rule => minute >= since and hears(meter, stage) and @counts(meter, rule, minute, since)
+          )
+          .map(rule => @is_cleared(before, stage, meter, rule, minute))
+      })
+
+      if cleared.has(false) {
+        step = @plan.steps.get(record.sanctions.size) else @plan.steps.reversed()[0]
+        record.sanctions.push(Sanction { step, warned, breach: minute })
+      } else if cleared.has(true) {
+        record.cleared += 1
+      }
+    }
   }
 
-  sanctions
+  records
 }
+
+fn Festival.counts(self, meter: Int, rule: Rule, minute: Int, since: Int) -> Bool {
+  @breaks(meter, rule, minute)
+    and @breaks(meter, rule, minute, since)
+    and not @is_excused(meter, rule, minute)
+}
+
+fn Festival.sanctions(self, stage: Str) -> List<Sanction> { @records()[stage].sanctions }
 
 fn Festival.would_go_over(self, meter: Int, tenths: Int, minutes: Int) -> Bool {
   var later = copy self, is_over = false
@@ -136,10 +194,9 @@ fn Festival.would_go_over(self, meter: Int, tenths: Int, minutes: Int) -> Bool {
 data Tonight { cut: Int = 0, curfew: Int = 0, ends: Int = 0 }
 
 // Lives through the festival, starting each night afresh with the penalties that were carried over.
-fn Festival.tonight(self, stage: Str) -> Tonight {
-  sanctions = @sanctions(stage)
+fn Festival.night_at(self, sanctions: [Sanction], now: Int) -> Tonight {
   var tonight = Tonight {}, carried = List<Step>()
-  for minute in 0..=@levels.size {
+  for minute in 0..=now {
     for index, (opens, curfew) in @plan.nights {
       if opens != minute { continue }
       tonight = Tonight { curfew, ends: @plan.nights.get(index + 1)?.0 else @plan.ends }
@@ -201,6 +258,8 @@ data Seen {
   lowered_ceilings: Int = 0,
   earlier_curfews: Int = 0,
   overruns: Int = 0,
+  cleared: Int = 0,
+  desk_levels: Int = 0,
 }
 
 fn compare_record(festival: Festival, monitor: Monitor, edit seen: Seen) {
@@ -221,6 +280,10 @@ fn compare_record(festival: Festival, monitor: Monitor, edit seen: Seen) {
 
     expect sanctions == festival.sanctions(stage)
     seen.sanctions += sanctions.size
+
+    cleared = festival.records()[stage].cleared
+    expect monitor.cleared.get(stage) == if cleared == 0 { none } else { some(cleared) }
+    seen.cleared += cleared
   }
 
   for meter, (home, band) in festivals.meters {
@@ -275,7 +338,7 @@ fn compare_headroom(festival: Festival, coming: Outlook, edit seen: Seen) {
 fn compare_stage(festival: Festival, coming: Outlook, given: StageOutlook, edit seen: Seen) {
   (stage, now) = (given.stage, festival.levels.size)
   opens = coming.now - now
-  tonight = festival.tonight(stage)
+  tonight = festival.night_at(festival.sanctions(stage), now)
   expect given.restrictions.cut.units == tonight.cut
   expect given.restrictions.curfew - opens == tonight.curfew
   if not festival.plan.nights.any(night => night.1 == tonight.curfew) { seen.earlier_curfews += 1 }
@@ -315,12 +378,44 @@ fn compare_stage(festival: Festival, coming: Outlook, given: StageOutlook, edit 
   }
 }
 
+fn compare_desk_levels(festival: Festival, coming: Outlook, given: StageOutlook, edit seen: Seen) {
+  (stage, now, records) = (given.stage, festival.levels.size, festival.records())
+  minutes = List.filled_by(coming.minutes, index => now + index)
+  live = stages.filter(each => minutes.any(minute => festival.is_live(records, each, minute)))
+  cut = festival.night_at(records[stage].sanctions, now).cut
+
+  var expected = Map<Band, (Int, Int)>()
+  for meter, (home, band) in festivals.meters {
+    if not (live.has(stage) and hears(meter, stage)) { continue }
+    drop = festival.drops.get((stage, meter)) else continue
+    lowest = festival.lowest_limit(meter, coming.minutes) else continue
+    shown = coming.meters.first_where(each => each.home.name == home and each.band == band)
+    sharers = live.count(each => hears(meter, each))
+    at_most = share(shown?.headroom.level.units else panic("a limit applies"), sharers) + drop
+    steady = min(at_most, share(lowest, sharers) - cut + drop)
+
+    edit figures = expected.get_or_insert(band, (2000, 2000))
+    figures.0 = max(min(figures.0, steady), 0)
+    figures.1 = if cut > 0 { figures.0 } else { max(min(figures.1, at_most), 0) }
+  }
+
+  expect given.desk_levels.size == expected.size
+  for level in given.desk_levels {
+    expect expected.get(level.band) == (level.steady.units, level.at_most.units)
+  }
+
+  seen.desk_levels += expected.size
+}
+
 fn compare(festival: Festival, monitor: Monitor, minutes: Int, edit seen: Seen) {
   compare_record(festival, monitor, edit seen)
   coming = outlook.ahead(monitor, minutes)
   compare_headroom(festival, coming, edit seen)
   expect coming.stages.map(each => each.stage) == ["A", "B"]
-  for stage in coming.stages { compare_stage(festival, coming, stage, edit seen) }
+  for stage in coming.stages {
+    compare_stage(festival, coming, stage, edit seen)
+    compare_desk_levels(festival, coming, stage, edit seen)
+  }
 }
 
 test "the library agrees with the model under a permit whose limits hand over and overlap" {
@@ -346,11 +441,24 @@ test "the library agrees with the model under random permits" {
   expect seen.lowered_ceilings > 100 and seen.earlier_curfews > 100 and seen.overruns > 100
 }
 
+test "the library agrees with the model when the stages have desks" {
+  set_time_limit(120s)
+  var seen = Seen {}
+  for seed in 0..2000 {
+    festival =
+      with_desks(random_festival(random_plan(u32(seed)), u32(seed + 2000)), u32(seed + 4000))
+    compare(festival, monitor_through(festival), 1 + seed % 12, edit seen)
+  }
+
+  expect seen.sanctions > 1000 and seen.cleared > 500 and seen.desk_levels > 1000
+}
+
 test "a festival that's read from files agrees with the model too" (seed: u32) {
   var festival = random_festival(random_plan(seed), seed +% 1), seen = Seen {}
 
   // A file doesn't say when a warning was written down.
   for edit warning in festival.warnings { warning.noted = warning.minute }
+  if each(false, true) { festival = with_desks(festival, seed +% 2) }
   compare(festival, festivals.monitor_from_files(festival, seed), 1 + seed % 12, edit seen)
 }
 
