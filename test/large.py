@@ -50,6 +50,19 @@ def write_files(days, level_at):
         file.writelines(f"{time(hour * 60 + 22)},{STAGES[hour % 8]}\n" for hour in range(days * 24))
 
 
+# Every stage but the last keeps within its share.
+def write_desk_files(days):
+    with open("drops.csv", "w") as file:
+        file.write("stage,home,overall,bass\n")
+        file.writelines(f"{stage},{home},30,30\n" for stage in STAGES for home in HOMES)
+
+    with open("desks.csv", "w") as file:
+        file.write("time,stage,overall,bass\n")
+        for minute in range(days * 1440):
+            at = time(minute)
+            file.writelines(f"{at},{stage},{100 if stage == STAGES[-1] else 85},70\n" for stage in STAGES)
+
+
 # The split between user and system time is only sampled, but their sum is exact.
 def cpu_seconds():
     usage = resource.getrusage(resource.RUSAGE_CHILDREN)
@@ -57,10 +70,15 @@ def cpu_seconds():
 
 
 # Returns the lines of the report, and the seconds of CPU time that it took.
-def run(days, level_at, minutes_ahead=1440):
+def run(days, level_at, minutes_ahead=1440, has_desks=False):
     write_files(days, level_at)
     files = ["permit.json", "stage-times.csv", "readings.csv", "warnings.csv"]
     command = [os.environ["PROGRAM"], *files, "--next", str(minutes_ahead)]
+    if has_desks:
+        write_desk_files(days)
+        # The last day is left to play, so that the stages have desk levels.
+        command += ["--drops", "drops.csv", "--desks", "desks.csv", "--at", time((days - 1) * 1440)]
+
     before = cpu_seconds()
     report = subprocess.run(command, check=True, capture_output=True, text=True)
     return report.stdout.splitlines(), cpu_seconds() - before
@@ -104,3 +122,11 @@ expect_lines(lines, incidents=30 * 24, sanctions=30 * 24)
 lines, seconds = run(30, always_loud)
 expect_lines(lines, incidents=1, sanctions=30 * 24)
 assert seconds < 12 * usual_seconds, f"one long incident took {seconds:.1f} s, and many short ones {usual_seconds:.1f} s"
+
+# A cleared stage's warning stands, so seven stages have to be cleared at every home, minute after
+# minute. Each is sanctioned once a night, for the minute that it plays past the curfew.
+lines, seconds = run(30, always_loud, has_desks=True)
+expect_lines(lines, incidents=1, sanctions=29 * (7 + 3))
+assert f"  Cleared by its desk: {29 * 1412:,} minutes" in lines, "the first is cleared from 00:27 to 23:59"
+assert lines.count("  Desk overall: 85.9 dB steady, 85.9 dB at most") == len(STAGES)
+assert seconds < 12 * usual_seconds, f"with desks it took {seconds:.1f} s, and without {usual_seconds:.1f} s"
