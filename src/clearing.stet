@@ -1,5 +1,6 @@
 // Whether a stage's desk clears it of an excess at a home.
 import ./calendar { Minute }
+import ./desk_rules { DeskMinute }
 import ./drops { Drops }
 import ./monitor { Monitor, Readings }
 import ./shares { Status, share }
@@ -11,6 +12,8 @@ pub type Desks { drops: Drops, readings: Readings, stages: List<Status> }
 
 // Returns none if there's nothing by which a stage could be cleared.
 pub fn Desks.of(monitor: Monitor, minute: Minute, readings: Readings) -> Desks? {
+  claim stands_for(result, monitor.at_desks(minute, readings))
+
   if readings.is_empty() { return none }
   drops = try monitor.drops
   stages = monitor.permit.terms.stages.map(stage => shares.status(monitor, stage, minute))
@@ -19,6 +22,12 @@ pub fn Desks.of(monitor: Monitor, minute: Minute, readings: Readings) -> Desks? 
 
 // Whether the limit doesn't count against the stage, at a home that hears it and read `at_home`.
 pub fn Desks.clears(self, stage: Str, home: Home, limit: Limit, at_home: Level) -> Bool {
+  claim every given: DeskMinute {
+    if @follows(given) and given.lineup.permit.has_stage(stage) {
+      result == given.clears(stage, home, limit, at_home)
+    }
+  }
+
   sharers = @stages.count(each => each.is_live and home.can_hear(each.stage))
   is_within = @stages.any(each => each.stage == stage and @is_within(each, home, limit, sharers))
 
@@ -35,4 +44,23 @@ fn Desks.is_within(self, status: Status, home: Home, limit: Limit, sharers: Int)
   level = monitor.as_measured(@readings.get((status.stage, limit.band))) else return false
   drop = @drops.get(status.stage, home.name, limit.band) else panic("the drops are this permit's")
   level - drop <= share(limit.level, sharers) - status.cut
+}
+
+pub spec fn Desks.follows(self, given: DeskMinute) -> Bool {
+  names = given.lineup.permit.terms.stages
+  given.drops is some(table)
+    and identical(@drops, table)
+    and identical(@readings, given.readings)
+    and @stages.size == names.size
+    and every index, status in @stages {
+      status.stage == names[index] and status.is_right_for(given.lineup, given.minute)
+    }
+}
+
+pub spec fn stands_for(desks: Desks?, given: DeskMinute) -> Bool {
+  if desks is some(shown) {
+    shown.follows(given)
+  } else {
+    given.readings.is_empty() or given.drops is none
+  }
 }

@@ -1,6 +1,7 @@
 // One band at one home, with a rolling average for each limit that protects it.
 import ./calendar { Minute }
 import ./clearing { Desks }
+import ./desk_rules { DeskMinute }
 import ./monitor { Readings }
 import ./permit { Permit }
 import ./rules { History }
@@ -127,16 +128,6 @@ pub fn Meter.is_over_in_last(self, count: Size) -> Bool {
     if @follows(history) {
       result == history.is_over_in_last(@home, @band, count) and (not result or @latest is not none)
     }
-  } by {
-    prove every gauge in @gauges {
-      gauge.window.minutes.last_items(count)
-        == history.latest(@home, gauge.limit, min(count, gauge.limit.minutes))
-    }
-
-    prove every gauge in @gauges {
-      history.breaks(@home, gauge.limit, gauge.limit.minutes)
-        == (@state is :over and gauge.is_over())
-    }
   }
 
   level = @latest else return false
@@ -145,6 +136,14 @@ pub fn Meter.is_over_in_last(self, count: Size) -> Bool {
 
 // Whether the stage's desk clears it of each such limit.
 pub fn Meter.is_cleared(self, desks: Desks, stage: Str, count: Size) -> Bool {
+  claim every history: History {
+    every given: DeskMinute {
+      if @follows(history) and desks.follows(given) and given.lineup.permit.has_stage(stage) {
+        result == history.is_cleared_at(given, stage, @home, @band, count)
+      }
+    }
+  }
+
   level = @latest else return true
   @gauges.all(gauge => {
     not gauge.is_over_in_last(count, level) or desks.clears(stage, @home, gauge.limit, level)
@@ -152,6 +151,17 @@ pub fn Meter.is_cleared(self, desks: Desks, stage: Str, count: Size) -> Bool {
 }
 
 fn Gauge.is_over_in_last(self, count: Size, level: Level) -> Bool {
+  claim every history: History {
+    every home: Home {
+      if @follows(history, home) and history.level(home, @limit.band, history.now() - 1) == level {
+        result == history.breaks_in_last(home, @limit, count)
+      }
+    }
+  } by {
+    prove @window.minutes.last_items(count)
+      == history.latest(home, @limit, min(count, @limit.minutes))
+  }
+
   @is_over() and not @excuses(level) and @window.is_over_in_last(count)
 }
 

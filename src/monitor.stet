@@ -1,6 +1,7 @@
 // Follows a festival minute by minute. This is the library's way in.
 import ./calendar { Minute }
 import ./clearing { Desks }
+import ./desk_rules { DeskMinute, Lineup }
 import ./drops { Drops }
 import ./escalation { Standing }
 import ./incidents { Excess, Finding, IncidentLog }
@@ -47,6 +48,26 @@ pub type Monitor {
       and standing.steps == @permit.terms.steps
   }
 
+pub spec fn Monitor.lineup(self) -> Lineup {
+  Lineup { permit: @permit, programme: @programme, standings: @standings }
+}
+
+pub spec fn Monitor.at_desks(self, minute: Int, readings: Readings) -> DeskMinute {
+  DeskMinute { lineup: @lineup(), drops: @drops, readings, minute }
+}
+
+// Whether each stage got what the latest minute brought it, and has that minute counted as cleared
+// just if its desk spared it.
+spec fn Monitor.has_judged(self, desks: DeskMinute, cleared_before: Map<Text, Int>) -> Bool {
+  every stage, before in desks.lineup.standings {
+    told = before.prospect()
+    @standings.get(stage) is some(after)
+      and @history.brings(desks, stage, told, before, after)
+      and (@cleared.get(stage) else 0)
+        == (cleared_before.get(stage) else 0) + Int(@history.spares(desks, stage, told))
+  }
+}
+
 spec fn all_follow(meters: [Meter], history: History) -> Bool {
   has_every_meter(meters, history.permit.terms.homes)
     and every meter in meters { meter.follows(history) }
@@ -81,7 +102,7 @@ pub fn Monitor.new(
 ) -> Monitor {
   claim identical(result.permit, old permit) and identical(result.programme, old programme)
   claim identical(result.drops, old drops)
-  claim result.history.minutes.is_empty()
+  claim result.history.minutes.is_empty() and result.cleared.is_empty()
   claim every _, standing in result.standings { standing.warnings.is_empty() }
 
   spec history = History { permit, minutes: [] }
@@ -149,14 +170,11 @@ pub fn Monitor.record(edit self, minute: Minute, readings: Readings, at_desks: R
     identical(@history, (old @history).missing_until(minute).then(readings))
   }
 
-  claim identical(@programme, old @programme)
+  claim identical(@programme, old @programme) and identical(@drops, old @drops)
 
   // A stage is sanctioned exactly when the rules say, with the step that it was told of.
   claim if succeeds {
-    every stage, before in old @standings {
-      @standings.get(stage) is some(after)
-        and @history.brings(@programme, stage, before.prospect(), before, after)
-    }
+    @has_judged((old self).at_desks(minute, at_desks), old @cleared)
   }
 
   if not @permit.covers(minute) { fail :outside_permit }
@@ -172,10 +190,10 @@ pub fn Monitor.advance_to(edit self, minute: Minute) fails Refusal {
   claim if fails { identical(self, old self) }
   claim succeeds == (old @now() <= minute <= @permit.ends())
   claim if succeeds { identical(@history, (old @history).missing_until(minute)) }
-  claim identical(@programme, old @programme)
+  claim identical(@programme, old @programme) and identical(@drops, old @drops)
 
   // No stage is sanctioned in a minute that nobody measured.
-  claim identical(@standings, old @standings)
+  claim identical(@standings, old @standings) and identical(@cleared, old @cleared)
 
   if not (@permit.starts() <= minute <= @permit.ends()) { fail :outside_permit }
   if minute < @now() { fail :already_judged }
@@ -195,14 +213,15 @@ pub fn as_measured(reading: Level?) -> Level? {
 fn Monitor.judge_minute(edit self, readings: Readings, at_desks: Readings) {
   proved require @now() < @permit.ends()
   claim identical(@history, (old @history).then(readings))
-  claim identical(@programme, old @programme)
-  claim if readings.is_empty() { identical(@standings, old @standings) }
-  claim every stage, before in old @standings {
-    @standings.get(stage) is some(after)
-      and @history.brings(@programme, stage, before.prospect(), before, after)
+  claim identical(@programme, old @programme) and identical(@drops, old @drops)
+  claim if readings.is_empty() {
+    identical(@standings, old @standings) and identical(@cleared, old @cleared)
   }
 
+  claim @has_judged((old self).at_desks(old @now(), at_desks), old @cleared)
+
   minute = @now()
+  spec given = @at_desks(minute, at_desks)
   desks = Desks.of(self, minute, at_desks)
   for edit meter in @meters {
     key = (Text(meter.home.name), meter.band)
@@ -220,8 +239,24 @@ fn Monitor.judge_minute(edit self, readings: Readings, at_desks: Readings) {
 
   @log.record(found)
   for stage, edit standing in @standings {
-    was_spared = escalate(edit standing, stage, @meters, @programme, desks, minute, @history)
-    if was_spared { @cleared.increment(stage) }
+    invariant every name, before in old @standings {
+      (@cleared.get(name) else 0)
+        == ((old @cleared).get(name) else 0)
+          + Int(not _rest.has(name) and @history.spares(given, name, before.prospect()))
+    }
+
+    prove (old @standings).get(stage) is some(before) and identical(before, standing)
+    was_spared = escalate(
+      edit standing,
+      stage,
+      @meters,
+      @programme,
+      desks,
+      minute,
+      @history,
+      proof_only(given),
+    )
+    if was_spared { @cleared.get_or_insert(stage, 0) += 1 }
   }
 }
 
@@ -234,23 +269,51 @@ fn escalate(
   desks: Desks?,
   minute: Minute,
   history: ProofOnly<History>,
+  given: ProofOnly<DeskMinute>,
 ) -> Bool {
   proved require minute == history.now() - 1 and all_follow(meters, history)
-  claim history.brings(programme, stage, (old standing).prospect(), old standing, standing)
+  proved require clearing.stands_for(desks, given) and identical(programme, given.lineup.programme)
+  proved require given.lineup.permit.has_stage(stage)
+  claim history.brings(given, stage, (old standing).prospect(), old standing, standing)
+  claim result == history.spares(given, stage, (old standing).prospect())
   claim standing.steps == old standing.steps
     and standing.response_minutes == old standing.response_minutes
-  claim if meters.all(meter => meter.latest is none) { identical(standing, old standing) }
+  claim if meters.all(meter => meter.latest is none) {
+    identical(standing, old standing) and not result
+  }
 
   :sanction(threat) = standing.prospect() else return false
   slot = programme.playing(stage, minute) else return false
   since = max(threat.deadline, slot.starts)
+  prove history.spares(given, stage, standing.prospect())
+    == (history.is_too_loud(stage, since) and history.is_cleared(given, stage, since))
+  prove if desks is none and history.is_too_loud(stage, since) {
+    not history.is_cleared(given, stage, since)
+  } by {
+    rules.missing_desk_reading_clears_nothing(history, given, stage, since)
+  }
+
   if not is_breaching(stage, meters, since, minute, history) { return false }
-  if desks is some(shown) and is_cleared(stage, meters, shown, minute - since + 1) { return true }
+  if desks is some(shown) and is_cleared(stage, meters, shown, minute - since + 1, history, given) {
+    return true
+  }
+
   standing.breach(minute)
   false
 }
 
-fn is_cleared(stage: Str, meters: [Meter], desks: Desks, count: Size) -> Bool {
+fn is_cleared(
+  stage: Str,
+  meters: [Meter],
+  desks: Desks,
+  count: Size,
+  history: ProofOnly<History>,
+  given: ProofOnly<DeskMinute>,
+) -> Bool {
+  proved require all_follow(meters, history) and desks.follows(given)
+  proved require given.lineup.permit.has_stage(stage)
+  claim result == history.is_cleared(given, stage, history.now() - count)
+
   meters.all(meter => not meter.home.can_hear(stage) or meter.is_cleared(desks, stage, count))
 }
 

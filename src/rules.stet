@@ -1,5 +1,6 @@
 // The permit's rules, stated from the whole history of readings. The monitor's claims say that it
 // follows them. None of this is ever run, so keep it plain, and apart from the code that it checks.
+import ./desk_rules { DeskMinute }
 import ./escalation { Prospect, Standing }
 import ./monitor { Readings }
 import ./permit { Permit }
@@ -122,14 +123,16 @@ pub spec fn History.is_excused(self, home: Home, limit: Limit) -> Bool {
     and not (@level(home, limit.band, @now() - 1) is some(level) and level > limit.level)
 }
 
-// Whether some limit is broken with no excuse, and is broken too by just the latest `count`
-// minutes.
+// Whether the limit is broken with no excuse, and is broken too by just the latest `count` minutes.
+pub spec fn History.breaks_in_last(self, home: Home, limit: Limit, count: Int) -> Bool {
+  @breaks(home, limit, limit.minutes)
+    and @breaks(home, limit, min(count, limit.minutes))
+    and not @is_excused(home, limit)
+}
+
 pub spec fn History.is_over_in_last(self, home: Home, band: Band, count: Int) -> Bool {
   any limit in @permit.terms.limits {
-    is_limit_for(@permit, limit, home, band)
-      and @breaks(home, limit, limit.minutes)
-      and @breaks(home, limit, min(count, limit.minutes))
-      and not @is_excused(home, limit)
+    is_limit_for(@permit, limit, home, band) and @breaks_in_last(home, limit, count)
   }
 }
 
@@ -140,25 +143,64 @@ pub spec fn History.is_too_loud(self, stage: Str, since: Int) -> Bool {
   }
 }
 
-// Whether the latest minute counts against a stage that had until `deadline` to turn down.
+// Whether the homes hold the latest minute against a stage that had until `deadline` to turn down.
 pub spec fn History.is_breach(self, programme: Programme, stage: Str, deadline: Int) -> Bool {
   any slot in programme.slots(stage) {
     slot.starts <= @now() - 1 < slot.ends and @is_too_loud(stage, max(deadline, slot.starts))
   }
 }
 
+// Whether the stage's desk clears it of each limit that's broken in that way.
+pub spec fn History.is_cleared_at(
+  self,
+  desks: DeskMinute,
+  stage: Str,
+  home: Home,
+  band: Band,
+  count: Int,
+) -> Bool {
+  every limit in @permit.terms.limits {
+    if is_limit_for(@permit, limit, home, band) and @breaks_in_last(home, limit, count) {
+      @level(home, band, @now() - 1) is some(level) and desks.clears(stage, home, limit, level)
+    }
+  }
+}
+
+pub spec fn History.is_cleared(self, desks: DeskMinute, stage: Str, since: Int) -> Bool {
+  every home in @permit.terms.homes {
+    every band: Band {
+      if home.can_hear(stage) { @is_cleared_at(desks, stage, home, band, @now() - since) }
+    }
+  }
+}
+
+// Whether the latest minute is a breach by the homes, and the stage's desk clears it of all of it.
+pub spec fn History.spares(self, desks: DeskMinute, stage: Str, told: Prospect) -> Bool {
+  opaque
+
+  :sanction(threat) = told else return false
+  any slot in desks.lineup.programme.slots(stage) {
+    since = max(threat.deadline, slot.starts)
+    slot.starts <= @now() - 1 < slot.ends
+      and @is_too_loud(stage, since)
+      and @is_cleared(desks, stage, since)
+  }
+}
+
 // Whether the latest minute brought a stage just what it had been `told`: the step if it was in
-// breach, and otherwise nothing.
+// breach and wasn't spared, and otherwise nothing.
 pub spec fn History.brings(
   self,
-  programme: Programme,
+  desks: DeskMinute,
   stage: Str,
   told: Prospect,
   before: Standing,
   after: Standing,
 ) -> Bool {
   if after.warnings != before.warnings { return false }
-  if told is :sanction(threat) and @is_breach(programme, stage, threat.deadline) {
+  if told is :sanction(threat)
+      and @is_breach(desks.lineup.programme, stage, threat.deadline)
+      and not @spares(desks, stage, told) {
     after.sanctions.last() is some(added)
       and after.sanctions == before.sanctions + [added]
       and added.step == threat.step
@@ -272,6 +314,24 @@ pub proof fn dead_meter_is_not_silence(
 
   claim next.latest(home, limit, limit.minutes)
     == history.then(Readings()).latest(home, limit, limit.minutes)
+}
+
+// A stage isn't cleared if its desk has no reading in a band that's held against it. Nor is it
+// without drops.
+pub proof fn missing_desk_reading_clears_nothing(
+  history: History,
+  desks: DeskMinute,
+  stage: Str,
+  since: Int,
+) {
+  require any home in history.permit.terms.homes {
+    home.can_hear(stage) and any band: Band {
+      history.is_over_in_last(home, band, history.now() - since)
+        and (desks.drops is none or (desks.readings.get((stage, band)) else 0) <= 20)
+    }
+  }
+
+  claim not history.is_cleared(desks, stage, since)
 }
 
 // A new minute changes nothing about the earlier ones, so an average just moves along by one.

@@ -70,6 +70,15 @@ pub fn loudest_within(budget: i128) -> Level? {
 pub fn split(sounds: Int) -> Level {
   require sounds >= 1
 
+  // So many sounds that are this far below 200 dB have no more energy than it. A tenth louder, they
+  // would have.
+  claim sounds * energy(200 - result) <= energy(200)
+  claim if result > 0 { sounds * energy(200.1 - result) > energy(200) }
+
+  // The rules that other claims state rest on this, so it has to have an answer for every number.
+  claim never panics
+  claim terminates
+
   200 - (loudest_within(energy(200) / sounds) else panic("an Int is less than 10^20"))
 }
 
