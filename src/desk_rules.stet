@@ -36,6 +36,14 @@ pub spec fn Lineup.sharers(self, home: Home, minute: Int) -> Int {
   @permit.terms.stages.count(stage => @is_live(stage, minute) and home.can_hear(stage))
 }
 
+pub spec fn Lineup.is_live_in(self, stage: Str, starts: Int, minutes: Int) -> Bool {
+  any minute in starts..starts + minutes { @is_live(stage, minute) }
+}
+
+pub spec fn Lineup.sharers_in(self, home: Home, starts: Int, minutes: Int) -> Int {
+  @permit.terms.stages.count(stage => @is_live_in(stage, starts, minutes) and home.can_hear(stage))
+}
+
 // What each of so many stages gets of a level, in tenths of a decibel.
 pub spec fn tenths_each(level: Level, stages: Int) -> Int {
   level.units - sound.split(min(max(stages, 1), Int.max_value())).units

@@ -1,6 +1,6 @@
 // What the crew needs to know about the coming minutes.
 import ./calendar { Minute }
-import ./desk_levels { DeskLevel }
+import ./desk_levels { Basis, DeskLevel }
 import ./escalation { Prospect, Standing }
 import ./headroom { Headroom }
 import ./meter { Meter }
@@ -78,6 +78,10 @@ pub fn ahead(monitor: Monitor, minutes: window.Length) -> Outlook {
       and told.is_right_for(monitor, standing, result.meters)
   }
 
+  claim every told in result.stages {
+    told.basis(monitor, minutes).gives(told.desk_levels, result.meters)
+  }
+
   meters = monitor.meters.filter_map(meter => for_meter(monitor, meter, minutes))
   prove every meter in monitor.meters {
     every limit in monitor.permit.terms.limits {
@@ -136,6 +140,7 @@ fn for_stage(
 ) -> StageOutlook {
   claim result.stage == stage and result.prospect == standing.prospect()
   claim result.is_right_for(monitor, standing, meters)
+  claim result.basis(monitor, minutes).gives(result.desk_levels, meters)
 
   now = monitor.now()
   night = monitor.permit.night_at(now)
@@ -247,6 +252,10 @@ pub spec fn StageOutlook.is_right_for(
     and @restrictions.curfew == restrictions.curfew_after(night, standing.sanctions)
     and @lists_overruns(monitor.programme, now, night.ends)
     and if now < @restrictions.curfew { @has_ceilings_for(meters) } else { @ceilings.is_empty() }
+}
+
+pub spec fn StageOutlook.basis(self, monitor: Monitor, minutes: Int) -> Basis {
+  Basis { monitor, minutes, stage: @stage, cut: @restrictions.cut }
 }
 
 // An act is listed if it has a minute of tonight still to come that's past the curfew.
