@@ -1,4 +1,6 @@
 // How loud a stage may be at its own desk in the coming minutes.
+part desk_promises
+
 import ./drops { Drops }
 import ./monitor { Monitor }
 import ./outlook { MeterOutlook }
