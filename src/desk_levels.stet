@@ -1,14 +1,16 @@
 // How loud a stage may be at its own desk in the coming minutes.
 part desk_promises
 
+import ./desk_rules { DeskMinute, Lineup }
 import ./drops { Drops }
+import ./escalation { Prospect, Standing }
 import ./monitor { Monitor }
-import ./outlook { MeterOutlook }
+import ./outlook { MeterOutlook, StageOutlook }
+import ./rules { History }
 import ./shares { share }
 import ./sound { Decibels, Level }
-import ./terms { Band }
+import ./terms { Band, Home, Limit }
 import ./window
-import ./desk_rules
 
 // A level of 0 means silence.
 pub data DeskLevel {

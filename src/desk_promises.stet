@@ -95,3 +95,121 @@ proof fn sum_is_within_count<T: Exact>(
     sum_is_within_count(items[..items.size - 1], amount, counts, most)
   }
 }
+
+// A live stage whose desk shows it keeping to its steady levels isn't sanctioned in that minute,
+// unless a home has the last word. The homes and the other desks may have read anything since it
+// was told them, and the other stages may have been sanctioned.
+pub proof fn keeping_steady_is_enough(
+  monitor: Monitor,
+  minutes: window.Length,
+  told: StageOutlook,
+  later: History,
+  desks: DeskMinute,
+) {
+  spec terms = monitor.permit.terms
+
+  require outlook.ahead(monitor, minutes).stages.has(told)
+  require keeps_steady(monitor, minutes, told, desks)
+  require identical(later.permit, monitor.permit) and desks.minute == later.now() - 1
+  require every home in terms.homes {
+    every limit in terms.limits {
+      if home.can_hear(told.stage)
+          and limit.protects(home.name)
+          and later.breaks(home, limit, limit.minutes)
+          and later.level(home, limit.band, desks.minute) is some(level) {
+        not desks.has_last_word(home, limit, level)
+      }
+    }
+  }
+
+  claim every prospect: Prospect {
+    every before: Standing {
+      every after: Standing {
+        if later.brings(desks, told.stage, prospect, before, after) {
+          after.sanctions == before.sanctions
+        }
+      }
+    }
+  }
+
+  prove every home in terms.homes {
+    every limit in terms.limits {
+      if home.can_hear(told.stage)
+          and limit.protects(home.name)
+          and later.breaks(home, limit, limit.minutes) {
+        desks.is_within_share(told.stage, home, limit)
+      }
+    }
+  } by {
+    steady_is_within_share(monitor, minutes, told, desks, home, limit)
+  }
+
+  prove every since: Int { later.is_cleared(desks, told.stage, since) }
+}
+
+// Whether it's one of the coming minutes, the stage is live and has had no sanction since it was
+// told its levels, and its desk reads no more than the steady ones.
+spec fn keeps_steady(
+  monitor: Monitor,
+  minutes: Int,
+  told: StageOutlook,
+  desks: DeskMinute,
+) -> Bool {
+  monitor.drops is not none
+    and identical(desks.drops, monitor.drops)
+    and monitor.now() <= desks.minute < monitor.now() + minutes
+    and desks.lineup.comes_after(monitor.lineup())
+    and desks.lineup.sanctions(told.stage) == monitor.lineup().sanctions(told.stage)
+    and desks.lineup.is_live(told.stage, desks.minute)
+    and every each in told.desk_levels {
+      desks.level(told.stage, each.band) is some(level) and level <= each.steady
+    }
+}
+
+// Its share can only have grown: no more stages are live than were counted, no limit is lower than
+// the lowest, and its cut is no deeper.
+proof fn steady_is_within_share(
+  monitor: Monitor,
+  minutes: window.Length,
+  told: StageOutlook,
+  desks: DeskMinute,
+  home: Home,
+  limit: Limit,
+) {
+  spec given = outlook.ahead(monitor, minutes)
+
+  require given.stages.has(told) and keeps_steady(monitor, minutes, told, desks)
+  require monitor.permit.terms.homes.has(home) and home.can_hear(told.stage)
+  require rules.is_limit_for(monitor.permit, limit, home, limit.band)
+  require rules.is_in_force(monitor.permit, limit, desks.minute)
+
+  claim desks.is_within_share(told.stage, home, limit)
+
+  spec now = monitor.now()
+  spec basis = told.basis(monitor, minutes)
+  spec counted = monitor.lineup().sharers_in(home, now, minutes)
+  spec sharers = desks.lineup.sharers(home, desks.minute)
+  desk_rules.nobody_becomes_live(monitor.lineup(), desks.lineup, home, now, minutes, desks.minute)
+  sound.more_sounds_are_split_further(max(sharers, 1), max(counted, 1))
+  desk_rules.cuts_only_lapse(monitor.lineup(), told.stage, now, desks.minute)
+  prove desks.lineup.tenths_cut(told.stage, desks.minute) <= told.restrictions.cut.units
+  prove monitor.lineup().is_live(told.stage, desks.minute)
+  prove monitor.lineup().is_live_in(told.stage, now, minutes)
+  prove rules.in_force(monitor.permit, limit, now, minutes)[desks.minute - now]
+  prove monitor.history.is_coming(limit, home, limit.band, minutes)
+  prove basis.gives(told.desk_levels, given.meters)
+  prove every shown in given.meters {
+    if shown.home == home and shown.band == limit.band {
+      desks.is_within_share(told.stage, home, limit)
+    }
+  } by {
+    prove shown.headroom.lowest_limit <= limit.level
+    prove any each in told.desk_levels {
+      each.band == limit.band and basis.is_lowest(each, given.meters)
+    }
+
+    prove monitor.lineup().sharers_in(shown.home, now, minutes) == counted
+    prove basis.drop(shown) is not none
+    prove desks.level(told.stage, limit.band) is some(level) and level.units <= basis.steady(shown)
+  }
+}

@@ -44,6 +44,13 @@ pub spec fn Lineup.sharers_in(self, home: Home, starts: Int, minutes: Int) -> In
   @permit.terms.stages.count(stage => @is_live_in(stage, starts, minutes) and home.can_hear(stage))
 }
 
+// Whether nothing has changed since then, but that stages may have had more sanctions.
+pub spec fn Lineup.comes_after(self, earlier: Lineup) -> Bool {
+  identical(@permit, earlier.permit)
+    and identical(@programme, earlier.programme)
+    and every stage: Text { earlier.sanctions(stage).is_prefix_of(@sanctions(stage)) }
+}
+
 // What each of so many stages gets of a level, in tenths of a decibel.
 pub spec fn tenths_each(level: Level, stages: Int) -> Int {
   level.units - sound.split(min(max(stages, 1), Int.max_value())).units
@@ -78,4 +85,43 @@ pub spec fn DeskMinute.has_last_word(self, home: Home, limit: Limit, at_home: Le
 
 pub spec fn DeskMinute.clears(self, stage: Str, home: Home, limit: Limit, at_home: Level) -> Bool {
   @is_within_share(stage, home, limit) and not @has_last_word(home, limit, at_home)
+}
+
+// Sanctions never lift a curfew, so the stages that are live in a minute were all counted for it.
+pub proof fn nobody_becomes_live(
+  earlier: Lineup,
+  later: Lineup,
+  home: Home,
+  starts: Int,
+  minutes: Int,
+  minute: Int,
+) {
+  require later.comes_after(earlier) and starts <= minute < starts + minutes
+  claim later.sharers(home, minute) <= earlier.sharers_in(home, starts, minutes)
+
+  prove every stage: Text {
+    if later.is_live(stage, minute) { earlier.is_live(stage, minute) }
+  } by {
+    restrictions.curfew_only_comes_forward(
+      later.night(minute),
+      earlier.sanctions(stage),
+      later.sanctions(stage),
+    )
+  }
+}
+
+pub proof fn cuts_only_lapse(lineup: Lineup, stage: Str, earlier: Int, later: Int) {
+  require earlier <= later
+  claim lineup.tenths_cut(stage, later) <= lineup.tenths_cut(stage, earlier)
+
+  permit.nights_come_in_order(
+    lineup.permit,
+    min(max(earlier, Int.min_value()), Int.max_value()),
+    min(max(later, Int.min_value()), Int.max_value()),
+  )
+  restrictions.cut_is_no_deeper_later(
+    lineup.night(earlier),
+    lineup.night(later),
+    lineup.sanctions(stage),
+  )
 }

@@ -7,8 +7,9 @@ import ./festivals {
   Festival, Rule, fixed_plan, monitor_through, random_festival, random_plan, stages, with_desks,
 }
 import ./incidents { Evidence }
-import ./monitor { Monitor }
+import ./monitor { Monitor, Readings }
 import ./outlook { Outlook, StageOutlook }
+import ./shares
 import ./terms { Band, Step }
 
 fn Festival.is_in_force(self, rule: Rule, minute: Int) -> Bool {
@@ -548,4 +549,32 @@ test "a stage that keeps to its levels isn't sanctioned, whichever readings go m
 
   // Enough of the stages had been warned, and then had an average over its limit.
   expect excused > 50
+}
+
+// Near never has the last word, since the other stage is on and has no desk reading. Far, which
+// hears only one stage, reads nothing.
+test "a stage that keeps to its steady levels isn't sanctioned, however loud the other is" {
+  set_time_limit(120s)
+  var cleared = 0
+  for seed in 0..3000 {
+    var monitor = monitor_through(with_desks(uneven_festival(u32(seed)), u32(seed)))
+    coming = outlook.ahead(monitor, 1 + seed % 12)
+    (told, other) = (coming.stages[seed % 2], coming.stages[1 - seed % 2].stage)
+    if told.desk_levels.any(level => level.steady <= 20) { continue }
+
+    before = copy monitor
+    for minute in coming.now..coming.now + coming.minutes {
+      if not shares.status(monitor, told.stage, minute).is_live { break }
+      if monitor.programme.playing(other, minute) is none { break }
+      at_desks = Map.of(told.desk_levels, level => ((told.stage, level.band), level.steady))
+      var at_homes: Readings = Map()
+      for band in Band.all { at_homes[("Near", band)] = 80 }
+      monitor.record(minute, at_homes, at_desks)
+    }
+
+    expect monitor.standings.get(told.stage) == before.standings.get(told.stage)
+    if monitor.cleared.get(told.stage) != before.cleared.get(told.stage) { cleared += 1 }
+  }
+
+  expect cleared > 300
 }

@@ -94,3 +94,18 @@ spec fn is_shutdown(night: Night, sanction: Sanction) -> Bool {
 spec fn reaches(night: Night, sanction: Sanction, lasts: Lasts) -> Bool {
   not (lasts is :night and sanction.breach < night.opens)
 }
+
+pub proof fn curfew_only_comes_forward(night: Night, earlier: [Sanction], later: [Sanction]) {
+  require earlier.is_prefix_of(later)
+  decreases later.size
+  claim curfew_after(night, later) <= curfew_after(night, earlier)
+
+  if earlier.size < later.size {
+    curfew_only_comes_forward(night, earlier, later[..later.size - 1])
+  }
+}
+
+pub proof fn cut_is_no_deeper_later(night: Night, later: Night, sanctions: [Sanction]) {
+  require night.opens <= later.opens
+  claim tenths_cut(later, sanctions) <= tenths_cut(night, sanctions)
+}

@@ -82,6 +82,13 @@ pub fn split(sounds: Int) -> Level {
   200 - (loudest_within(energy(200) / sounds) else panic("an Int is less than 10^20"))
 }
 
+pub proof fn more_sounds_are_split_further(fewer: Int, more: Int) {
+  require 1 <= fewer <= more <= Int.max_value()
+  claim split(fewer) <= split(more)
+
+  louder_has_no_less_energy()
+}
+
 // Returns the average level of some minutes whose energies add up to `total`. It's rounded up, so
 // it's above a limit exactly when the true average is.
 pub fn average(total: i128, minutes: Int) -> Level {
