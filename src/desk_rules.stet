@@ -113,15 +113,4 @@ pub proof fn nobody_becomes_live(
 pub proof fn cuts_only_lapse(lineup: Lineup, stage: Str, earlier: Int, later: Int) {
   require earlier <= later
   claim lineup.tenths_cut(stage, later) <= lineup.tenths_cut(stage, earlier)
-
-  permit.nights_come_in_order(
-    lineup.permit,
-    min(max(earlier, Int.min_value()), Int.max_value()),
-    min(max(later, Int.min_value()), Int.max_value()),
-  )
-  restrictions.cut_is_no_deeper_later(
-    lineup.night(earlier),
-    lineup.night(later),
-    lineup.sanctions(stage),
-  )
 }

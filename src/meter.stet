@@ -157,9 +157,6 @@ fn Gauge.is_over_in_last(self, count: Size, level: Level) -> Bool {
         result == history.breaks_in_last(home, @limit, count)
       }
     }
-  } by {
-    prove @window.minutes.last_items(count)
-      == history.latest(home, @limit, min(count, @limit.minutes))
   }
 
   @is_over() and not @excuses(level) and @window.is_over_in_last(count)

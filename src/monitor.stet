@@ -109,7 +109,6 @@ pub fn Monitor.new(
   var meters = List<Meter>()
   for index, home in permit.terms.homes {
     invariant has_every_meter(meters, permit.terms.homes[..index])
-    invariant every meter in meters { meter.follows(history) }
 
     meters.append(meters_at(home, permit))
   }

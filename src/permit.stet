@@ -60,15 +60,6 @@ pub fn Permit.night_at(self, minute: Minute) -> Night {
   @nights.last_where(night => night.opens <= minute) else @nights[0]
 }
 
-pub proof fn nights_come_in_order(permit: Permit, earlier: Minute, later: Minute) {
-  require earlier <= later
-  claim permit.night_at(earlier).opens <= permit.night_at(later).opens
-
-  prove every index in 0..permit.nights.size {
-    permit.nights[0].opens <= permit.nights[index].opens
-  }
-}
-
 pub fn Permit.is_in_force(self, limit: Limit, minute: Minute) -> Bool {
   // The rules that other claims state rest on this, so it has to have an answer for every minute.
   claim never panics

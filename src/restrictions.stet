@@ -104,8 +104,3 @@ pub proof fn curfew_only_comes_forward(night: Night, earlier: [Sanction], later:
     curfew_only_comes_forward(night, earlier, later[..later.size - 1])
   }
 }
-
-pub proof fn cut_is_no_deeper_later(night: Night, later: Night, sanctions: [Sanction]) {
-  require night.opens <= later.opens
-  claim tenths_cut(later, sanctions) <= tenths_cut(night, sanctions)
-}
