@@ -80,6 +80,7 @@
   night within the coming minutes.
 - A desk reading of 20 dB or less is missing, so a stage that's silent, or is told 20 dB or less, can't be
   cleared. While one stage that a home hears is on with no desk reading, that home has no last word.
-- Every stage is judged by the cuts and curfews that stood as the minute began.
+- Every stage is judged by the cuts and curfews that stood as the minute began. A new cut lowers its
+  share from the next minute, so the steady levels that it was told before then may no longer clear it.
 - A desk clears one minute at a time. A cleared minute stays in the averages by which later minutes are
   judged, and it's counted as cleared only if no other limit or home sanctioned the stage in it.

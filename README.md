@@ -27,6 +27,35 @@ Levels are what the meter at the home may read, from all stages together. It exi
 report, 1 for a mistake in a file, 2 for a wrong option or a file that can't be read, and 3 if the
 report couldn't be written.
 
+## At the desks
+
+An engineer mixes to a meter at the desk. `--drops FILE` says how much quieter each stage is at each
+home than at its desk, and `--desks FILE`, which needs it, has the desks' own readings.
+
+    ../tmp/main permit.json stage-times.csv readings.csv warnings.csv --drops drops.csv --at "2027-07-09 22:15"
+
+A stage is *live* while it has an act on, before its own curfew. The live stages that a home hears share
+a level equally: each gets it less 10·log10 of their number, rounded down to a tenth, so two share 65.0
+as 61.9 each. A stage's cut comes off its share of a limit. Every stage that's live in any of the coming
+minutes is counted, and gets a line for each band:
+
+      Desk overall: 91.9 dB steady, 94.8 dB at most
+
+"At most" is its share of Allowed, plus the drop. "Steady" is that, or its share of the lowest limit
+ahead plus the drop, whichever is lower. Under a cut, both are the steady one. Each is the lowest over
+the homes that hear the stage, kept within 0 to 200, and 0.0 means silence.
+
+A limit at a home doesn't count against a live stage in a minute when its desk reading, less the drop,
+is within its share of that limit, among the stages live in that minute. Its warning stands as it was,
+and `Cleared by its desk` counts the minutes in which that spared it a sanction. But the home has the
+last word: if it reads above the limit in that minute, although every stage that's on and that it hears
+is within its share, nobody is cleared. Averages, incidents, Allowed and the count of missing readings
+ignore the desks.
+
+**The drops are trusted for the whole festival,** so changing one judges the past again. **Other noise
+isn't allowed for:** the stages share the whole of a level, so traffic or a crowd can put a home over
+while every stage keeps to its share.
+
 ## The files
 
 Times are whole minutes in the permit's time zone, such as `2027-07-09 22:30`, and may have an offset.
@@ -37,6 +66,8 @@ Levels are in decibels, to a tenth. Each CSV file needs its header, and its rows
 | Stage times | `stage,act,starts,ends` | |
 | Readings | `time,home,overall,bass` | For the minute that starts at `time`. |
 | Warnings | `time,stage` | |
+| Drops | `stage,home,overall,bass` | From 0 to 200 dB, with exactly one row for each stage and each home that hears it. A cell may be empty only if no limit protects that home in that band. |
+| Desks | `time,stage,overall,bass` | Read like the readings, but they don't move the report's time. |
 
 A reading is missing if its cell is empty or it has no row. So is one of 20.0 dB or less, which is what
 a dead meter logs, and that goes for the library too. In the file, that's any number up to 20, however
@@ -65,16 +96,18 @@ Everything in src/ but main.stet is the library, and it does no input or output.
 |-|-|
 | Load the terms and the stage times | `Permit.from_json` or `Permit.new`, and `Programme.add` |
 | Follow a festival | `Monitor.new`, then `record` for each minute, `warn`, and `advance_to` when no readings come |
-| Get the headroom, curfews and what a breach would bring | `outlook.ahead`, or `report.write` for text |
-| See what has happened | A monitor's `log.incidents`, `standings` and `missed` |
+| Use the desks | `Survey.add` and `Drops.new`. Pass the drops to `Monitor.new`, and each minute's desk readings to `record` |
+| Get the headroom, desk levels, curfews and what a breach would bring | `outlook.ahead`, or `report.write` for text |
+| See what has happened | A monitor's `log.incidents`, `standings`, `cleared` and `missed` |
 | Work from CSV | The `read_` functions in `records`, and `records.replay` |
 
 ## What's proved, and what's tested
 
-[src/rules.stet](src/rules.stet) states the rules from the whole history of readings, and the
-monitor is proved to follow them, for any permit and any order of calls. The proofs start at a
-loaded `Permit`, and at the stage times, readings and warnings as the library is given them. They stop
-at the monitor and at `outlook.ahead`. They're about calls that return, so they don't rule out a panic.
+[src/rules.stet](src/rules.stet) states the rules from the whole history of readings, and
+[src/desk_rules.stet](src/desk_rules.stet) those for the desks. The monitor is proved to follow them,
+for any permit and any order of calls. The proofs start at a loaded `Permit` and `Drops`, and at the
+stage times, readings and warnings as the library is given them. They stop at the monitor and at
+`outlook.ahead`. They're about calls that return, so they don't rule out a panic.
 
 Proved:
 - **Averages.** A limit is broken in a measured minute exactly when the mean energy of the minutes
@@ -85,12 +118,19 @@ Proved:
 - **Sanctions.** A minute sanctions a stage exactly when a warning stands, its time to respond is up,
   the stage is on, and a home that hears it is over a limit, both on its average and in the minutes
   since that time ran out and the act began. If that average has a gap, the minute's own reading has to
-  be above the limit too. So a stage is never sanctioned in a minute with no readings, or while those
-  homes have been within their limits in every minute since its time ran out. No warning is punished
-  twice, and the permit's steps come in order.
-- **Keeping to the levels.** A stage is told its levels until its curfew. If it keeps to all of them, it's
-  never sanctioned in those minutes, whichever readings go missing, unless a home that hears it was
-  over at any level.
+  be above the limit too, and the stage's desk mustn't clear it of that limit. So a stage is never
+  sanctioned in a minute with no readings, or while those homes have been within their limits in every
+  minute since its time ran out. No warning is punished twice, and the permit's steps come in order.
+- **Keeping to the levels.** A stage is told its levels for the homes until its curfew. If it keeps to all
+  of them, it's never sanctioned in those minutes, whichever readings go missing, unless a home that
+  hears it was over at any level.
+- **Desk levels.** They're the figures described above. If every stage that has them keeps to either one,
+  and the rest are silent, their sound at a home, by the drops, never adds up to more than Allowed.
+- **Who answers.** A desk clears its stage exactly as described above, and a missing desk reading never
+  does. A minute is counted as cleared exactly when that spared the stage a sanction. A live stage whose
+  desk shows it keeping to its steady levels isn't sanctioned in that minute, whatever the other acts
+  play, unless a home has the last word. That takes the stage times to be unchanged, and the stage to
+  have had no sanction since it was told those levels.
 - **What another breach would bring.** The step and the time that the outlook gives are those that the
   next minute is judged by, unless another warning is noted first.
 - **Headroom.** Every meter with a limit ahead is given a level. Unless it's over at any level, nothing
@@ -102,26 +142,31 @@ Proved:
   curfew, its level at each home that hears it is the headroom, or the lowest limit ahead less any cut
   if that's lower. The acts listed as past the curfew are those with such a minute still to play tonight.
 - **What's accepted.** A minute or a warning is accepted exactly when it's within the permit's dates and
-  its names are known, and for a minute, when it hasn't been judged. A refusal changes nothing. A replay
-  that isn't refused gives the monitor just the readings and warnings up to the report's time.
+  its names are known, and for a minute, when it hasn't been judged, and has desk readings only if there
+  are drops. A refusal changes nothing. A replay that isn't refused gives the monitor just the homes'
+  readings and the warnings up to the report's time.
 
 The proofs take these as given, and they're only tested:
 - That a loaded `Permit` has the nights, curfews, limits and steps that its terms state.
+- That `Drops` has every drop that it needs, as it was given.
 - The table that turns decibels into energy, at every level from 0 to 200 dB. It's proved only that a
-  louder level never has less.
+  louder level never has less. Shares, and the sum of the stages' sound, are worked out by that table.
 - The local time of each minute, and so which limits are in force in it, including on the nights when
   the clocks change.
 
 Also only tested:
 - That a crew that's over at any level, and keeps to its level, gets no sanction that silence would
   have avoided. It needn't hold while an average has a gap, and NOTES.md says why.
-- Reading the files, including which cells are missing.
+- Reading the files, including which cells are missing, and that a replay gives each minute its own desk
+  readings.
 - The words of the report, and the exit codes.
 - The averages and latest readings that are shown, and the limit that's named beside them. The act that's
   shown as on or next, each incident's details and the count of missed readings.
 
 An independent model checks the incidents, the sanctions, the missed readings and the outlook on 1,500
 random festivals. A thousand of them have a random permit, with up to four nights and any kinds of step.
+Another 2,000 have two stages with drops and desk readings, for the desk levels and the cleared minutes.
 More such festivals go through the CSV readers first.
 
-A month of readings around the clock at 20 homes takes about a second and 200 MB.
+A month of readings around the clock at 20 homes takes about a second and 200 MB. With eight desks,
+seven of them cleared in every minute, it takes about four seconds and 240 MB.
