@@ -1,12 +1,11 @@
 # Notes
 
 ## Open questions
-1. **Should a stage that's listed past its curfew, but is silent, stop a home having the last word?** It
-   does. It's on but has no share, so it's never within one, and the live stages that are within theirs
-   are cleared. To say that it has stopped, end its act in the stage times.
-2. **Which cut applies when the coming minutes reach into the next night?** Tonight's, as in the "Cut"
-   line, even for a stage that's only live once that cut has lapsed. Its desk levels are then lower than
-   they need be until the next night opens.
+1. **Should the time to respond run from the start of a warning's minute, even if the warning came later
+   in it?** It doesn't, since rule 4 outranks "a time stands for the minute that it falls in". With 5
+   minutes to respond, a stage that's warned at 22:30:40 has until 22:35:40, so the first minute that can
+   count against it is 22:36. Counting 22:35 could sanction a stage that turned down in time. To allow
+   that, rule 4 would have to change.
 
 ## Rules that must always hold
 1. Loudness is averaged as energy, and never as decibels.
@@ -14,7 +13,7 @@
    goes for a reading of 20 dB or less.
 3. One unbroken excess is exactly one incident, across acts, homes, bands and changes of limit.
 4. A stage escalates only after it has been warned and given the stated time to respond, and one
-   warning never costs it two steps.
+   warning never costs it two steps. That time runs from the second of the warning.
 5. A crew that keeps to the level it was told for a home doesn't break a limit in those minutes,
    provided that none of them is missing, and unless it was told that it's over at any level.
 6. What the crew is told another breach would bring is what it does bring.
@@ -25,6 +24,8 @@
 9. A live stage whose desk shows it keeping to its steady levels is never sanctioned in those minutes,
    whatever the other acts play, unless the home has the last word.
 10. A missing desk reading never clears its stage.
+11. Adding seconds to the times of the readings, at the homes or at the desks, never changes the report.
+12. Files and options in whole minutes give the same report as they did before seconds were accepted.
 
 ## Other rules
 - An average is over the measured minutes alone, which is the same as taking each missing one to be
@@ -73,11 +74,23 @@
 - A number up to 20 is missing however it's written, as with `0.05`, `1e1` or `-999.99`. One that's above
   20 by less than a tenth, however little, is refused.
 - A local time that the clocks show twice needs its offset.
+- In the readings, the desk readings, the warnings and `--at`, a time with seconds stands for the minute
+  that it falls in. The permit and the stage times need whole minutes.
+- Two rows in one minute, for one home or one desk, have to agree, whatever their seconds. A minute in
+  which no row falls is missing.
+- A warning's seconds affect only when its time to respond is up. The minute that it falls in is the one
+  that's shown, that has to be within the permit's dates, and that's compared with the report's time. A
+  sanction in that minute uses it up.
+- Times are read to the millisecond, so 22:30:00.0004 is a whole minute. Second 60 is the first of the
+  next minute.
 - A drop is never missing. One of 20 dB or less is believed, a negative one or `NaN` is a mistake, and so
   is a repeated row, even if it agrees.
 - A share can be below 0 dB. Only the desk level that comes of it is kept within 0 to 200.
 - A stage that's past tonight's curfew gets desk levels, though no "Keep" lines, if it's live on the next
   night within the coming minutes.
+- Tonight's cut applies to all of the coming minutes, even those that reach into the next night.
+- A stage that's listed past its curfew is on but has no share. So even if it's silent, it stops a home
+  that hears it having the last word, until its act is ended in the stage times.
 - A desk reading of 20 dB or less is missing, so a stage that's silent, or is told 20 dB or less, can't be
   cleared. While one stage that a home hears is on with no desk reading, that home has no last word.
 - Every stage is judged by the cuts and curfews that stood as the minute began. A new cut lowers its
