@@ -1,4 +1,4 @@
-// Whole minutes, and how the clocks at the festival show them.
+// Minutes, the times within them, and how the clocks at the festival show them.
 import time
 import tzdata
 import zone
@@ -9,6 +9,12 @@ pub type Minute = Int
 
 // Whether a Moment can stand for the minute, which it can within 18,000 years of 1970.
 pub fn is_in_range(minute: Int) -> Bool { -9_607_679_205 <= minute <= 9_607_679_205 }
+
+// How far into its minute a time is.
+pub type Milliseconds = Int where 0 <= it < 60_000
+
+// A time as a meter or a phone gives it, by the minute that it falls in.
+pub data Stamp { minute: Minute, ms: Milliseconds = 0 }
 
 pub type Calendar { zone: zone.Zone }
 
@@ -22,10 +28,17 @@ pub table TimeProblem | message: Str {
 // Takes a name such as Europe/London, and returns none if there's no such zone.
 pub fn Calendar.in_zone(name: Str) -> Calendar? { Calendar { zone: try tzdata.load(name) } }
 
-// Reads a date and a time, which is local unless it has an offset.
+// Reads a time that has to be on a whole minute.
 pub fn Calendar.parse(self, text: Str) -> Minute fails TimeProblem {
   claim if succeeds { is_in_range(result) }
 
+  stamp = @parse_stamp(text)
+  if stamp.ms != 0 { fail :partial_minute }
+  stamp.minute
+}
+
+// Reads a date and a time, which may have seconds, and is local unless it has an offset.
+pub fn Calendar.parse_stamp(self, text: Str) -> Stamp fails TimeProblem {
   // A date alone would be read as midnight, which is seldom what was meant.
   if not text.has(':') { fail :malformed }
   parsed = zone.parse_iso8601(text) else fail :malformed
@@ -35,8 +48,14 @@ pub fn Calendar.parse(self, text: Str) -> Minute fails TimeProblem {
     :skipped(_, _) => fail :skipped
   }
 
-  if moment.ms() % 60_000 != 0 { fail :partial_minute }
-  moment.ms() / 60_000
+  stamp_of(moment)
+}
+
+fn stamp_of(moment: Moment) -> Stamp {
+  // A time belongs to the minute that it falls in, however near it is to the next.
+  claim result.minute * 60_000 + result.ms == moment.ms()
+
+  Stamp { minute: moment.ms().floor_div(60_000), ms: moment.ms().floor_mod(60_000) }
 }
 
 // Writes a minute in local time, with its offset only if the clocks show that time twice.

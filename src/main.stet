@@ -89,7 +89,7 @@ fn invalid(file: cli.File, reason: Str) -> Failure {
 }
 
 fn read_report_time(permit: Permit, text: Str) -> Minute {
-  minute = permit.calendar.parse(text) catch problem {
+  minute = permit.calendar.parse_stamp(text).minute catch problem {
     fail Failure { exit_code: cannot_start, message: "--at {text} {problem.message}" }
   }
 

@@ -127,11 +127,11 @@ fn with_one_stage(scene: fn()) {
 }
 
 // From 20:00 on, each run is so many minutes with the same overall and bass cells.
-fn rows_for(place: Str, runs: [(Int, Str)]) -> Text {
+fn rows_for(place: Str, runs: [(Int, Str)], seconds: Str = "") -> Text {
   var text = "", minute = 0
   for (minutes, cells) in runs {
     for _ in 0..minutes {
-      text.add("2027-07-09 20:{minute.zero_pad(2)},{place},{cells}\n")
+      text.add("2027-07-09 20:{minute.zero_pad(2)}{seconds},{place},{cells}\n")
       minute += 1
     }
   }
@@ -771,5 +771,227 @@ test "desk readings are refused or left out as those at the homes are" with scen
       1,
       "desks.csv: an earlier row gives 90.0 dB overall for that stage and minute, on line 3",
     )
+  })
+}
+
+fn write_readings(rows: Str) { write_file("readings.csv", "time,home,overall,bass\n{rows}") }
+
+test "a meter may log each minute from the second that it was switched on" with scenarios {
+  with_one_stage(() => {
+    write_warnings(["20:04,Main"])
+    write_readings(rows_for("Mill Lane", [(3, "62,"), (7, "70,")], ":40"))
+    expect run_command(all_files) == CommandResult {
+      stdout: """
+        At 2027-07-09 20:10, for the next 5 minutes
+
+        Home       Band     Latest  Average  Allowed  Limit
+        Mill Lane  overall    70.0     68.8     65.0  evening: 65.0 dB over 15 min, 10 measured  OVER at any level
+
+        Main
+          On: The Lanterns, until 2027-07-09 23:00
+          Curfew: 2027-07-09 23:00
+          Keep overall to: 65.0 dB at Mill Lane
+          Another breach: a warning
+
+        Incidents: 1
+          2027-07-09 20:03 and still open, over for 7 minutes
+            Limits: evening. Homes: Mill Lane
+            Worst: 3.8 dB over evening at Mill Lane, 2027-07-09 20:09
+            Playing: The Lanterns (Main)
+
+        Sanctions: 1
+          2027-07-09 20:09 Main: a notice (warned at 2027-07-09 20:04)
+
+        Readings missing during acts: 0
+
+        """,
+    }
+  })
+}
+
+test "meters may differ in their seconds, fractions and offsets" with scenarios {
+  with_one_stage(() => {
+    homes = `{"name": "Mill Lane"}, {"name": "Church Farm"}`
+    write_file("permit.json", evening_permit().replace(`{"name": "Mill Lane"}`, homes))
+    write_warnings([])
+    in_utc = rows_for("Church Farm", [(2, "60,"), (1, "70,"), (1, "55,")], ":59.9Z")
+    write_readings(
+      in_utc.replace(" 20:", "T19:") + rows_for("Mill Lane", [(4, "60,")], ":01+01:00")
+    )
+    expect run_command(all_files) == CommandResult {
+      stdout: """
+        At 2027-07-09 20:04, for the next 5 minutes
+
+        Home         Band     Latest  Average  Allowed  Limit
+        Mill Lane    overall    60.0     60.0     66.8  evening: 65.0 dB over 15 min, 4 measured
+        Church Farm  overall    55.0     64.9     65.0  evening: 65.0 dB over 15 min, 4 measured
+
+        Main
+          On: The Lanterns, until 2027-07-09 23:00
+          Curfew: 2027-07-09 23:00
+          Keep overall to: 66.8 dB at Mill Lane, 65.0 dB at Church Farm
+          Another breach: a warning
+
+        Incidents: 1
+          2027-07-09 20:02 to 2027-07-09 20:03, over for 1 minute
+            Limits: evening. Homes: Church Farm
+            Worst: 1.1 dB over evening at Church Farm, 2027-07-09 20:02
+            Playing: The Lanterns (Main)
+
+        Sanctions: 0
+
+        Readings missing during acts: 0
+
+        """,
+    }
+  })
+}
+
+test "a report for a time with seconds is for the start of that minute" with scenarios {
+  with_one_stage(() => {
+    write_warnings([])
+    write_readings(rows_for("Mill Lane", [(5, "60,"), (2, "80,")], ":10"))
+    expect run_command("{all_files} --at 2027-07-09T20:05:59") == CommandResult {
+      stdout: """
+        At 2027-07-09 20:05, for the next 5 minutes
+
+        Home       Band     Latest  Average  Allowed  Limit
+        Mill Lane  overall    60.0     60.0     67.2  evening: 65.0 dB over 15 min, 5 measured
+
+        Main
+          On: The Lanterns, until 2027-07-09 23:00
+          Curfew: 2027-07-09 23:00
+          Keep overall to: 67.2 dB at Mill Lane
+          Another breach: a warning
+
+        Incidents: 0
+
+        Sanctions: 0
+
+        Readings missing during acts: 0
+
+        """,
+    }
+
+    expect report_at("09T23:00:59").starts_with("At 2027-07-09 23:00,")
+    expect run_command("{all_files} --at 2027-07-09T19:59:59")
+      == refusal(2, "--at 2027-07-09T19:59:59 is outside the permit's dates")
+  })
+}
+
+// Neither desk has a row for 20:08.
+test "a desk's reading goes with the home's for the same minute" with scenarios {
+  with_two_stages(() => {
+    write_file("stage-times.csv", two_acts.replace("Lion Heart Sound", "Lion Heart"))
+    write_file("drops.csv", two_drops.replace("38", "30"))
+    write_warnings(["20:00,Main"])
+    write_readings(rows_for("Mill Lane", [(10, "70.1,")], ":20"))
+    rows = rows_for("Dub Tent", [(10, "100,")], ":05") + rows_for("Main", [(10, "85,")], ":55")
+    kept = rows.lines().filter(row => not row.contains(" 20:08:"))
+    write_file("desks.csv", "time,stage,overall,bass\n{kept.join("\n")}\n")
+    expect run_command("{all_files} {with_desks}") == CommandResult {
+      stdout: """
+        At 2027-07-09 20:10, for the next 5 minutes
+
+        Home       Band     Latest  Average  Allowed  Limit
+        Mill Lane  overall    70.1     70.1     65.0  evening: 65.0 dB over 15 min, 10 measured  OVER at any level
+
+        Main
+          On: The Lanterns, until 2027-07-09 23:00
+          Curfew: 2027-07-09 23:00
+          Keep overall to: 65.0 dB at Mill Lane
+          Desk overall: 91.9 dB steady, 91.9 dB at most
+          Cleared by its desk: 3 minutes
+          Another breach: a warning
+
+        Dub Tent
+          On: Lion Heart, until 2027-07-09 23:00
+          Curfew: 2027-07-09 23:00
+          Keep overall to: 65.0 dB at Mill Lane
+          Desk overall: 91.9 dB steady, 91.9 dB at most
+          Another breach: a warning
+
+        Incidents: 1
+          2027-07-09 20:00 and still open, over for 10 minutes
+            Limits: evening. Homes: Mill Lane
+            Worst: 5.1 dB over evening at Mill Lane, 2027-07-09 20:00
+            Playing: The Lanterns (Main), Lion Heart (Dub Tent)
+
+        Sanctions: 1
+          2027-07-09 20:08 Main: a notice (warned at 2027-07-09 20:00)
+
+        Readings missing during acts: 0
+
+        """,
+    }
+  })
+}
+
+test "rows in one minute may agree, and a minute with none is missing" with scenarios {
+  with_one_stage(() => {
+    write_warnings([])
+    write_readings("""
+      2027-07-09 19:59:59,Mill Lane,90,
+      2027-07-09 20:00:59,Mill Lane,60,
+      2027-07-09 20:01:00,Mill Lane,64,
+      2027-07-09 20:01:59,Mill Lane,64,
+      2027-07-09 20:03:00,Mill Lane,66,
+      """)
+    expect run_command(all_files) == CommandResult {
+      stdout: """
+        At 2027-07-09 20:04, for the next 5 minutes
+
+        Home       Band     Latest  Average  Allowed  Limit
+        Mill Lane  overall    66.0     64.0     65.5  evening: 65.0 dB over 15 min, 3 measured
+
+        Main
+          On: The Lanterns, until 2027-07-09 23:00
+          Curfew: 2027-07-09 23:00
+          Keep overall to: 65.5 dB at Mill Lane
+          Another breach: a warning
+
+        Incidents: 0
+
+        Sanctions: 0
+
+        Readings missing during acts: 1
+          Mill Lane, overall: 1 minute
+
+        """,
+      stderr: "allowance: left out 1 row of readings from outside the permit's dates\n",
+    }
+  })
+}
+
+test "rows in one minute that differ are a mistake, at a home or at a desk" with scenarios {
+  with_two_stages(() => {
+    write_readings("2027-07-09 20:00:10,Mill Lane,60,\n2027-07-09 20:00:40,Mill Lane,61,\n")
+    expect run_command(all_files) == refusal(
+      1,
+      "readings.csv: an earlier row gives 60.0 dB overall for that home and minute, on line 3",
+    )
+
+    rows = "2027-07-09 20:00:10,Main,90,\n2027-07-09 20:00:40,Main,91,\n"
+    write_file("desks.csv", "time,stage,overall,bass\n{rows}")
+    expect run_with_readings([(1, "60,")], with_desks) == refusal(
+      1,
+      "desks.csv: an earlier row gives 90.0 dB overall for that stage and minute, on line 3",
+    )
+  })
+}
+
+test "the stage times and the permit still need whole minutes" with scenarios {
+  with_one_stage(() => {
+    write_readings("2027-07-09 20:00:40,Mill Lane,60,\n")
+    write_file(
+      "stage-times.csv",
+      "stage,act,starts,ends\nMain,The Lanterns,2027-07-09 20:00:30,2027-07-09 23:00\n",
+    )
+    expect run_command(all_files)
+      == refusal(1, "stage-times.csv: 2027-07-09 20:00:30 isn't on a whole minute, on line 2")
+
+    write_file("permit.json", evening_permit().replace("09 20:00", "09 20:00:30"))
+    expect run_command(all_files)
+      == refusal(1, "permit.json: 2027-07-09 20:00:30 isn't on a whole minute")
   })
 }

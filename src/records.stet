@@ -1,6 +1,6 @@
 // Reads the promoters' CSV files, whose rows may be in any order, and replays them.
 import csv
-import ./calendar { Minute }
+import ./calendar { Minute, Stamp, TimeProblem }
 import ./drops { Drop, Drops, Survey }
 import ./monitor { Monitor, Readings, Refusal }
 import ./permit { Permit }
@@ -61,7 +61,7 @@ pub fn read_readings(permit: Permit, text: Str) -> MeterLog {
   var log = MeterLog {}
   each_row<ReadingRow>(text, row => {
     (overall, bass) = (read_reading(:overall, row.overall), read_reading(:bass, row.bass))
-    minute = read_time(permit, row.time)
+    minute = read_stamp(permit, row.time).minute
     if not permit.has_home(row.home) { fail refused(:unknown_home) }
     log.add(permit, minute, "home", row.home, overall, bass)
   })
@@ -73,7 +73,7 @@ pub fn read_desks(permit: Permit, text: Str) -> MeterLog {
   var log = MeterLog {}
   each_row<DeskRow>(text, row => {
     (overall, bass) = (read_reading(:overall, row.overall), read_reading(:bass, row.bass))
-    minute = read_time(permit, row.time)
+    minute = read_stamp(permit, row.time).minute
     if not permit.has_stage(row.stage) { fail refused(:unknown_stage) }
     log.add(permit, minute, "stage", row.stage, overall, bass)
   })
@@ -269,7 +269,15 @@ fn each_row<Row: csv.Csv + Owned>(text: Str, handle: fn(Row) fails InvalidRecord
 }
 
 fn read_time(permit: Permit, text: Str) -> Minute {
-  permit.calendar.parse(text) catch e { fail InvalidRecord { reason: "{text} {e.message}" } }
+  permit.calendar.parse(text) catch problem { fail bad_time(text, problem) }
+}
+
+fn read_stamp(permit: Permit, text: Str) -> Stamp {
+  permit.calendar.parse_stamp(text) catch problem { fail bad_time(text, problem) }
+}
+
+fn bad_time(text: Str, problem: TimeProblem) -> InvalidRecord {
+  InvalidRecord { reason: "{text} {problem.message}" }
 }
 
 fn refused(refusal: Refusal) -> InvalidRecord { InvalidRecord { reason: refusal.message } }

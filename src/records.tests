@@ -44,6 +44,27 @@ test "rows for the same minute are merged, and an empty cell or a 0 gives way to
   expect log.by_minute.get(july("09 20:00"))?.values() == [60.0, 55.0]
 }
 
+// The minutes run from just before the permit's dates until just after them.
+test "adding seconds to the times changes nothing that's read" (
+  rows: List<(u16, u16, u32, Level)>,
+) {
+  permit = sample_permit()
+  offset = each("", "+01:00")
+  var whole = "", stamped = ""
+  for (minute, second, fraction, level) in rows {
+    time =
+      permit.calendar.show(permit.starts() - 1 + minute % (permit.ends() - permit.starts() + 2))
+    if whole.contains(time) { continue }
+    cells = "Mill Lane,Main,{level},\n"
+    whole.add("{time},{cells}")
+    stamped.add("{time}:{(second % 60).zero_pad(2)}.{fraction % 1_000_000_000}{offset},{cells}")
+  }
+
+  header = "time,home,stage,overall,bass\n"
+  expect read_readings(permit, header + stamped) == read_readings(permit, header + whole)
+  expect read_desks(permit, header + stamped) == read_desks(permit, header + whole)
+}
+
 test "readings from outside the permit's dates are counted and left out" {
   log = readings("2027-07-09 17:59,Mill Lane,90,90\n2027-07-11 02:00,Mill Lane,90,90\n")
   expect log.rows_outside_permit == 2 and log.by_minute.is_empty()
