@@ -41,7 +41,7 @@ pub fn Calendar.parse(self, text: Str) -> Minute fails TimeProblem {
 pub fn Calendar.parse_stamp(self, text: Str) -> Stamp fails TimeProblem {
   // A date alone would be read as midnight, which is seldom what was meant.
   if not text.has(':') { fail :malformed }
-  parsed = zone.parse_iso8601(text) else fail :malformed
+  parsed = zone.parse_iso8601(text) else parse_long_fraction(text) else fail :malformed
   moment = match parsed.moment_in(@zone) {
     :unique(only) => only
     :ambiguous(_, _) => fail :repeated
@@ -49,6 +49,14 @@ pub fn Calendar.parse_stamp(self, text: Str) -> Stamp fails TimeProblem {
   }
 
   stamp_of(moment)
+}
+
+// The zone package takes only nine digits of a fraction, but a logger that prints a float has more.
+fn parse_long_fraction(text: Str) -> zone.ParsedTime? {
+  fraction = (try text.find_in(ascii_set(".,"))) + 1
+  ends = text.skip(fraction, ascii_set("0123456789"))
+  if ends - fraction <= 9 { return none }
+  zone.parse_iso8601("{text[..fraction + 9]}{text[ends..]}")
 }
 
 fn stamp_of(moment: Moment) -> Stamp {

@@ -25,6 +25,17 @@ test "a time with seconds falls in its minute, even before 1970" {
   }
 }
 
+test "a fraction may have any number of digits, and is never rounded up" {
+  (point, offset) = (each(".", ","), each("", "+01:00"))
+  minute = london().parse("2027-07-09 22:30")
+  for digits in 3..40 {
+    time = "2027-07-09 22:30:59{point}{"9".repeat(digits)}"
+    expect london().parse_stamp("{time}{offset}") == Stamp { minute, ms: 59_999 }
+    expect london().parse_stamp("{time}Z").minute == minute + 60
+    expect london().parse_stamp("{time}é") fails :malformed
+  }
+}
+
 test "seconds don't carry a time over a change of the clocks" {
   time = each("2027-03-28 00:59", "2027-03-28 02:00", "2027-10-31 00:59", "2027-10-31 02:00")
   expect london().parse_stamp("{time}:59.9999").minute == london().parse(time)

@@ -46,7 +46,7 @@ test "rows for the same minute are merged, and an empty cell or a 0 gives way to
 
 // The minutes run from just before the permit's dates until just after them.
 test "adding seconds to the times changes nothing that's read" (
-  rows: List<(u16, u16, u32, Level)>,
+  rows: List<(u16, u16, u64, Level)>,
 ) {
   permit = sample_permit()
   offset = each("", "+01:00")
@@ -57,7 +57,7 @@ test "adding seconds to the times changes nothing that's read" (
     if whole.contains(time) { continue }
     cells = "Mill Lane,Main,{level},\n"
     whole.add("{time},{cells}")
-    stamped.add("{time}:{(second % 60).zero_pad(2)}.{fraction % 1_000_000_000}{offset},{cells}")
+    stamped.add("{time}:{(second % 60).zero_pad(2)}.{fraction}{offset},{cells}")
   }
 
   header = "time,home,stage,overall,bass\n"
