@@ -16,6 +16,13 @@ pub type Milliseconds = Int where 0 <= it < 60_000
 // A time as a meter or a phone gives it, by the minute that it falls in.
 pub data Stamp { minute: Minute, ms: Milliseconds = 0 }
 
+pub spec fn Stamp.total_ms(self) -> Int { @minute * 60_000 + @ms }
+
+// Returns the first minute that doesn't start before this time.
+pub fn Stamp.rounded_up(self) -> Minute {
+  if @ms == 0 { @minute } else { @minute + 1 }
+}
+
 pub type Calendar { zone: zone.Zone }
 
 pub table TimeProblem | message: Str {
@@ -61,7 +68,7 @@ fn parse_long_fraction(text: Str) -> zone.ParsedTime? {
 
 fn stamp_of(moment: Moment) -> Stamp {
   // A time belongs to the minute that it falls in, however near it is to the next.
-  claim result.minute * 60_000 + result.ms == moment.ms()
+  claim result.total_ms() == moment.ms()
 
   Stamp { minute: moment.ms().floor_div(60_000), ms: moment.ms().floor_mod(60_000) }
 }

@@ -1,8 +1,8 @@
 // One stage's warnings, and the steps that it has been moved up for not heeding them.
-import ./calendar { Minute }
+import ./calendar { Milliseconds, Minute, Stamp }
 import ./terms { Step, Steps }
 
-// A step that was imposed for a breach in the minute `breach`, after the warning at `warned`.
+// A step that was imposed for a breach in the minute `breach`, after a warning in `warned`.
 pub data Sanction { step: Step, warned: Minute, breach: Minute }
 
 // What another breach would bring.
@@ -17,12 +17,16 @@ pub data Threat { step: Step, warned: Minute, deadline: Minute }
 pub type Standing {
   pub readonly steps: Steps,
   pub readonly response_minutes: u32,
-  pub readonly warnings: List<Minute> = [],
+  pub readonly warnings: List<Stamp> = [],
   pub readonly sanctions: List<Sanction> = [],
 }
-  // Each sanction follows a real warning, by the whole response time.
+  // Each sanction follows a real warning. None of the minute that it's for was in the response
+  // time, not even a second.
   claim every sanction in @sanctions {
-    @warnings.has(sanction.warned) and sanction.breach >= sanction.warned + @response_minutes
+    any warning in @warnings {
+      warning.minute == sanction.warned
+        and sanction.breach * 60_000 - warning.total_ms() >= Int(@response_minutes) * 60_000
+    }
   }
 
   // That warning came after every earlier sanction, so no warning is punished twice.
@@ -38,30 +42,39 @@ pub fn Standing.new(steps: Steps, response_minutes: u32) -> Standing {
 }
 
 // Warnings may be noted in any order.
-pub fn Standing.warn(edit self, minute: Minute) {
-  claim @warnings == old @warnings + [minute] and @sanctions == old @sanctions
+pub fn Standing.warn(edit self, minute: Minute, ms: Milliseconds = 0) {
+  claim @warnings == old @warnings + [Stamp { minute, ms }] and @sanctions == old @sanctions
 
-  @warnings.push(minute)
+  @warnings.push(Stamp { minute, ms })
 }
 
 // The earliest warning that stands is the one that counts, so repeating it buys no more time.
 pub fn Standing.prospect(self) -> Prospect {
-  claim (result is :warning) == not @warnings.any(minute => @still_stands(minute))
+  claim (result is :warning) == not @warnings.any(warning => @still_stands(warning.minute))
+
+  // The deadline is the first minute to start once the whole response time has passed.
   claim if result is :sanction(threat) {
-    @warnings.has(threat.warned)
-      and threat.deadline == threat.warned + @response_minutes
-      and every minute in @warnings {
-        if @still_stands(minute) { threat.warned <= minute }
-      }
+    any first in @warnings {
+      first.minute == threat.warned
+        and 0 <= (threat.deadline - @response_minutes) * 60_000 - first.total_ms() < 60_000
+        and every warning in @warnings {
+          if @still_stands(warning.minute) { first.total_ms() <= warning.total_ms() }
+        }
+    }
   }
 
   claim if result is :sanction(threat) {
     @still_stands(threat.warned) and threat.step == @steps[min(@sanctions.size, @steps.size - 1)]
   }
 
-  warned = @warnings.filter(minute => @still_stands(minute)).min() else return :warning
+  standing = @warnings.filter(warning => @still_stands(warning.minute))
+  earliest = standing.min_by(warning => (warning.minute, warning.ms)) else return :warning
   step = @steps[min(@sanctions.size, @steps.size - 1)]
-  :sanction(Threat { step, warned, deadline: warned + @response_minutes })
+  :sanction(Threat {
+    step,
+    warned: earliest.minute,
+    deadline: earliest.rounded_up() + @response_minutes,
+  })
 }
 
 // Notes a breach, which moves the stage up one step if its time to respond has run out.
@@ -81,7 +94,7 @@ pub fn Standing.breach(edit self, minute: Minute) {
   @sanctions.push(Sanction { step: threat.step, warned: threat.warned, breach: minute })
 }
 
-// A sanction uses up every warning that was given before it.
+// A sanction uses up every warning that was given in its minute or before.
 fn Standing.still_stands(self, warned: Minute) -> Bool {
   claim result == every sanction in @sanctions { sanction.breach < warned }
 

@@ -995,3 +995,49 @@ test "the stage times and the permit still need whole minutes" with scenarios {
       == refusal(1, "permit.json: 2027-07-09 20:00:30 isn't on a whole minute")
   })
 }
+
+test "a warning may have seconds, and a repeat buys no time" with scenarios {
+  with_one_stage(() => {
+    write_warnings(["20:02:00,Main", "20:04:30,Main"])
+    expect run_with_readings([(10, "70,")]) == CommandResult {
+      stdout: """
+        At 2027-07-09 20:10, for the next 5 minutes
+
+        Home       Band     Latest  Average  Allowed  Limit
+        Mill Lane  overall    70.0     70.0     65.0  evening: 65.0 dB over 15 min, 10 measured  OVER at any level
+
+        Main
+          On: The Lanterns, until 2027-07-09 23:00
+          Curfew: 2027-07-09 23:00
+          Keep overall to: 65.0 dB at Mill Lane
+          Another breach: a warning
+
+        Incidents: 1
+          2027-07-09 20:00 and still open, over for 10 minutes
+            Limits: evening. Homes: Mill Lane
+            Worst: 5.0 dB over evening at Mill Lane, 2027-07-09 20:00
+            Playing: The Lanterns (Main)
+
+        Sanctions: 1
+          2027-07-09 20:07 Main: a notice (warned at 2027-07-09 20:02)
+
+        Readings missing during acts: 0
+
+        """,
+    }
+  })
+}
+
+// Its time is up at 20:09:30, so half of 20:09 may still be loud.
+test "a stage that's warned partway through a minute loses none of its time" with scenarios {
+  with_one_stage(() => {
+    write_warnings(["20:04:30,Main"])
+    expect run_with_readings([(10, "70,"), (5, "60,")]).stdout.contains("Sanctions: 0\n")
+    expect run_with_readings([(15, "70,")]).stdout
+      .contains("Sanctions: 1\n  2027-07-09 20:10 Main: a notice (warned at 2027-07-09 20:04)\n")
+
+    told = "Another breach: a notice, from 2027-07-09 20:10 (warned at 2027-07-09 20:04)\n"
+    for time in ["20:04", "20:04:45", "20:09:45"] { expect report_at("09T{time}").contains(told) }
+    expect report_at("09T20:03:59").contains("Another breach: a warning\n")
+  })
+}

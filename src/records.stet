@@ -1,6 +1,6 @@
 // Reads the promoters' CSV files, whose rows may be in any order, and replays them.
 import csv
-import ./calendar { Minute, Stamp, TimeProblem }
+import ./calendar { Milliseconds, Minute, Stamp, TimeProblem }
 import ./drops { Drop, Drops, Survey }
 import ./monitor { Monitor, Readings, Refusal }
 import ./permit { Permit }
@@ -11,7 +11,7 @@ import ./terms { Band }
 
 pub data InvalidRecord { reason: Text }
 
-pub data Warning { stage: Text, minute: Minute }
+pub data Warning { stage: Text, minute: Minute, ms: Milliseconds = 0 }
 
 // What the meters at the homes read, or those at the desks.
 pub data MeterLog {
@@ -48,10 +48,10 @@ pub fn read_stage_times(permit: Permit, text: Str) -> Programme {
 pub fn read_warnings(permit: Permit, text: Str) -> List<Warning> {
   var warnings = List<Warning>()
   each_row<WarningRow>(text, row => {
-    minute = read_time(permit, row.time)
+    Stamp { minute, ms } = read_stamp(permit, row.time)
     if not permit.has_stage(row.stage) { fail refused(:unknown_stage) }
     if not permit.covers(minute) { fail refused(:outside_permit) }
-    warnings.push(Warning { stage: row.stage, minute })
+    warnings.push(Warning { stage: row.stage, minute, ms })
   })
 
   warnings
@@ -144,7 +144,7 @@ pub fn replay(
       standing.warnings == given_to(stage, warnings[..index], now)
     }
 
-    if warning.minute <= now { monitor.warn(warning.stage, warning.minute) }
+    if warning.minute <= now { monitor.warn(warning.stage, warning.minute, warning.ms) }
   }
 
   // In a minute with no readings at the homes, there's nothing for a desk to clear.
@@ -176,10 +176,10 @@ spec fn MeterLog.agrees_with(self, history: History) -> Bool {
   }
 }
 
-spec fn given_to(stage: Str, warnings: [Warning], now: Int) -> [Minute] {
+spec fn given_to(stage: Str, warnings: [Warning], now: Int) -> [Stamp] {
   warnings
     .filter(warning => warning.stage == stage and warning.minute <= now)
-    .map(warning => warning.minute)
+    .map(warning => Stamp { minute: warning.minute, ms: warning.ms })
 }
 
 // Returns none if the cell is empty, or has what a meter logs in place of a level.

@@ -34,6 +34,16 @@ test "a warning after the last reading isn't lost" {
     == july("09 20:35")
 }
 
+test "a warning with seconds is within the permit's dates if its minute is" {
+  monitor = replayed("", "2027-07-11 01:59:59,Main\n")
+  expect monitor.now() == july("11 01:59") and monitor.standings.get("Main")?.warnings.size == 1
+  outside = each("09 17:59:59", "11 02:00:01")
+  expect read_warnings(
+    sample_permit(),
+    "time,stage\n2027-07-{outside},Main\n",
+  ) fails InvalidRecord { reason: "that time is outside the permit's dates, on line 2" }
+}
+
 test "with no rows, the festival is about to open" {
   expect replayed("", "").now() == july("09 18:00")
 }
