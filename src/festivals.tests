@@ -42,8 +42,8 @@ pub data Plan {
   acts: List<Slot>,
 }
 
-// It was given at `minute`, and the monitor hears of it at `noted`.
-pub data Warning { stage: Text, minute: Int, noted: Int }
+// It was given at that `second` of `minute`, and the monitor hears of it at `noted`.
+pub data Warning { stage: Text, minute: Int, second: Int = 0, noted: Int }
 
 // `levels` has a row for each minute so far, and in it a reading for each meter.
 pub data Festival {
@@ -142,7 +142,8 @@ pub fn random_festival(take plan: Plan, seed: u32) -> Festival {
 
       // Most warnings are noted as they're given, but some are noted late and some ahead of time.
       given = (minute + [0, 0, 0, 0, -3, 2][rng.below(6)]).clamp(0, festival.plan.ends - 1)
-      festival.warnings.push(Warning { stage, minute: given, noted: minute })
+      second = [0, 0, 0, 1, 30, 59][rng.below(6)]
+      festival.warnings.push(Warning { stage, minute: given, second, noted: minute })
     }
   }
 
@@ -189,6 +190,12 @@ fn clock(minute: Int) -> Text {
 
 fn date_and_time(minute: Int) -> Text {
   "2027-01-{if minute < 30 { "09" } else { "10" }} {clock(minute)}"
+}
+
+// One of the ways that a meter may write a time in that minute.
+fn logged_time(minute: Int, edit rng: random.Rng) -> Text {
+  seconds = ["", ":00", ":01", ":40.250", ":59.9999"][rng.below(5)]
+  "{date_and_time(minute)}{seconds}{["", "-05:00"][rng.below(2)]}"
 }
 
 fn permit_for(plan: Plan) -> Permit {
@@ -243,7 +250,9 @@ pub fn monitor_through(festival: Festival) -> Monitor {
   var rng = random.new(u32(festival.levels.size))
   for minute, row in festival.levels {
     for warning in festival.warnings {
-      if warning.noted == minute { monitor.warn(warning.stage, opens + warning.minute) }
+      if warning.noted == minute {
+        monitor.warn(warning.stage, opens + warning.minute, warning.second * 1000)
+      }
     }
 
     var readings: Readings = Map()
@@ -270,7 +279,7 @@ pub fn monitor_from_files(festival: Festival, seed: u32) -> Monitor {
       if pair.all(level => level is none) and rng.below(2) == 0 { continue }
       for _ in 0..1 + rng.below(2) {
         cells = pair.map(level => cell(level, edit rng))
-        rows.push("{date_and_time(minute)},{home},{cells.join(",")}\n")
+        rows.push("{logged_time(minute, edit rng)},{home},{cells.join(",")}\n")
       }
     }
   }
@@ -280,7 +289,10 @@ pub fn monitor_from_files(festival: Festival, seed: u32) -> Monitor {
     "{slot.stage},{slot.act},{date_and_time(slot.starts)},{date_and_time(slot.ends)}\n"
   })
 
-  warnings = festival.warnings.reversed().map(each => "{date_and_time(each.minute)},{each.stage}\n")
+  warnings = festival.warnings.reversed().map(each => {
+    "{date_and_time(each.minute)}:{each.second.zero_pad(2)},{each.stage}\n"
+  })
+
   permit = permit_for(festival.plan)
   records.replay(
     permit,
@@ -297,7 +309,7 @@ fn desks_file(festival: Festival, edit rng: random.Rng) -> Text {
   var rows = List<Text>()
   for (minute, stage, _), _ in festival.desks {
     cells = Band.all.map(band => cell(festival.desks.get((minute, stage, band)), edit rng))
-    rows.push("{date_and_time(minute)},{stage},{cells.join(",")}\n")
+    rows.push("{logged_time(minute, edit rng)},{stage},{cells.join(",")}\n")
   }
 
   rng.shuffle(edit rows)

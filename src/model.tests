@@ -87,11 +87,19 @@ fn Festival.act_began(self, stage: Str, minute: Int) -> Int? {
   @plan.acts.first_where(act => act.stage == stage and act.starts <= minute < act.ends)?.starts
 }
 
-// The first warning since the last sanction, among those that were known by `minute`.
+// When the first warning since the last sanction was given, in seconds, among those that were known
+// by `minute`.
 fn Festival.standing_warning(self, stage: Str, sanctions: [Sanction], minute: Int) -> Int? {
   used_up = sanctions.last()?.breach else -1
   known = @warnings.filter(each => each.stage == stage and each.noted <= minute)
-  known.map(each => each.minute).filter(warned => warned > used_up).min()
+  known.filter(each => each.minute > used_up).map(each => each.minute * 60 + each.second).min()
+}
+
+// The first minute that has no second of the time to respond in it.
+fn Festival.deadline(self, warned_second: Int) -> Int {
+  var minute = 0
+  while minute * 60 < warned_second + @plan.response_minutes * 60 { minute += 1 }
+  minute
 }
 
 // An average with a gap counts against a stage only in a minute that's above the limit by itself.
@@ -152,7 +160,7 @@ fn Festival.records(self) -> Records {
     before = copy records
     for stage, edit record in records {
       warned = @standing_warning(stage, record.sanctions, minute) else continue
-      since = max(warned + @plan.response_minutes, @act_began(stage, minute) else continue)
+      since = max(@deadline(warned), @act_began(stage, minute) else continue)
       cleared = every_meter.flat_map(meter => {
         @rules_for(meter)
           .filter(
@@ -163,7 +171,7 @@ fn Festival.records(self) -> Records {
 
       if cleared.has(false) {
         step = @plan.steps.get(record.sanctions.size) else @plan.steps.reversed()[0]
-        record.sanctions.push(Sanction { step, warned, breach: minute })
+        record.sanctions.push(Sanction { step, warned: warned / 60, breach: minute })
       } else if cleared.has(true) {
         record.cleared += 1
       }
@@ -373,8 +381,8 @@ fn compare_stage(festival: Festival, coming: Outlook, given: StageOutlook, edit 
     none => Prospect.warning
     some(warned) => :sanction(Threat {
       step: festival.plan.steps.get(sanctions.size) else festival.plan.steps.reversed()[0],
-      warned: opens + warned,
-      deadline: opens + warned + festival.plan.response_minutes,
+      warned: opens + warned / 60,
+      deadline: opens + festival.deadline(warned),
     })
   }
 }
