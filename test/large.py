@@ -21,7 +21,7 @@ def limit(name, band, level, minutes):
 
 
 # One stage is warned at 22 minutes past each hour.
-def write_files(days, level_at):
+def write_files(days, level_at, second):
     with open("permit.json", "w") as file:
         json.dump({
             "time_zone": "Europe/London",
@@ -42,7 +42,7 @@ def write_files(days, level_at):
     with open("readings.csv", "w") as file:
         file.write("time,home,overall,bass\n")
         for minute in reversed(range(days * 1440)):
-            at, level = time(minute), level_at(minute)
+            at, level = time(minute) + second, level_at(minute)
             file.writelines(f"{at},{home},{level},50.5\n" for home in HOMES)
 
     with open("warnings.csv", "w") as file:
@@ -51,7 +51,7 @@ def write_files(days, level_at):
 
 
 # Every stage but the last keeps within its share.
-def write_desk_files(days):
+def write_desk_files(days, second):
     with open("drops.csv", "w") as file:
         file.write("stage,home,overall,bass\n")
         file.writelines(f"{stage},{home},30,30\n" for stage in STAGES for home in HOMES)
@@ -59,7 +59,7 @@ def write_desk_files(days):
     with open("desks.csv", "w") as file:
         file.write("time,stage,overall,bass\n")
         for minute in range(days * 1440):
-            at = time(minute)
+            at = time(minute) + second
             file.writelines(f"{at},{stage},{100 if stage == STAGES[-1] else 85},70\n" for stage in STAGES)
 
 
@@ -69,13 +69,14 @@ def cpu_seconds():
     return usage.ru_utime + usage.ru_stime
 
 
-# Returns the lines of the report, and the seconds of CPU time that it took.
-def run(days, level_at, minutes_ahead=1440, has_desks=False):
-    write_files(days, level_at)
+# Returns the lines of the report, and the seconds of CPU time that it took. Each reading's time
+# ends in `second`.
+def run(days, level_at, minutes_ahead=1440, has_desks=False, second=""):
+    write_files(days, level_at, second)
     files = ["permit.json", "stage-times.csv", "readings.csv", "warnings.csv"]
     command = [os.environ["PROGRAM"], *files, "--next", str(minutes_ahead)]
     if has_desks:
-        write_desk_files(days)
+        write_desk_files(days, second)
         # The last day is left to play, so that the stages have desk levels.
         command += ["--drops", "drops.csv", "--desks", "desks.csv", "--at", time((days - 1) * 1440)]
 
@@ -130,3 +131,7 @@ expect_lines(lines, incidents=1, sanctions=29 * (7 + 3))
 assert f"  Cleared by its desk: {29 * 1412:,} minutes" in lines, "the first is cleared from 00:27 to 23:59"
 assert lines.count("  Desk overall: 85.9 dB steady, 85.9 dB at most") == len(STAGES)
 assert seconds < 12 * usual_seconds, f"with desks it took {seconds:.1f} s, and without {usual_seconds:.1f} s"
+
+stamped_lines, stamped_seconds = run(30, always_loud, has_desks=True, second=":59.999+01:00")
+assert stamped_lines == lines, "adding seconds to the readings changed the report"
+assert stamped_seconds < 4 * seconds, f"with seconds it took {stamped_seconds:.1f} s, and without {seconds:.1f} s"
