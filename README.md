@@ -58,13 +58,18 @@ while every stage keeps to its share.
 
 ## The files
 
-Times are whole minutes in the permit's time zone, such as `2027-07-09 22:30`, and may have an offset.
-Levels are in decibels, to a tenth. Each CSV file needs its header, and its rows may be in any order.
+Times are in the permit's time zone, such as `2027-07-09 22:30`, and may have an offset. Levels are in
+decibels, to a tenth. Each CSV file needs its header, and its rows may be in any order.
+
+The permit and the stage times need whole minutes. Any other time, including `--at`, may have seconds and
+a fraction, as in `2027-07-09 22:30:40` or `2027-07-09T21:30:40.250Z`, and stands for the minute that it
+falls in. But **a stage always gets its whole time to respond.** With 5 minutes, a warning at 22:30:40 is
+shown as 22:30, and the first minute that can count against the stage is 22:36.
 
 | File | Columns | |
 |-|-|-|
 | Stage times | `stage,act,starts,ends` | |
-| Readings | `time,home,overall,bass` | For the minute that starts at `time`. |
+| Readings | `time,home,overall,bass` | For the minute that `time` falls in. Two rows for one home and minute have to agree. |
 | Warnings | `time,stage` | |
 | Drops | `stage,home,overall,bass` | From 0 to 200 dB, with exactly one row for each stage and each home that hears it. A cell may be empty only if no limit protects that home in that band. |
 | Desks | `time,stage,overall,bass` | Read like the readings, but they don't move the report's time. |
@@ -96,6 +101,7 @@ Everything in src/ but main.stet is the library, and it does no input or output.
 |-|-|
 | Load the terms and the stage times | `Permit.from_json` or `Permit.new`, and `Programme.add` |
 | Follow a festival | `Monitor.new`, then `record` for each minute, `warn`, and `advance_to` when no readings come |
+| Read a time that has seconds | The permit's `calendar.parse_stamp`. Pass a warning's `minute` and `ms` to `warn` |
 | Use the desks | `Survey.add` and `Drops.new`. Pass the drops to `Monitor.new`, and each minute's desk readings to `record` |
 | Get the headroom, desk levels, curfews and what a breach would bring | `outlook.ahead`, or `report.write` for text |
 | See what has happened | A monitor's `log.incidents`, `standings`, `cleared` and `missed` |
@@ -121,6 +127,9 @@ Proved:
   be above the limit too, and the stage's desk mustn't clear it of that limit. So a stage is never
   sanctioned in a minute with no readings, or while those homes have been within their limits in every
   minute since its time ran out. No warning is punished twice, and the permit's steps come in order.
+- **The time to respond.** It runs from the earliest warning that stands, to the millisecond. A stage is
+  never sanctioned for a minute that began before it was up, and the first minute to begin once it's up
+  can count.
 - **Keeping to the levels.** A stage is told its levels for the homes until its curfew. If it keeps to all
   of them, it's never sanctioned in those minutes, whichever readings go missing, unless a home that
   hears it was over at any level.
@@ -157,8 +166,10 @@ The proofs take these as given, and they're only tested:
 Also only tested:
 - That a crew that's over at any level, and keeps to its level, gets no sanction that silence would
   have avoided. It needn't hold while an average has a gap, and NOTES.md says why.
-- Reading the files, including which cells are missing, and that a replay gives each minute its own desk
-  readings.
+- Reading the files, including their times and which cells are missing, and that a replay gives each
+  minute its own desk readings.
+- That adding seconds to the readings' times never changes the report, and that files in whole minutes
+  give the report that they always did.
 - The words of the report, and the exit codes.
 - The averages and latest readings that are shown, and the limit that's named beside them. The act that's
   shown as on or next, each incident's details and the count of missed readings.
