@@ -112,8 +112,9 @@ Everything in src/ but main.stet is the library, and it does no input or output.
 [src/rules.stet](src/rules.stet) states the rules from the whole history of readings, and
 [src/desk_rules.stet](src/desk_rules.stet) those for the desks. The monitor is proved to follow them,
 for any permit and any order of calls. The proofs start at a loaded `Permit` and `Drops`, and at the
-stage times, readings and warnings as the library is given them. They stop at the monitor and at
-`outlook.ahead`. They're about calls that return, so they don't rule out a panic.
+stage times, readings and warnings as the monitor is given them. They stop at the monitor and at
+`outlook.ahead`, so the way from the files to the monitor, and from there to the report, is mostly only
+tested. They're about calls that return, so they don't rule out a panic.
 
 Proved:
 - **Averages.** A limit is broken in a measured minute exactly when the mean energy of the minutes
@@ -121,39 +122,47 @@ Proved:
   less, or is in a skipped minute is missing. It isn't averaged at all, so it earns no headroom.
 - **Incidents.** A minute is in an incident exactly when some meter is over, or was over at its last
   reading and has had a limit in force ever since. Each unbroken run of such minutes is one incident.
-- **Sanctions.** A minute sanctions a stage exactly when a warning stands, its time to respond is up,
-  the stage is on, and a home that hears it is over a limit, both on its average and in the minutes
-  since that time ran out and the act began. If that average has a gap, the minute's own reading has to
-  be above the limit too, and the stage's desk mustn't clear it of that limit. So a stage is never
-  sanctioned in a minute with no readings, or while those homes have been within their limits in every
-  minute since its time ran out. No warning is punished twice, and the permit's steps come in order.
+- **Sanctions.** A minute sanctions a stage exactly when all of these hold:
+  - A warning stands, its time to respond is up, and the stage times have an act on.
+  - A home that hears the stage is over a limit, both on its average and on just the minutes since that
+    time ran out and the act began.
+  - If that average has a gap, the minute's own reading is above the limit too.
+  - The stage's desk doesn't clear it of that limit.
+
+  So a stage is never sanctioned in a minute with no readings, or if those homes have read within their
+  limits in every minute since its time ran out. No warning is punished twice, and the permit's steps
+  come in order.
 - **The time to respond.** It runs from the earliest warning that stands, to the millisecond. A stage is
   never sanctioned for a minute that began before it was up, and the first minute to begin once it's up
   can count.
-- **Keeping to the levels.** A stage is told its levels for the homes until its curfew. If it keeps to all
-  of them, it's never sanctioned in those minutes, whichever readings go missing, unless a home that
-  hears it was over at any level.
+- **Keeping to the levels.** Until its curfew, a stage is told its levels for the homes. If the homes' meters
+  never read above those levels, it isn't sanctioned in those minutes, whichever readings go missing,
+  unless one of them was over at any level. The meters hear everything, so another stage or traffic
+  can put them above.
 - **Desk levels.** They're the figures described above. If every stage that has them keeps to either one,
   and the rest are silent, their sound at a home, by the drops, never adds up to more than Allowed.
 - **Who answers.** A desk clears its stage exactly as described above, and a missing desk reading never
-  does. A minute is counted as cleared exactly when that spared the stage a sanction. A live stage whose
-  desk shows it keeping to its steady levels isn't sanctioned in that minute, whatever the other acts
-  play, unless a home has the last word. That takes the stage times to be unchanged, and the stage to
-  have had no sanction since it was told those levels.
+  does. A minute is counted as cleared exactly when that spared the stage a sanction.
+- **Keeping steady.** A live stage isn't sanctioned in a minute when its desk shows it keeping to its steady
+  levels, whatever the other acts play, unless a home has the last word. The levels hold for the minutes
+  that they were given for, until the stage times change or the stage is sanctioned.
 - **What another breach would bring.** The step and the time that the outlook gives are those that the
   next minute is judged by, unless another warning is noted first.
-- **Headroom.** Every meter with a limit ahead is given a level. Unless it's over at any level, nothing
-  played at or below that level breaks a limit in those minutes, provided that none of them is
-  missing. A steady tenth of a decibel more would, unless the level is already 200 dB. It's called over
-  at any level only if a steady 0 dB would be over, and its level is then no higher than that limit.
-  Those last two are about the sound itself, as if a meter could measure it down to 0 dB.
-- **Cuts and curfews.** A stage's cut and curfew are just what its lasting sanctions come to. Until its
-  curfew, its level at each home that hears it is the headroom, or the lowest limit ahead less any cut
-  if that's lower. The acts listed as past the curfew are those with such a minute still to play tonight.
-- **What's accepted.** A minute or a warning is accepted exactly when it's within the permit's dates and
-  its names are known, and for a minute, when it hasn't been judged, and has desk readings only if there
-  are drops. A refusal changes nothing. A replay that isn't refused gives the monitor just the homes'
-  readings and the warnings up to the report's time.
+- **Headroom.** Every meter with a limit ahead is given a level. If it reads no more than that in each of
+  the coming minutes, and misses none, it breaks no limit. A steady tenth of a decibel more would break
+  one, unless the level is already 200 dB. The exception is a meter that's over at any level, which
+  means that even a steady 0 dB would break a limit. Its level is no higher than that limit. Levels are
+  worked out as if a meter could measure down to 0 dB.
+- **Cuts and curfews.** A stage's cut and curfew are just what its lasting sanctions come to. With no cut,
+  its level at a home is the headroom, which can be above the limit. Under a cut, it's the lowest limit
+  ahead less the cut, or the headroom if that's lower. An act is listed as past the curfew exactly when
+  it's still due to play tonight after the curfew. Playing past a curfew, or above a cut, isn't itself a
+  breach.
+- **What's accepted.** A warning or a minute is accepted exactly when it's within the permit's dates and its
+  names are known. A minute also mustn't have been judged already, and can have desk readings only if
+  there are drops. A refusal changes nothing.
+- **Replays.** After a replay, the monitor has all of the homes' readings and the warnings up to the
+  report's time, and no others.
 
 The proofs take these as given, and they're only tested:
 - That a loaded `Permit` has the nights, curfews, limits and steps that its terms state.
@@ -166,8 +175,10 @@ The proofs take these as given, and they're only tested:
 Also only tested:
 - That a crew that's over at any level, and keeps to its level, gets no sanction that silence would
   have avoided. It needn't hold while an average has a gap, and NOTES.md says why.
-- Reading the files, including their times and which cells are missing, and that a replay gives each
-  minute its own desk readings.
+- Reading the files, including their times and which cells are missing.
+- That a replay gives the monitor each warning before the minutes that it bears on, and each minute its
+  own desk readings. The sanctions in the command's report depend on both.
+- That without `--at`, the report is for just after the last reading or warning, and no later.
 - That adding seconds to the readings' times never changes the report, and that files in whole minutes
   give the report that they always did.
 - The words of the report, and the exit codes.
