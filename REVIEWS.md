@@ -56,3 +56,68 @@ Lane from 20:00. Those with desks use example/drops.csv.
     sheet that's filled in ahead, gives a report for the next night unless `--at` is passed.
 12. **Should a file with extra columns pass for the warnings?** The desks' file is accepted in place of
     WARNINGS without a word, and each of its rows becomes a warning.
+
+## 2027-01-09, at 6496c43
+
+**No bug was found,** but number 13 below is a case in which rules 5 and 7 in NOTES.md promise too much.
+
+### What was tried
+This review looked where the one above didn't.
+- Reports run again as the files grow, with rows that come late, and averages that span a limit's off hours.
+- 3,000 random festivals at the extremes: levels of 0 and 200, up to 40 stages, one-minute nights, the
+  longest times to respond, and the years 1 and 9999. None panicked. Rows after `--at` never changed a
+  report, and a later report never changed an earlier sanction.
+- The library, from a caller that isn't committed: late warnings, minutes out of order, new stage times
+  in mid-act, and an amended permit.
+- Quotes, line breaks and control characters in names. Repeated, extra and reordered columns, decimal
+  commas, bare CRs and other encodings. Repeated and misplaced terms in the permit.
+- One July time in 2027 and in 2041 for each of 598 time zones, against Python. Only Morocco's two zones
+  differ, and the program's zone data is the newer (2026f against 2025b).
+- Permits that are mostly idle. A year at 20 homes took 2 s, or 8 s with a day-long average, and three
+  years of that took 24 s. `--next 1440` at 100 homes took 0.2 s.
+
+### More gaps for the owner to decide
+These are set up as those above are, and the worst comes first.
+
+13. **Should a reading that comes late sanction a crew that kept to its level?** The home reads 50 for ten
+    minutes and 69 for five. The row for 20:14 isn't in the file yet, so `--at "2027-07-09 20:15"` tells
+    Main 63.8, where the whole file gives 61.5. Main plays 63 for five minutes. Once that row is in, the
+    report has an incident and a notice at 20:18. If the row never comes, it has neither. With all five
+    69s late, Main is told 67.9, plays 67, and gets a notice at 20:16.
+
+    This could be common, since README.md says to pass the current time, and a logger can't write a row
+    until its minute is over. It isn't listed as a bug because each report is just what the rules require
+    of its own files. But rules 5 and 7 hold only if no earlier minute is filled in afterwards, and neither
+    NOTES.md, README.md nor the report says so.
+14. **Should a sanction be shown before the desk's row is in?** The home reads 70 for eight minutes, with
+    Dub Tent's desk at 108 and Main's at 80. If the desks' file is one minute behind, Main has a notice at
+    20:07. When it catches up, the notice is gone. Nothing marks it as provisional, and it could as well
+    be a shutdown.
+15. **Should a legal day bring an incident the next morning?** Make the only limit 60 dB over 960 minutes,
+    from 07:00 until 23:00, and give both nights those hours. The home reads 40 until 19:00, 65 until 23:00
+    and then 40, which is within the limit all that day. The next morning the average has lost the quiet
+    hours but kept the loud ones. So there's an incident from 07:00 to 12:29, in which the home reads 40.
+    If Main comes on at 11:00 with one minute of 60.1, it gets a notice.
+16. **Should an afternoon's penalty lapse before that evening's show?** Start the evening limit at 12:00,
+    and make a shutdown for the night the only step. Main has a soundcheck at 17:00 on 10 July, is warned
+    then, and plays 80. It's shut down at 17:05 "for the rest of the night", which is the night before. At
+    18:00 it has its full hours.
+17. **Should a calibration tone sanction a stage?** The home reads 50, but for one minute of 94 at 20:10,
+    and both desks read 80 throughout. Main gets a notice. A meter that logs 999.9 as its fault code has
+    the whole file refused.
+18. **Should a warning be lost without a word?** If the warnings have a column for notes, and two rows in
+    turn have a ditto mark (`"`) in it, the second row is read as part of the first one's note. Its stage is
+    never warned. And `2027-07-09 20:00-20:05`, meant as a span, is read as having an offset. That warning,
+    and the report, move to 17:05 the next day.
+19. **Should a limit's hours be able to end at `24:00`?** That's refused, and the natural second try is
+    `23:59`, which leaves a minute with no limit. With the late limit from 00:00, twenty minutes of 70 from
+    23:50 are then two incidents. With `00:00` they're one.
+20. **Should a drops file that's cut short be believed?** If example/drops.csv loses its last digit and line
+    break, Dub Tent's bass drop at Church Farm is 2, and its desk is told 64.0 in place of 90.0.
+21. **Should the library refuse what was made for an earlier permit?** Amend the permit so that Church Farm
+    hears Main, and keep the old `Drops`. `Monitor.new` takes them, as its comment warns, and the next
+    outlook panics. Rename a stage and keep the old `Programme`, and that stage is never on, so it's never
+    sanctioned.
+22. **Should the library and the command agree about warnings that are entered late?** The home reads 70
+    for twenty minutes, and Main's warnings of 20:00 and 20:07 are both entered at 20:10. A live monitor gives
+    one notice, at 20:10. The command gives a notice at 20:05 and a cut at 20:12.
