@@ -1041,3 +1041,80 @@ test "a stage that's warned partway through a minute loses none of its time" wit
     expect report_at("09T20:03:59").contains("Another breach: a warning\n")
   })
 }
+
+// Church Farm has no rows, and only Mill Lane has a limit on its bass.
+test "a level that rests on missing readings is named as provisional" with scenarios {
+  with_one_stage(() => {
+    permit = evening_permit("""
+      , \{"name": "evening bass", "band": "bass", "level": 62, "minutes": 15,
+        "from": "20:00", "until": "23:00", "homes": ["Mill Lane"]}
+      """)
+    homes = `{"name": "Mill Lane"}, {"name": "Church Farm"}`
+    write_file("permit.json", permit.replace(`{"name": "Mill Lane"}`, homes))
+    result = run_with_readings([(10, "50,55"), (4, "69,55"), (1, ",55")], "--at 2027-07-09T20:15")
+    expect result == CommandResult {
+      stdout: """
+        At 2027-07-09 20:15, for the next 5 minutes
+
+        Home         Band     Latest  Average  Allowed  Limit
+        Mill Lane    overall       -     63.7     63.8  evening: 65.0 dB over 15 min, 14 measured
+        Mill Lane    bass       55.0     55.0     66.1  evening bass: 62.0 dB over 15 min, 15 measured
+        Church Farm  overall       -        -     65.0  evening: 65.0 dB over 15 min, 0 measured
+        Provisional, as readings are missing: Mill Lane overall, Church Farm overall
+
+        Main
+          On: The Lanterns, until 2027-07-09 23:00
+          Curfew: 2027-07-09 23:00
+          Keep overall to: 63.8 dB at Mill Lane, 65.0 dB at Church Farm
+          Keep bass to: 66.1 dB at Mill Lane
+          Another breach: a notice (warned at 2027-07-09 20:00)
+
+        Incidents: 0
+
+        Sanctions: 0
+
+        Readings missing during acts: 16
+          Church Farm, overall: 15 minutes
+          Mill Lane, overall: 1 minute
+
+        """,
+    }
+
+    once_in = run_with_readings([(10, "50,55"), (5, "69,55")]).stdout
+    expect once_in.contains("Keep overall to: 61.5 dB at Mill Lane")
+    expect once_in.contains("\nProvisional, as readings are missing: Church Farm overall\n")
+  })
+}
+
+test "so is one whose gap is in a limit that the row doesn't name" with scenarios {
+  with_one_stage(() => {
+    write_file("permit.json", evening_permit("""
+      , \{"name": "short", "band": "overall", "level": 66, "minutes": 3,
+        "from": "20:00", "until": "23:00"}
+      """))
+    write_warnings(["20:03:00.5,Main"])
+    expect run_with_readings([(2, "60,"), (1, ","), (4, "60,")]) == CommandResult {
+      stdout: """
+        At 2027-07-09 20:07, for the next 5 minutes
+
+        Home       Band     Latest  Average  Allowed  Limit
+        Mill Lane  overall    60.0     60.0     66.0  short: 66.0 dB over 3 min, 3 measured
+        Provisional, as readings are missing: Mill Lane overall
+
+        Main
+          On: The Lanterns, until 2027-07-09 23:00
+          Curfew: 2027-07-09 23:00
+          Keep overall to: 66.0 dB at Mill Lane
+          Another breach: a notice, from 2027-07-09 20:09 (warned at 2027-07-09 20:03)
+
+        Incidents: 0
+
+        Sanctions: 0
+
+        Readings missing during acts: 1
+          Mill Lane, overall: 1 minute
+
+        """,
+    }
+  })
+}
