@@ -9,6 +9,7 @@ import ./festivals {
 import ./incidents { Evidence }
 import ./monitor { Monitor, Readings }
 import ./outlook { Outlook, StageOutlook }
+import ./report
 import ./shares
 import ./terms { Band, Step }
 
@@ -585,4 +586,46 @@ test "a stage that keeps to its steady levels isn't sanctioned, however loud the
   }
 
   expect cleared > 300
+}
+
+// The Allowed level in each row of the report's table that the report doesn't call provisional.
+fn firm_levels(festival: Festival, minutes: Int) -> Map<Text, Int> {
+  monitor = monitor_through(festival)
+  text = report.write(monitor, minutes)
+  notice = text.lines().first_where(line => line.starts_with("Provisional")) else ""
+  var levels = Map<Text, Int>()
+  for shown in outlook.ahead(monitor, minutes).meters {
+    row = "{shown.home.name} {shown.band}"
+    if not notice.contains(row) { levels[row] = shown.headroom.level.units }
+  }
+
+  levels
+}
+
+test "filling in missing minutes changes no Allowed level that wasn't provisional" {
+  set_time_limit(120s)
+  var firm = 0
+  for seed in 0..1500 {
+    var rng = random.new(u32(seed))
+    var festival = random_festival(random_plan(u32(seed)), u32(seed + 6000))
+    before = firm_levels(festival, 1 + seed % 12)
+
+    var filled = Set<Text>()
+    for edit row in festival.levels {
+      for meter, (home, band) in festivals.meters {
+        if row[meter] is not none or rng.below(2) == 0 { continue }
+        row[meter] = [400, 900][rng.below(2)]
+        filled.add("{home} {band}")
+      }
+    }
+
+    after = firm_levels(festival, 1 + seed % 12)
+    for row, level in before {
+      expect after.get(row) == level
+      if filled.has(row) { firm += 1 }
+    }
+  }
+
+  // Calling every row provisional that has ever missed a minute wouldn't do.
+  expect firm > 300
 }
