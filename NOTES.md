@@ -15,17 +15,21 @@
 4. A stage escalates only after it has been warned and given the stated time to respond, and one
    warning never costs it two steps. That time runs from the second of the warning.
 5. A crew that keeps to the level it was told for a home doesn't break a limit in those minutes,
-   provided that none of them is missing, and unless it was told that it's over at any level.
+   provided that none of them is missing and no earlier reading arrives afterwards, and unless it was
+   told that it's over at any level.
 6. What the crew is told another breach would bring is what it does bring.
 7. A stage that keeps to the levels it was told for the homes is never sanctioned in those minutes,
-   whichever readings go missing, unless it was told that it's over at any level.
+   whichever readings go missing, provided that no earlier reading arrives afterwards, and unless it
+   was told that it's over at any level.
 8. If every stage keeps to its desk levels, their sound at a home, by the drops, never adds up to more
    than Allowed.
 9. A live stage whose desk shows it keeping to its steady levels is never sanctioned in those minutes,
-   whatever the other acts play, unless the home has the last word.
+   whatever the other acts play, provided that no earlier reading arrives afterwards, and unless the
+   home has the last word.
 10. A missing desk reading never clears its stage.
 11. Adding seconds to the times of the readings, at the homes or at the desks, never changes the report.
 12. Files and options in whole minutes give the same report as they did before seconds were accepted.
+13. Filling in a missing minute never changes an Allowed level that wasn't provisional.
 
 ## Other rules
 - An average is over the measured minutes alone, which is the same as taking each missing one to be
@@ -60,6 +64,8 @@
   coming minutes. A curfew is never moved to before the end of the minute that earned it.
 - The allowed level is one figure for all of the coming minutes, so it drops as soon as they reach a
   tighter limit. It may use up all the headroom, and leave less for the minutes after.
+- A row is provisional for any gap in a limit that's coming, even one that would roll out in the next
+  minute, or that a late row couldn't turn into another level.
 - The levels told, and "OVER at any level", are worked out from 0 dB up. So a level can be 20 dB or
   less, although a reading that low would be missing.
 - When not even silence would bring an average within its limit, the row says "OVER at any level", and

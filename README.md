@@ -27,6 +27,19 @@ Levels are what the meter at the home may read, from all stages together. It exi
 report, 1 for a mistake in a file, 2 for a wrong option or a file that can't be read, and 3 if the
 report couldn't be written.
 
+## Late rows
+
+Each report judges the whole festival again, from the files as they stand. So **a late row, from a home
+or a desk, can add or remove a sanction.** The promises below about keeping to a level hold only if no
+earlier reading arrives afterwards.
+
+A row of the table is *provisional* if any limit for that home and band that applies in the coming
+minutes has a gap in its average, as of the last minute before the report's time. Its Allowed level may
+fall or rise when the missing readings come in. A line under the table names those rows, and in the
+library their headroom has `is_provisional`.
+
+    Provisional, as readings are missing: Mill Lane overall, Church Farm bass
+
 ## At the desks
 
 An engineer mixes to a meter at the desk. `--drops FILE` says how much quieter each stage is at each

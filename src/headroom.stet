@@ -18,6 +18,8 @@ pub data Headroom {
   // Not even silence would keep some average within its limit. `level` is then that limit, or
   // lower if playing at the limit would bring the average back within it and then over again.
   is_overdrawn: Bool,
+  // One of the limits that will be in force has a gap, so a late reading could change `level`.
+  is_provisional: Bool,
   // The lowest of the limits that will be in force.
   lowest_limit: Level,
 }
@@ -50,6 +52,12 @@ pub fn of_meter(meter: Meter, permit: Permit, now: Minute, minutes: Size) -> Hea
         in_force(permit, gauge.limit, now, minutes).has(true)
           and room.lowest_limit == gauge.limit.level
       }
+  }
+
+  claim if result is some(room) {
+    room.is_provisional == any gauge in meter.gauges {
+      in_force(permit, gauge.limit, now, minutes).has(true) and gauge.has_gap()
+    }
   }
 
   // A limit that's over at any level is still not to be played above, nor broken again.
@@ -94,6 +102,7 @@ fn of_gauge(gauge: Gauge, applies: [Bool]) -> Headroom? {
   claim if result is some(headroom) {
     headroom.lowest_limit == gauge.limit.level
       and headroom.is_overdrawn == goes_over(gauge, applies, 0)
+      and headroom.is_provisional == gauge.has_gap()
   }
 
   claim if result is some(headroom) and not headroom.is_overdrawn {
@@ -106,6 +115,7 @@ fn of_gauge(gauge: Gauge, applies: [Bool]) -> Headroom? {
     level: loudest else level_in_excess(gauge, applies),
     limit: gauge.limit,
     is_overdrawn: loudest is none,
+    is_provisional: gauge.has_gap(),
     lowest_limit: gauge.limit.level,
   }
 }
@@ -133,6 +143,7 @@ fn tightest(by_limit: [Headroom]) -> Headroom? {
   claim if result is some(joined) {
     by_limit.any(headroom => headroom.level == joined.level and headroom.limit == joined.limit)
       and joined.is_overdrawn == by_limit.any(headroom => headroom.is_overdrawn)
+      and joined.is_provisional == by_limit.any(headroom => headroom.is_provisional)
   }
 
   claim if result is some(joined) {
@@ -143,6 +154,7 @@ fn tightest(by_limit: [Headroom]) -> Headroom? {
   Headroom {
     ..(try by_limit.min_by(headroom => headroom.level)),
     is_overdrawn: by_limit.any(headroom => headroom.is_overdrawn),
+    is_provisional: by_limit.any(headroom => headroom.is_provisional),
     lowest_limit: try by_limit.map(headroom => headroom.lowest_limit).min(),
   }
 }

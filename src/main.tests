@@ -153,6 +153,7 @@ test "a quiet minute after a gap brings no sanction" with scenarios {
 
         Home       Band     Latest  Average  Allowed  Limit
         Mill Lane  overall    40.0     66.1     65.0  evening: 65.0 dB over 15 min, 10 measured  OVER at any level
+        Provisional, as readings are missing: Mill Lane overall
 
         Main
           On: The Lanterns, until 2027-07-09 23:00
@@ -185,6 +186,7 @@ test "nor does the level that was told, if the meter drops some of it" with scen
 
         Home       Band     Latest  Average  Allowed  Limit
         Mill Lane  overall    61.5     65.4     65.0  evening: 65.0 dB over 15 min, 13 measured  OVER at any level
+        Provisional, as readings are missing: Mill Lane overall
 
         Main
           On: The Lanterns, until 2027-07-09 23:00
@@ -217,6 +219,7 @@ test "a gap excuses a minute on the limit, and the warning stands for the next" 
 
         Home       Band     Latest  Average  Allowed  Limit
         Mill Lane  overall    65.1     66.7     65.0  evening: 65.0 dB over 15 min, 10 measured  OVER at any level
+        Provisional, as readings are missing: Mill Lane overall
 
         Main
           On: The Lanterns, until 2027-07-09 23:00
@@ -255,6 +258,7 @@ test "a gap in the other band excuses nothing" with scenarios {
         Home       Band     Latest  Average  Allowed  Limit
         Mill Lane  overall    64.0     65.5     65.0  evening: 65.0 dB over 15 min, 15 measured       OVER at any level
         Mill Lane  bass       50.0     50.0     65.6  evening bass: 62.0 dB over 15 min, 12 measured
+        Provisional, as readings are missing: Mill Lane bass
 
         Main
           On: The Lanterns, until 2027-07-09 23:00
@@ -323,6 +327,7 @@ test "a meter that dies and logs 0.1 isn't taken for silence" with scenarios {
 
         Home       Band     Latest  Average  Allowed  Limit
         Mill Lane  overall       -     68.0     65.0  evening: 65.0 dB over 15 min, 5 measured  OVER at any level
+        Provisional, as readings are missing: Mill Lane overall
 
         Main
           On: The Lanterns, until 2027-07-09 23:00
@@ -358,6 +363,7 @@ test "a meter that logs -1 or NaN doesn't stop the report" with scenarios {
 
         Home       Band     Latest  Average  Allowed  Limit
         Mill Lane  overall    20.1     57.0     66.2  evening: 65.0 dB over 15 min, 2 measured
+        Provisional, as readings are missing: Mill Lane overall
 
         Main
           On: The Lanterns, until 2027-07-09 23:00
@@ -667,6 +673,7 @@ test "a desk that fails doesn't clear its stage, and nor does one a tenth over" 
 
         Home       Band     Latest  Average  Allowed  Limit
         Mill Lane  overall    68.0     68.0     65.0  evening: 65.0 dB over 15 min, 14 measured  OVER at any level
+        Provisional, as readings are missing: Mill Lane overall
 
         Main
           On: The Lanterns, until 2027-07-09 23:00
@@ -943,6 +950,7 @@ test "rows in one minute may agree, and a minute with none is missing" with scen
 
         Home       Band     Latest  Average  Allowed  Limit
         Mill Lane  overall    66.0     64.0     65.5  evening: 65.0 dB over 15 min, 3 measured
+        Provisional, as readings are missing: Mill Lane overall
 
         Main
           On: The Lanterns, until 2027-07-09 23:00

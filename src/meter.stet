@@ -164,8 +164,10 @@ fn Gauge.is_over_in_last(self, count: Size, level: Level) -> Bool {
 
 pub fn Gauge.is_over(self) -> Bool { @applies and @window.is_over() }
 
+pub fn Gauge.has_gap(self) -> Bool { @gap_lasts > 0 }
+
 // An average with a gap may be over only for want of the quiet minutes that went unmeasured.
-fn Gauge.excuses(self, level: Level) -> Bool { @gap_lasts > 0 and level <= @limit.level }
+fn Gauge.excuses(self, level: Level) -> Bool { @has_gap() and level <= @limit.level }
 
 // Whether the meter holds just what the rules make of this history.
 pub spec fn Meter.follows(self, history: History) -> Bool {

@@ -103,14 +103,18 @@ fn Festival.deadline(self, warned_second: Int) -> Int {
   minute
 }
 
-// An average with a gap counts against a stage only in a minute that's above the limit by itself.
-fn Festival.is_excused(self, meter: Int, rule: Rule, minute: Int) -> Bool {
-  if @levels[minute][meter] is some(tenths) and tenths > rule.tenths { return false }
+fn Festival.has_gap(self, meter: Int, rule: Rule, minute: Int) -> Bool {
   for earlier in minute - rule.length + 1..=minute {
     if @is_in_force(rule, earlier) and @levels[earlier][meter] is none { return true }
   }
 
   false
+}
+
+// An average with a gap counts against a stage only in a minute that's above the limit by itself.
+fn Festival.is_excused(self, meter: Int, rule: Rule, minute: Int) -> Bool {
+  if @levels[minute][meter] is some(tenths) and tenths > rule.tenths { return false }
+  @has_gap(meter, rule, minute)
 }
 
 // A stage's sanctions, and the minutes in which its desk spared it one.
@@ -334,6 +338,12 @@ fn compare_headroom(festival: Festival, coming: Outlook, edit seen: Seen) {
     expect room.is_overdrawn == festival.would_go_over(meter, room.level.units, minutes)
     expect festival.would_go_over(meter, room.level.units + 1, minutes)
     if room.is_overdrawn { seen.overdrafts += 1 }
+
+    ahead = List.filled_by(minutes, index => now + index)
+    expect room.is_provisional == festival.rules_for(meter).any(rule => {
+      ahead.any(minute => festival.is_in_force(rule, minute))
+        and festival.has_gap(meter, rule, now - 1)
+    })
 
     rule = festival.rules_for(meter).first_where(each => each.name == room.limit.name)
       else panic("the limit is one of this meter's")

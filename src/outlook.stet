@@ -232,6 +232,7 @@ spec fn tenths_allowed(room: Headroom, cut: Decibels) -> Int {
 pub spec fn MeterOutlook.is_right_for(self, history: History, minutes: Int) -> Bool {
   (@headroom.is_overdrawn or history.can_take(@home, @band, @headroom.level, minutes))
     and (@headroom.is_overdrawn or history.is_blameless_at(@home, @band, @headroom.level, minutes))
+    and @headroom.is_provisional == history.is_provisional(@home, @band, minutes)
     and (every limit in history.permit.terms.limits {
       if history.is_coming(limit, @home, @band, minutes) { @headroom.lowest_limit <= limit.level }
     })

@@ -16,7 +16,7 @@ pub fn write(monitor: Monitor, minutes: window.Length) -> Text {
   local = monitor.permit.calendar
   var sections: List<List<Text>> = [
     ["At {local.show(coming.now)}, for the next {count_minutes(minutes)}"],
-    headroom_lines(coming.meters),
+    headroom_lines(coming.meters) + provisional_lines(coming.meters),
   ]
 
   for stage in coming.stages { sections.push(stage_lines(stage, monitor)) }
@@ -50,6 +50,13 @@ fn headroom_lines(meters: [MeterOutlook]) -> List<Text> {
   }
 
   unicode.format_table(rows, [:left, :left, :right, :right, :right]).lines().map(line => Text(line))
+}
+
+fn provisional_lines(meters: [MeterOutlook]) -> List<Text> {
+  provisional = meters.filter(meter => meter.headroom.is_provisional)
+  if provisional.is_empty() { return [] }
+  names = provisional.map(meter => "{meter.home.name} {meter.band.name}")
+  ["Provisional, as readings are missing: {names.join(", ")}"]
 }
 
 fn stage_lines(stage: StageOutlook, monitor: Monitor) -> List<Text> {

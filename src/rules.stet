@@ -220,6 +220,12 @@ pub spec fn History.is_coming(self, limit: Limit, home: Home, band: Band, minute
   is_limit_for(@permit, limit, home, band) and in_force(@permit, limit, @now(), minutes).has(true)
 }
 
+pub spec fn History.is_provisional(self, home: Home, band: Band, minutes: Int) -> Bool {
+  any limit in @permit.terms.limits {
+    @is_coming(limit, home, band, minutes) and @has_gap(home, limit)
+  }
+}
+
 // Whether the meter breaks no limit in the coming minutes, however the sound rises and falls, as
 // long as it reads in each of them, and never more than `most`.
 pub spec fn History.can_take(self, home: Home, band: Band, most: Level, minutes: Int) -> Bool {
