@@ -1126,3 +1126,36 @@ test "so is one whose gap is in a limit that the row doesn't name" with scenario
     }
   })
 }
+
+// The limit lapses from 20:20 until 20:25.
+test "a limit's average starts afresh when its hours begin again" with scenarios {
+  with_one_stage(() => {
+    permit = evening_permit()
+      .replace(`"evening"`, `"long"`)
+      .replace(`"level": 65, "minutes": 15`, `"level": 60, "minutes": 20`)
+      .replace(`"from": "20:00", "until": "23:00"`, `"from": "20:25", "until": "20:20"`)
+    write_file("permit.json", permit)
+    result = run_with_readings([(15, "40,"), (5, "65,"), (8, "40,"), (1, "60.1,"), (1, "40,")])
+    expect result == CommandResult {
+      stdout: """
+        At 2027-07-09 20:30, for the next 5 minutes
+
+        Home       Band     Latest  Average  Allowed  Limit
+        Mill Lane  overall    40.0     53.3     62.5  long: 60.0 dB over 20 min, 5 measured
+
+        Main
+          On: The Lanterns, until 2027-07-09 23:00
+          Curfew: 2027-07-09 23:00
+          Keep overall to: 62.5 dB at Mill Lane
+          Another breach: a notice (warned at 2027-07-09 20:00)
+
+        Incidents: 0
+
+        Sanctions: 0
+
+        Readings missing during acts: 0
+
+        """,
+    }
+  })
+}

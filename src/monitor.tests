@@ -157,3 +157,20 @@ test "a reading is missed only while a limit applies and the home can hear an ac
   expect monitor.missed.keys() == [("Mill Lane", :overall), ("Mill Lane", :bass)]
   expect monitor.missed.values() == [10, 10]
 }
+
+test "a legal day under a long limit brings no incident the next morning" {
+  permit = Permit.from_json("""
+    \{"time_zone": "Europe/London",
+      "nights": [\{"opens": "2027-07-09 07:00", "curfew": "2027-07-09 23:00"},
+        \{"opens": "2027-07-10 07:00", "curfew": "2027-07-10 23:00"}],
+      "ends": "2027-07-10 23:00", "stages": ["Main"], "homes": [\{"name": "Mill Lane"}],
+      "limits": [\{"name": "day", "band": "overall", "level": 60, "minutes": 960,
+        "from": "07:00", "until": "23:00"}],
+      "response_minutes": 5, "steps": [\{"penalty": "notice"}]}
+    """)
+  var monitor = Monitor.new(permit, Programme.new())
+  play(edit monitor, "09 07:00", [40; 720])
+  play(edit monitor, "09 19:00", [65; 240])
+  play(edit monitor, "09 23:00", [40; 1440])
+  expect monitor.log.incidents.size == 0
+}
