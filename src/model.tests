@@ -27,16 +27,19 @@ fn Festival.has_limit(self, meter: Int, minute: Int) -> Bool {
   @rules_for(meter).any(rule => @is_in_force(rule, minute))
 }
 
-// The readings in the average that ends with `minute`, counting no minute before `since`.
-fn Festival.counted(self, meter: Int, rule: Rule, minute: Int, since: Int = 0) -> List<Int> {
-  var counted = List<Int>()
-  for earlier in max(minute - rule.length + 1, since)..minute + 1 {
-    if @is_in_force(rule, earlier) and @levels[earlier][meter] is some(tenths) {
-      counted.push(tenths)
-    }
+// The minutes in the span that ends with `minute`. It stops short at one outside the limit's hours.
+fn Festival.span(self, rule: Rule, minute: Int) -> List<Int> {
+  var span = List<Int>()
+  while span.size < rule.length and @is_in_force(rule, minute - span.size) {
+    span.push(minute - span.size)
   }
 
-  counted
+  span
+}
+
+// The readings in the average that ends with `minute`, counting no minute before `since`.
+fn Festival.counted(self, meter: Int, rule: Rule, minute: Int, since: Int = 0) -> List<Int> {
+  @span(rule, minute).filter(each => each >= since).filter_map(each => @levels[each][meter])
 }
 
 // It's in tenths of a decibel, rounded up.
@@ -104,11 +107,7 @@ fn Festival.deadline(self, warned_second: Int) -> Int {
 }
 
 fn Festival.has_gap(self, meter: Int, rule: Rule, minute: Int) -> Bool {
-  for earlier in minute - rule.length + 1..=minute {
-    if @is_in_force(rule, earlier) and @levels[earlier][meter] is none { return true }
-  }
-
-  false
+  @span(rule, minute).any(each => @levels[each][meter] is none)
 }
 
 // An average with a gap counts against a stage only in a minute that's above the limit by itself.
@@ -638,4 +637,34 @@ test "filling in missing minutes changes no Allowed level that wasn't provisiona
 
   // Calling every row provisional that has ever missed a minute wouldn't do.
   expect firm > 300
+}
+
+// The only limit lapses for a few minutes, and the stages are warned as it does.
+test "nothing from before a limit's hours last began counts toward it" {
+  set_time_limit(120s)
+  for seed in 0..1000 {
+    var rng = random.new(u32(seed)), plan = fixed_plan()
+    until = 1 + rng.below(15)
+    from = until + 1 + rng.below(4)
+    length = 1 + rng.below(30)
+    plan.rules = [Rule { name: "only", band: :overall, tenths: 620, length, from, until }]
+
+    var festival = random_festival(plan, u32(seed + 7000))
+    if festival.levels.size <= until { continue }
+    festival.warnings =
+      stages.map(stage => festivals.Warning { stage, minute: until, noted: until })
+
+    var rewritten = copy festival
+    for edit row in rewritten.levels[..until] {
+      row = List<Int?>.filled_by(4, _ => [some(400), 900, none][rng.below(3)])
+    }
+
+    (one, other) = (monitor_through(festival), monitor_through(rewritten))
+    later = [one, other].map(monitor => {
+      monitor.log.incidents.filter(each => each.starts >= monitor.permit.starts() + until)
+    })
+
+    expect later[0] == later[1] and one.standings == other.standings
+    expect outlook.ahead(one, 1 + seed % 12) == outlook.ahead(other, 1 + seed % 12)
+  }
 }
