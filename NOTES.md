@@ -30,13 +30,16 @@
 11. Adding seconds to the times of the readings, at the homes or at the desks, never changes the report.
 12. Files and options in whole minutes give the same report as they did before seconds were accepted.
 13. Filling in a missing minute never changes an Allowed level that wasn't provisional.
+14. Sound from before a limit's hours last began never counts toward that limit.
 
 ## Other rules
 - An average is over the measured minutes alone, which is the same as taking each missing one to be
   right on the limit. Exactly on the limit isn't over it.
-- A limit counts only the minutes in its own hours, so its first minutes are judged on a shorter
-  average, as are those after a long gap. Under a 55 dB limit from 23:00, one minute of 56 dB at 23:00
-  sanctions a warned stage.
+- A limit's first minutes each day are judged on a shorter average, as are those after a long gap. Under
+  a 55 dB limit from 23:00, one minute of 56 dB at 23:00 sanctions a warned stage.
+- A limit rolls on if the clocks skip all of the time that's outside its hours.
+- The average that's shown, and whether it's provisional, are as of the last minute before the report's
+  time, even if the limit's hours end with that minute.
 - Averages are shown rounded up, and allowed levels rounded down.
 - An incident starts only in a measured minute, and is recorded even if no stage is on.
 - A gap keeps an incident open until the meter that was over reads again, or no limit applies to it.
@@ -48,10 +51,10 @@
   curfew, or above a cut, isn't itself a breach.
 - A breach counts against a stage only if the minutes since its time to respond ran out, and since its
   act began, are over the limit by themselves too. So turning down to the limit in time is enough.
-- An average has a gap when some minute of its span, within its limit's hours and the permit's dates,
-  has no reading for that home and band. While it has one, that limit counts against a stage only in a
-  minute whose own reading is above the limit's level. An excused minute is no breach, so it leaves the
-  warning and its time to respond as they were. It's still part of an incident.
+- An average has a gap when some minute of its span has no reading for that home and band. While it has
+  one, that limit counts against a stage only in a minute whose own reading is above the limit's level.
+  An excused minute is no breach, so it leaves the warning and its time to respond as they were. It's
+  still part of an incident.
 - The excuse ends as the gap rolls out. So a stage that's over at any level can be sanctioned in that
   minute while it keeps to its level, where playing more quietly would have brought the average back.
 - A warning counts whether or not there was an excess at the time. It never lapses, but stands across

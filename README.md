@@ -103,6 +103,10 @@ The permit is JSON, as in [example/permit.json](example/permit.json):
 | `response_minutes` | How long a stage has to turn down after a warning. |
 | `steps` | The `penalty` for each unheeded warning in turn: `notice`, `cut` (by `decibels`), `earlier_curfew` (by `minutes`) or `shutdown`. All but a notice have `lasts`, which is `night` or `festival`. The last step repeats. |
 
+A limit's *span* is the latest `minutes`, but it never reaches back across a minute outside the limit's
+hours or the permit's dates. So its average starts afresh each time that its hours begin, and so do the
+levels told for the minutes after that. An all-day limit rolls on.
+
 [NOTES.md](NOTES.md) has the finer rules, and the questions that the spec leaves open.
 
 ## The library

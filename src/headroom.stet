@@ -84,14 +84,7 @@ fn when_in_force(permit: Permit, limit: Limit, now: Minute, minutes: Size) -> Li
 fn of_gauge(gauge: Gauge, applies: [Bool]) -> Headroom? {
   // The level that's given is one that the average can take.
   claim if result is some(headroom) and not headroom.is_overdrawn {
-    every index in 0..applies.size {
-      if applies[index] {
-        not gauge.window.is_over_after(
-          window.steady(applies, sound.energy(headroom.level)),
-          index + 1,
-        )
-      }
-    }
+    not goes_over(gauge, applies, headroom.level)
   }
 
   claim (result is none) == not applies.has(true)
@@ -161,10 +154,7 @@ fn tightest(by_limit: [Headroom]) -> Headroom? {
 
 // Whether a steady level would put the average over in a minute when its limit applies.
 spec fn goes_over(gauge: Gauge, applies: [Bool], level: Level) -> Bool {
-  any index in 0..applies.size {
-    applies[index]
-      and gauge.window.is_over_after(window.steady(applies, sound.energy(level)), index + 1)
-  }
+  any index in 0..applies.size { gauge.window.is_over_at(applies, sound.energy(level), index) }
 }
 
 // Whether a steady level is within the limit, and keeps the average there once it has recovered.

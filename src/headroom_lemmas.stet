@@ -23,15 +23,32 @@ proof fn limit_is_kept(
 
   claim not later.breaks(home, limit, limit.minutes)
 
-  spec steady = window.steady(applies, sound.energy(most))
-  spec played = later.latest(home, limit, coming.size) + steady[coming.size..]
+  spec began = later.hours_began(limit)
   sound.louder_has_no_less_energy()
-  prove every index in 0..coming.size { played[index] == later.counted(home, limit, now + index) }
-  window.quieter_is_safe(gauge.window, applies, sound.energy(most), played, coming.size)
-  prove every minute in now - limit.minutes..now {
-    later.counted(home, limit, minute) == history.counted(home, limit, minute)
+  prove every minute in now..later.now() {
+    applies[minute - now] == rules.is_in_force(history.permit, limit, minute)
   }
 
-  prove (gauge.window.minutes + played)[coming.size..coming.size + limit.minutes]
-    == later.latest(home, limit, limit.minutes)
+  if began > now {
+    // The limit has lapsed since, so its average has only minutes that kept to the level.
+    prove not applies[began - 1 - now]
+    prove if began < later.now() {
+      gauge.window.is_over_at(applies, sound.energy(most), coming.size - 1)
+        == (sound.energy(most) > gauge.window.limit)
+    }
+
+    window.excess_has_a_loud_minute(later.latest(home, limit, limit.minutes), gauge.window.limit)
+  } else {
+    spec played = later.latest(home, limit, coming.size)
+    prove began == history.hours_began(limit)
+    prove not applies[..coming.size - 1].has(false)
+    prove not gauge.window.is_over_at(applies, sound.energy(most), coming.size - 1)
+    prove every index in 0..coming.size { played[index] == later.counted(home, limit, now + index) }
+    window.quieter_is_safe(gauge.window, sound.energy(most), played)
+    prove every minute in now - limit.minutes..now {
+      later.counted(home, limit, minute) == history.counted(home, limit, minute)
+    }
+
+    prove (gauge.window.minutes + played)[coming.size..] == later.latest(home, limit, limit.minutes)
+  }
 }

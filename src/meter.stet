@@ -24,7 +24,7 @@ pub data Gauge {
   // Whether the limit was in force in the latest minute.
   applies: Bool = false,
   // How many more minutes it takes for the average's gap to roll out, or 0 if it has none. The
-  // window can't tell a missing minute from one outside the limit's hours, which is no gap.
+  // window can't tell a missing minute from one before the limit's hours began, which is no gap.
   gap_lasts: Size = 0,
 }
 
@@ -38,8 +38,7 @@ pub fn Meter.new(permit: Permit, home: Home, band: Band) -> Meter {
   claim result.follows(History { permit, minutes: [] })
 
   limits = permit.terms.limits.filter(limit => limit.band == band and limit.protects(home.name))
-  gauges = limits.map(limit => Gauge { limit, window: Window.new(limit.level, limit.minutes) })
-  Meter { home, band, gauges }
+  Meter { home, band, gauges: limits.map(limit => Gauge.new(limit)) }
 }
 
 // Takes the reading for the next minute, or none if it's missing.
@@ -57,11 +56,6 @@ pub fn Meter.record(edit self, permit: Permit, minute: Minute, level: Level?) {
   } by {
     prove every index, gauge in @gauges { gauge.follows(history.then(readings), @home) } by {
       prove (old @gauges)[index].follows(history, @home)
-      rules.latest_moves_along(history, readings, @home, gauge.limit)
-      rules.gap_moves_along(history, readings, @home, gauge.limit, (old @gauges)[index].gap_lasts)
-      prove gauge.applies == rules.is_in_force(history.permit, gauge.limit, minute)
-      prove history.then(readings).counted(@home, gauge.limit, minute)
-        == gauge.window.minutes[gauge.window.minutes.size - 1]
     }
 
     spec next = history.then(readings)
@@ -84,29 +78,7 @@ pub fn Meter.record(edit self, permit: Permit, minute: Minute, level: Level?) {
 
   claim if level is not none { (@state is :over) == @gauges.any(gauge => gauge.is_over()) }
 
-  energy = level.map(known => sound.energy(known))
-  for edit gauge in @gauges {
-    gauge.applies = permit.is_in_force(gauge.limit, minute)
-
-    // What was played legally before a tighter limit began isn't held against that limit.
-    gauge.window.push(if gauge.applies { energy } else { none })
-    is_missed = gauge.applies and level is none
-    gauge.gap_lasts = if is_missed { gauge.limit.minutes } else { max(gauge.gap_lasts - 1, 0) }
-  }
-
-  prove every index, gauge in @gauges {
-    gauge.limit == (old @gauges)[index].limit
-      and gauge.window.limit == (old @gauges)[index].window.limit
-      and gauge.applies == permit.is_in_force(gauge.limit, minute)
-      and gauge.window.minutes
-        == (old @gauges)[index].window.minutes[1..] + [if gauge.applies { energy } else { none }]
-      and gauge.gap_lasts
-        == if gauge.applies and level is none {
-          gauge.limit.minutes
-        } else {
-          max((old @gauges)[index].gap_lasts - 1, 0)
-        }
-  }
+  for edit gauge in @gauges { gauge.record(permit.is_in_force(gauge.limit, minute), level) }
 
   @latest = level
   @state = if level is not none {
@@ -150,6 +122,41 @@ pub fn Meter.is_cleared(self, desks: Desks, stage: Str, count: Size) -> Bool {
   })
 }
 
+fn Gauge.new(take limit: Limit) -> Gauge {
+  Gauge { limit, window: Window.new(limit.level, limit.minutes) }
+}
+
+fn Gauge.record(edit self, is_in_force: Bool, level: Level?) {
+  claim @limit == old @limit
+  claim every history: History {
+    every readings: Readings {
+      every home: Home {
+        next = history.then(readings)
+        if (old self).follows(history, home)
+            and is_in_force == rules.is_in_force(history.permit, @limit, history.now())
+            and level == next.level(home, @limit.band, history.now()) {
+          @follows(next, home)
+        }
+      }
+    }
+  } by {
+    if is_in_force {
+      rules.latest_moves_along(history, readings, home, @limit)
+      rules.gap_moves_along(history, readings, home, @limit, old @gap_lasts)
+    }
+  }
+
+  if is_in_force {
+    @applies = true
+    @window.push(level.map(known => sound.energy(known)))
+    @gap_lasts = if level is none { @limit.minutes } else { max(@gap_lasts - 1, 0) }
+  } else if @applies {
+    // Nothing that's played until the limit's hours begin again is held against it, nor is
+    // anything that was played before.
+    self = Gauge.new(@limit)
+  }
+}
+
 fn Gauge.is_over_in_last(self, count: Size, level: Level) -> Bool {
   claim every history: History {
     every home: Home {
@@ -164,7 +171,15 @@ fn Gauge.is_over_in_last(self, count: Size, level: Level) -> Bool {
 
 pub fn Gauge.is_over(self) -> Bool { @applies and @window.is_over() }
 
-pub fn Gauge.has_gap(self) -> Bool { @gap_lasts > 0 }
+pub fn Gauge.has_gap(self) -> Bool {
+  claim every history: History {
+    every home: Home {
+      if @follows(history, home) { result == history.has_gap(home, @limit) }
+    }
+  }
+
+  @gap_lasts > 0
+}
 
 // An average with a gap may be over only for want of the quiet minutes that went unmeasured.
 fn Gauge.excuses(self, level: Level) -> Bool { @has_gap() and level <= @limit.level }

@@ -119,6 +119,12 @@ fn for_meter(monitor: Monitor, meter: Meter, minutes: window.Length) -> MeterOut
     headroom.steady_level_is_blameless(meter, monitor.history, room.level, minutes)
   }
 
+  prove room.is_provisional == monitor.history.is_provisional(meter.home, meter.band, minutes) by {
+    prove every gauge in meter.gauges {
+      gauge.has_gap() == monitor.history.has_gap(meter.home, gauge.limit)
+    }
+  }
+
   gauge = meter.gauges.first_where(each => each.limit.name == room.limit.name)
     else panic("the headroom comes from one of this meter's limits")
   MeterOutlook {

@@ -43,10 +43,23 @@ pub spec fn is_in_force(permit: Permit, limit: Limit, minute: Int) -> Bool {
   permit.starts() <= minute < permit.ends() and permit.is_in_force(limit, minute)
 }
 
-// What a limit counts for one minute. It's none, and never a silence, if the reading is missing.
+// The first of the unbroken run of minutes up to `now` in which the limit was in force.
+spec fn run_began(permit: Permit, limit: Limit, now: Int) -> Int {
+  decreases now - permit.starts()
+  claim result <= now and not is_in_force(permit, limit, result - 1)
+  claim every minute in result..now { is_in_force(permit, limit, minute) }
+
+  if is_in_force(permit, limit, now - 1) { run_began(permit, limit, now - 1) } else { now }
+}
+
+// When the limit's hours last began, or now if the latest minute was outside them.
+pub spec fn History.hours_began(self, limit: Limit) -> Int { run_began(@permit, limit, @now()) }
+
+// What a limit counts for one minute. It's none, and never a silence, if the reading is missing or
+// is from before the limit's hours last began.
 pub spec fn History.counted(self, home: Home, limit: Limit, minute: Int) -> Energy? {
   level = try @level(home, limit.band, minute)
-  if is_in_force(@permit, limit, minute) { sound.energy(level) } else { none }
+  if minute >= @hours_began(limit) { sound.energy(level) } else { none }
 }
 
 // What a limit counts for each of the latest `count` minutes.
@@ -100,9 +113,9 @@ pub spec fn History.excess_goes_on(self) -> Bool {
   }
 }
 
-// Whether the limit was in force in that minute, and had no reading for it.
+// Whether the limit has been in force since that minute, and had no reading for it.
 pub spec fn History.is_missed(self, home: Home, limit: Limit, minute: Int) -> Bool {
-  is_in_force(@permit, limit, minute) and @level(home, limit.band, minute) is none
+  @hours_began(limit) <= minute < @now() and @level(home, limit.band, minute) is none
 }
 
 pub spec fn History.has_gap(self, home: Home, limit: Limit) -> Bool {
@@ -340,8 +353,11 @@ pub proof fn missing_desk_reading_clears_nothing(
   claim not history.is_cleared(desks, stage, since)
 }
 
-// A new minute changes nothing about the earlier ones, so an average just moves along by one.
+// A new minute within a limit's hours changes nothing about the earlier ones, so an average just
+// moves along by one.
 pub proof fn latest_moves_along(history: History, readings: Readings, home: Home, limit: Limit) {
+  require is_in_force(history.permit, limit, history.now())
+
   spec next = history.then(readings)
   claim next.latest(home, limit, limit.minutes)
     == history.latest(home, limit, limit.minutes)[1..] + [next.counted(home, limit, history.now())]
@@ -355,6 +371,7 @@ pub proof fn gap_moves_along(
   limit: Limit,
   count: Int,
 ) {
+  require is_in_force(history.permit, limit, history.now())
   require history.gap_rolls_out_in(home, limit, count)
 
   spec next = history.then(readings)

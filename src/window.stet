@@ -78,22 +78,25 @@ pub fn Window.allowance(self, applies: [Bool]) -> i128? {
   // A steady sound stays within the limit if it's within the allowance, and only then.
   claim if result is some(most) {
     every energy: Energy {
-      (energy <= most) == every index in 0..applies.size {
-        if applies[index] { not @is_over_after(steady(applies, energy), index + 1) }
-      }
+      (energy <= most) == every index in 0..applies.size { not @is_over_at(applies, energy, index) }
     }
   }
 
-  var most: i128? = none
+  var most: i128? = none, has_lapsed = false
   for index, is_in_force in applies {
+    invariant has_lapsed == applies[..index].has(false)
     invariant every energy: Energy {
-      (most is none or most is some(known) and energy <= known) == every earlier in 0..index {
-        if applies[earlier] { not @is_over_after(steady(applies, energy), earlier + 1) }
-      }
+      (most is none or most is some(known) and energy <= known)
+        == every earlier in 0..index { not @is_over_at(applies, energy, earlier) }
     }
 
-    if not is_in_force { continue }
-    here = @allowance_after(applies, index + 1)
+    if not is_in_force {
+      has_lapsed = true
+      continue
+    }
+
+    // When its hours begin again, the limit has neither headroom nor debt from before.
+    here = if has_lapsed { @limit } else { @allowance_after(index + 1) }
     most = min(most else here, here)
   }
 
@@ -113,60 +116,48 @@ pub fn Window.allowance_in_excess(self, applies: [Bool]) -> Energy {
 
   var most = @limit, has_recovered = not @is_over()
   for index, is_in_force in applies {
+    invariant not applies[..index].has(false)
     invariant most <= @limit and has_recovered == @recovers_within(index)
     invariant every energy: Energy {
       if energy <= @limit { (energy > most) == @relapses(applies, energy, index) }
     }
 
+    if not is_in_force { break }
     has_recovered = has_recovered or not @is_over_in_last(max(@minutes.size - index - 1, 0))
-    if not (is_in_force and has_recovered) { continue }
-    here = @allowance_after(applies, index + 1)
+    if not has_recovered { continue }
+    here = @allowance_after(index + 1)
     if here >= sound.energy(0) { most = min(most, here) }
   }
 
   most
 }
 
-// The allowance for just the average that ends `elapsed` minutes from now. The coming minutes in it
-// share whatever the older ones that are still in it have left spare.
-fn Window.allowance_after(self, applies: [Bool], elapsed: Size) -> i128 {
-  require 1 <= elapsed <= applies.size and applies[elapsed - 1]
+// The allowance for just the average that ends `elapsed` minutes from now, if the limit is in force
+// until then. The coming minutes in it share whatever the older ones that are still in it have left
+// spare.
+fn Window.allowance_after(self, elapsed: Size) -> i128 {
+  require elapsed >= 1
   claim every energy: Energy {
-    (energy <= result) == not @is_over_after(steady(applies, energy), elapsed)
+    (energy <= result) == not @is_over_after(steady(energy, elapsed))
   } by {
-    spare_after_steady(self, applies, energy, elapsed)
+    spare_after_steady(self, energy, elapsed)
   }
 
-  kept = @minutes[min(elapsed, @minutes.size)..]
-  sharers = applies[max(elapsed - @minutes.size, 0)..elapsed].count(is_in_force => is_in_force)
-  @limit + kept.sum(minute => spare_in(minute, @limit)).floor_div(sharers)
+  sharers = min(elapsed, @minutes.size)
+  @limit + @minutes[sharers..].sum(minute => spare_in(minute, @limit)).floor_div(sharers)
 }
 
 // Nobody plays at one steady level, but anything no louder than a safe steady sound is safe too. A
 // missing minute is as loud as the limit, until it has rolled out.
-pub proof fn quieter_is_safe(
-  window: Window,
-  applies: [Bool],
-  energy: Energy,
-  played: [Energy?],
-  elapsed: Int,
-) {
-  require 1 <= elapsed <= applies.size == played.size
-  require every index in max(elapsed - window.minutes.size, 0)..elapsed {
-    if played[index] is some(known) {
-      applies[index] and known <= energy
-    } else {
-      not applies[index] or window.limit <= energy
-    }
+pub proof fn quieter_is_safe(window: Window, energy: Energy, played: [Energy?]) {
+  require every index in max(played.size - window.minutes.size, 0)..played.size {
+    (played[index] else window.limit) <= energy
   }
 
-  claim if window.is_over_after(played, elapsed) {
-    window.is_over_after(steady(applies, energy), elapsed)
-  }
+  claim if window.is_over_after(played) { window.is_over_after(steady(energy, played.size)) }
 
-  spec ends = elapsed + window.minutes.size
-  spec quieter = (window.minutes + played)[elapsed..ends]
-  spec louder = (window.minutes + steady(applies, energy))[elapsed..ends]
+  spec quieter = (window.minutes + played)[played.size..]
+  spec louder = (window.minutes + steady(energy, played.size))[played.size..]
   spare_is_below_average(quieter, window.limit)
   spare_is_below_average(louder, window.limit)
   spare_adds_up(quieter, louder, window.limit)
@@ -189,10 +180,20 @@ pub spec fn averages_above(minutes: [Energy?], limit: Int) -> Bool {
   total_energy(minutes) > limit * minutes.count(minute => minute is not none)
 }
 
-// Whether the window would be over once the first `elapsed` of these minutes had been pushed.
-pub spec fn Window.is_over_after(self, coming: [Energy?], elapsed: Int) -> Bool {
-  0 <= elapsed <= coming.size
-    and averages_above((@minutes + coming)[elapsed..elapsed + @minutes.size], @limit)
+// Whether the window would be over once these minutes had been pushed.
+pub spec fn Window.is_over_after(self, coming: [Energy?]) -> Bool {
+  averages_above((@minutes + coming)[coming.size..], @limit)
+}
+
+// Whether a steady sound would have the average over in that one of the coming minutes. If the
+// limit has lapsed before then, the average has nothing but that sound.
+pub spec fn Window.is_over_at(self, applies: [Bool], energy: Energy, index: Int) -> Bool {
+  if not (0 <= index < applies.size and applies[index]) { return false }
+  if applies[..index].has(false) {
+    energy > @limit
+  } else {
+    @is_over_after(steady(energy, index + 1))
+  }
 }
 
 // Whether sound right on the limit would have the average within it, now or in so many minutes.
@@ -206,15 +207,14 @@ spec fn Window.recovers_within(self, elapsed: Int) -> Bool {
 // once it could have recovered, and when 0 dB wouldn't.
 pub spec fn Window.relapses(self, applies: [Bool], energy: Energy, count: Int) -> Bool {
   any index in 0..min(count, applies.size) {
-    applies[index]
-      and @recovers_within(index + 1)
-      and @is_over_after(steady(applies, energy), index + 1)
-      and not @is_over_after(steady(applies, sound.energy(0)), index + 1)
+    @recovers_within(index + 1)
+      and @is_over_at(applies, energy, index)
+      and not @is_over_at(applies, sound.energy(0), index)
   }
 }
 
-pub spec fn steady(applies: [Bool], energy: Energy) -> [Energy?] {
-  applies.map(is_in_force => if is_in_force { some(energy) } else { none })
+spec fn steady(energy: Energy, minutes: Int) -> [Energy?] {
+  range_list(0, minutes).map(_ => some(energy))
 }
 
 spec fn total_energy(minutes: [Energy?]) -> Int {

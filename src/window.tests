@@ -70,3 +70,8 @@ test "after a bad excess, not even silence will do" {
 test "a limit that isn't in force allows anything" {
   expect window_of(65, 3, [80; 3]).allowance([false, false]) is none
 }
+
+test "neither headroom nor an excess lasts until the limit's hours begin again" {
+  expect loudest(window_of(65, 15, [55; 15]), [true, false, true]) == 65.0
+  expect loudest(window_of(65, 15, [80; 15]), [false, true]) == 65.0
+}

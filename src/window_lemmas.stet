@@ -8,25 +8,23 @@ proof fn spare_is_below_average(minutes: [Energy?], limit: Energy) {
   if minutes.size > 0 { spare_is_below_average(minutes[..minutes.size - 1], limit) }
 }
 
-proof fn spare_of_steady(applies: [Bool], energy: Energy, limit: Energy) {
-  claim spare_of(steady(applies, energy), limit)
-    == applies.count(is_in_force => is_in_force) * (limit - energy)
+proof fn spare_of_steady(energy: Energy, minutes: Int, limit: Energy) {
+  require minutes >= 0
+  claim spare_of(steady(energy, minutes), limit) == minutes * (limit - energy)
 
-  if applies.size > 0 { spare_of_steady(applies[..applies.size - 1], energy, limit) }
+  if minutes > 0 { spare_of_steady(energy, minutes - 1, limit) }
 }
 
-proof fn spare_after_steady(window: Window, applies: [Bool], energy: Energy, elapsed: Int) {
-  require 1 <= elapsed <= applies.size
+proof fn spare_after_steady(window: Window, energy: Energy, elapsed: Int) {
+  require elapsed >= 1
 
-  spec length = window.minutes.size
-  spec kept = window.minutes[min(elapsed, length)..]
-  spec coming = applies[max(elapsed - length, 0)..elapsed]
-  claim window.is_over_after(steady(applies, energy), elapsed)
-    == (spare_of(kept, window.limit)
-      < coming.count(is_in_force => is_in_force) * (energy - window.limit))
+  spec sharers = min(elapsed, window.minutes.size)
+  spec kept = window.minutes[sharers..]
+  claim window.is_over_after(steady(energy, elapsed))
+    == (spare_of(kept, window.limit) < sharers * (energy - window.limit))
 
-  spare_is_below_average(kept + steady(coming, energy), window.limit)
-  spare_of_steady(coming, energy, window.limit)
+  spare_is_below_average(kept + steady(energy, sharers), window.limit)
+  spare_of_steady(energy, sharers, window.limit)
 }
 
 proof fn spare_adds_up(quieter: [Energy?], louder: [Energy?], limit: Energy) {
