@@ -68,6 +68,13 @@ pub fn of_meter(meter: Meter, permit: Permit, now: Minute, minutes: Size) -> Hea
     }
   }
 
+  // Over at any level or not, the level depends on nothing but the averages that are coming.
+  claim if result is some(room) {
+    every level: Level {
+      (level <= room.level) == suits_meter(meter, permit, now, minutes, level)
+    }
+  }
+
   by_limit = meter.gauges.filter_map(gauge => {
     of_gauge(gauge, when_in_force(permit, gauge.limit, now, minutes))
   })
@@ -164,6 +171,27 @@ spec fn can_hold(gauge: Gauge, applies: [Bool], level: Level) -> Bool {
     and not gauge.window.relapses(applies, sound.energy(level), applies.size)
 }
 
+// Whether one limit allows a steady level.
+spec fn suits(gauge: Gauge, applies: [Bool], level: Level) -> Bool {
+  if goes_over(gauge, applies, 0) {
+    can_hold(gauge, applies, level)
+  } else {
+    not goes_over(gauge, applies, level)
+  }
+}
+
+pub spec fn suits_meter(
+  meter: Meter,
+  permit: Permit,
+  now: Int,
+  minutes: Int,
+  level: Level,
+) -> Bool {
+  every gauge in meter.gauges {
+    suits(gauge, in_force(permit, gauge.limit, now, minutes), level)
+  }
+}
+
 pub spec fn meter_goes_over(
   meter: Meter,
   permit: Permit,
@@ -211,5 +239,34 @@ pub proof fn steady_level_is_blameless(meter: Meter, history: History, most: Lev
     }
   } by {
     limit_is_kept(gauge, meter.home, history, coming, most, minutes)
+  }
+}
+
+// If a meter isn't provisional, readings that come late for missing minutes are in none of its
+// coming averages.
+pub proof fn same_levels_suit(
+  meter: Meter,
+  history: History,
+  refilled: Meter,
+  filled: History,
+  minutes: Int,
+) {
+  require meter.follows(history) and refilled.follows(filled) and filled.fills_in(history)
+  require refilled.home == meter.home and refilled.band == meter.band
+  require not history.is_provisional(meter.home, meter.band, minutes)
+
+  claim every level: Level {
+    suits_meter(refilled, history.permit, history.now(), minutes, level)
+      == suits_meter(meter, history.permit, history.now(), minutes, level)
+  }
+
+  prove every gauge in meter.gauges {
+    every other in refilled.gauges {
+      applies = in_force(history.permit, gauge.limit, history.now(), minutes)
+      if other.limit == gauge.limit and applies.has(true) { identical(other.window, gauge.window) }
+    }
+  } by {
+    rules.whole_span_stands(history, filled, meter.home, gauge.limit)
+    window.same_minutes_make_same_window(other.window, gauge.window)
   }
 }

@@ -228,6 +228,41 @@ pub proof fn keeping_to_the_levels_is_enough(
   }
 }
 
+// Filling in missing minutes never changes an Allowed level that wasn't provisional, whatever else
+// the two monitors have been told.
+pub proof fn filling_in_changes_no_firm_level(
+  monitor: Monitor,
+  filled: Monitor,
+  minutes: window.Length,
+  shown: MeterOutlook,
+  again: MeterOutlook,
+) {
+  require filled.history.fills_in(monitor.history)
+  require ahead(monitor, minutes).meters.has(shown) and not shown.headroom.is_provisional
+  require ahead(filled, minutes).meters.has(again)
+  require again.home == shown.home and again.band == shown.band
+
+  claim again.headroom.level == shown.headroom.level
+
+  prove shown.is_right_for(monitor.history, minutes)
+  prove every meter in monitor.meters {
+    every refilled in filled.meters {
+      if meter.home == shown.home
+          and meter.band == shown.band
+          and refilled.home == shown.home
+          and refilled.band == shown.band
+          and headroom.of_meter(meter, monitor.permit, monitor.now(), minutes) == shown.headroom
+          and headroom.of_meter(refilled, filled.permit, filled.now(), minutes) == again.headroom {
+        again.headroom.level == shown.headroom.level
+      }
+    }
+  } by {
+    headroom.same_levels_suit(meter, monitor.history, refilled, filled.history, minutes)
+    prove headroom.suits_meter(meter, monitor.permit, monitor.now(), minutes, shown.headroom.level)
+    prove headroom.suits_meter(refilled, filled.permit, filled.now(), minutes, again.headroom.level)
+  }
+}
+
 // The rules, for the claims.
 
 spec fn tenths_allowed(room: Headroom, cut: Decibels) -> Int {

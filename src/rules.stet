@@ -39,6 +39,17 @@ pub spec fn History.level(self, home: Home, band: Band, minute: Int) -> Level? {
   if readings.get((home.name, band)) is some(level) and level > 20 { level } else { none }
 }
 
+// Whether it's the same history as `earlier`, but that some missing readings may have come in.
+pub spec fn History.fills_in(self, earlier: History) -> Bool {
+  identical(@permit, earlier.permit) and @now() == earlier.now() and every home: Home {
+    every band: Band {
+      every minute: Int {
+        if earlier.level(home, band, minute) is some(level) { @level(home, band, minute) == level }
+      }
+    }
+  }
+}
+
 pub spec fn is_in_force(permit: Permit, limit: Limit, minute: Int) -> Bool {
   permit.starts() <= minute < permit.ends() and permit.is_in_force(limit, minute)
 }
@@ -351,6 +362,11 @@ pub proof fn missing_desk_reading_clears_nothing(
   }
 
   claim not history.is_cleared(desks, stage, since)
+}
+
+pub proof fn whole_span_stands(history: History, filled: History, home: Home, limit: Limit) {
+  require filled.fills_in(history) and not history.has_gap(home, limit)
+  claim filled.latest(home, limit, limit.minutes) == history.latest(home, limit, limit.minutes)
 }
 
 // A new minute within a limit's hours changes nothing about the earlier ones, so an average just

@@ -163,6 +163,11 @@ pub proof fn quieter_is_safe(window: Window, energy: Energy, played: [Energy?]) 
   spare_adds_up(quieter, louder, window.limit)
 }
 
+pub proof fn same_minutes_make_same_window(one: Window, other: Window) {
+  require one.limit == other.limit and one.minutes == other.minutes
+  claim identical(one, other)
+}
+
 pub proof fn excess_has_a_loud_minute(minutes: [Energy?], limit: Energy) {
   claim if averages_above(minutes, limit) {
     any minute in minutes { minute is some(energy) and energy > limit }
