@@ -1159,3 +1159,90 @@ test "a limit's average starts afresh when its hours begin again" with scenarios
     }
   })
 }
+
+// Main's desk clears it from 20:05 until 20:14, and then has no readings.
+fn run_after_losing_the_desk(last_at_home: Str) -> CommandResult {
+  write_warnings(["20:00,Main"])
+  write_desks([(15, "80,"), (2, ",")], [(15, "108,"), (1, "70,"), (1, "103,")])
+  run_with_readings([(15, "70,"), (1, "40,"), (1, last_at_home)], with_desks)
+}
+
+test "a lost desk reading doesn't sanction a stage for minutes that it was cleared of"
+    with scenarios {
+  with_two_stages(() => {
+    expect run_after_losing_the_desk("65,") == CommandResult {
+      stdout: """
+        At 2027-07-09 20:17, for the next 5 minutes
+
+        Home       Band     Latest  Average  Allowed  Limit
+        Mill Lane  overall    65.0     69.5     65.0  evening: 65.0 dB over 15 min, 15 measured  OVER at any level
+
+        Main
+          On: The Lanterns, until 2027-07-09 23:00
+          Curfew: 2027-07-09 23:00
+          Keep overall to: 65.0 dB at Mill Lane
+          Desk overall: 91.9 dB steady, 91.9 dB at most
+          Cleared by its desk: 10 minutes
+          Another breach: a notice (warned at 2027-07-09 20:00)
+
+        Dub Tent
+          On: Lion Heart Sound, until 2027-07-09 23:00
+          Curfew: 2027-07-09 23:00
+          Keep overall to: 65.0 dB at Mill Lane
+          Desk overall: 99.9 dB steady, 99.9 dB at most
+          Another breach: a warning
+
+        Incidents: 1
+          2027-07-09 20:00 and still open, over for 17 minutes
+            Limits: evening. Homes: Mill Lane
+            Worst: 5.0 dB over evening at Mill Lane, 2027-07-09 20:00
+            Playing: The Lanterns (Main), Lion Heart Sound (Dub Tent)
+
+        Sanctions: 0
+
+        Readings missing during acts: 0
+
+        """,
+    }
+  })
+}
+
+test "but it's no excuse for a minute that's above the limit itself" with scenarios {
+  with_two_stages(() => {
+    expect run_after_losing_the_desk("65.1,") == CommandResult {
+      stdout: """
+        At 2027-07-09 20:17, for the next 5 minutes
+
+        Home       Band     Latest  Average  Allowed  Limit
+        Mill Lane  overall    65.1     69.5     65.0  evening: 65.0 dB over 15 min, 15 measured  OVER at any level
+
+        Main
+          On: The Lanterns, until 2027-07-09 23:00
+          Curfew: 2027-07-09 23:00
+          Keep overall to: 65.0 dB at Mill Lane
+          Desk overall: 91.9 dB steady, 91.9 dB at most
+          Cleared by its desk: 10 minutes
+          Another breach: a warning
+
+        Dub Tent
+          On: Lion Heart Sound, until 2027-07-09 23:00
+          Curfew: 2027-07-09 23:00
+          Keep overall to: 65.0 dB at Mill Lane
+          Desk overall: 99.9 dB steady, 99.9 dB at most
+          Another breach: a warning
+
+        Incidents: 1
+          2027-07-09 20:00 and still open, over for 17 minutes
+            Limits: evening. Homes: Mill Lane
+            Worst: 5.0 dB over evening at Mill Lane, 2027-07-09 20:00
+            Playing: The Lanterns (Main), Lion Heart Sound (Dub Tent)
+
+        Sanctions: 1
+          2027-07-09 20:16 Main: a notice (warned at 2027-07-09 20:00)
+
+        Readings missing during acts: 0
+
+        """,
+    }
+  })
+}
