@@ -110,16 +110,25 @@ fn Festival.has_gap(self, meter: Int, rule: Rule, minute: Int) -> Bool {
   @span(rule, minute).any(each => @levels[each][meter] is none)
 }
 
-// An average with a gap counts against a stage only in a minute that's above the limit by itself.
-fn Festival.is_excused(self, meter: Int, rule: Rule, minute: Int) -> Bool {
-  if @levels[minute][meter] is some(tenths) and tenths > rule.tenths { return false }
-  @has_gap(meter, rule, minute)
-}
-
 // A stage's sanctions, and the minutes in which its desk spared it one.
-data Record { sanctions: List<Sanction> = [], cleared: Int = 0 }
+data Record { sanctions: List<Sanction> = [], cleared: List<Int> = [] }
 
 type Records = Map<Text, Record>
+
+// A minute that isn't above the limit by itself is excused if the average has a gap. So it is if
+// the stage's desk reading is missing, and the span has a minute that was counted as cleared.
+fn Festival.is_excused(
+  self,
+  records: Records,
+  stage: Str,
+  meter: Int,
+  rule: Rule,
+  minute: Int,
+) -> Bool {
+  if @levels[minute][meter] is some(tenths) and tenths > rule.tenths { return false }
+  was_cleared = @span(rule, minute).any(each => records[stage].cleared.has(each))
+  @has_gap(meter, rule, minute) or was_cleared and not @desks.has((minute, stage, rule.band))
+}
 
 fn Festival.is_live(self, records: Records, stage: Str, minute: Int) -> Bool {
   @act_began(stage, minute) is not none
@@ -170,6 +179,7 @@ fn Festival.records(self) -> Records {
           .filter(
             rule => minute >= since and hears(meter, stage) and @counts(meter, rule, minute, since)
           )
+          .filter(rule => not @is_excused(before, stage, meter, rule, minute))
           .map(rule => @is_cleared(before, stage, meter, rule, minute))
       })
 
@@ -177,7 +187,7 @@ fn Festival.records(self) -> Records {
         step = @plan.steps.get(record.sanctions.size) else @plan.steps.reversed()[0]
         record.sanctions.push(Sanction { step, warned: warned / 60, breach: minute })
       } else if cleared.has(true) {
-        record.cleared += 1
+        record.cleared.push(minute)
       }
     }
   }
@@ -186,9 +196,7 @@ fn Festival.records(self) -> Records {
 }
 
 fn Festival.counts(self, meter: Int, rule: Rule, minute: Int, since: Int) -> Bool {
-  @breaks(meter, rule, minute)
-    and @breaks(meter, rule, minute, since)
-    and not @is_excused(meter, rule, minute)
+  @breaks(meter, rule, minute) and @breaks(meter, rule, minute, since)
 }
 
 fn Festival.sanctions(self, stage: Str) -> List<Sanction> { @records()[stage].sanctions }
@@ -294,7 +302,7 @@ fn compare_record(festival: Festival, monitor: Monitor, edit seen: Seen) {
     expect sanctions == festival.sanctions(stage)
     seen.sanctions += sanctions.size
 
-    cleared = festival.records()[stage].cleared
+    cleared = festival.records()[stage].cleared.size
     expect monitor.cleared.get(stage) == if cleared == 0 { none } else { some(cleared) }
     seen.cleared += cleared
   }
@@ -667,4 +675,38 @@ test "nothing from before a limit's hours last began counts toward it" {
     expect later[0] == later[1] and one.standings == other.standings
     expect outlook.ahead(one, 1 + seed % 12) == outlook.ahead(other, 1 + seed % 12)
   }
+}
+
+// A is well within its share while B puts Near over, and then Near is within every limit.
+test "a stage that was just cleared isn't sanctioned for a quiet minute, whatever its desk loses" {
+  set_time_limit(120s)
+  var at_risk = 0
+  for seed in 0..1000 {
+    var rng = random.new(u32(seed)), festival = Festival { plan: random_plan(u32(seed)) }
+    festival.warnings = [festivals.Warning { stage: "A", minute: 0, noted: 0 }]
+    for stage in stages {
+      for meter in every_meter { festival.drops[(stage, meter)] = 300 }
+    }
+
+    for minute in 0..1 + rng.below(festival.plan.ends - 1) {
+      festival.levels.push([800, 800, none, none])
+      for band in Band.all { festival.desks[(minute, "A", band)] = 600 }
+    }
+
+    before = monitor_through(festival)
+    last = festival.levels.size - 1
+    if not festival.records()["A"].cleared.has(last) { continue }
+
+    festival.levels.push([400 + rng.below(181), 400 + rng.below(181), none, none])
+    for band in Band.all {
+      if rng.below(3) == 0 { festival.desks[(last + 1, "A", band)] = 600 }
+    }
+
+    after = monitor_through(festival)
+    if not shares.status(after, "A", after.now() - 1).is_live { continue }
+    expect after.standings.get("A") == before.standings.get("A")
+    if after.meters.any(meter => meter.state is :over) { at_risk += 1 }
+  }
+
+  expect at_risk > 200
 }
