@@ -26,7 +26,7 @@
 9. A live stage whose desk shows it keeping to its steady levels is never sanctioned in those minutes,
    whatever the other acts play, provided that no earlier reading arrives afterwards, and unless the
    home has the last word.
-10. A missing desk reading never clears its stage.
+10. A missing desk reading never clears its stage. It can be an excuse, which isn't counted as cleared.
 11. Adding seconds to the times of the readings, at the homes or at the desks, never changes the report.
 12. Files and options in whole minutes give the same report as they did before seconds were accepted.
 13. Filling in a missing minute never changes an Allowed level that wasn't provisional.
@@ -106,3 +106,6 @@
   share from the next minute, so the steady levels that it was told before then may no longer clear it.
 - A desk clears one minute at a time. A cleared minute stays in the averages by which later minutes are
   judged, and it's counted as cleared only if no other limit or home sanctioned the stage in it.
+- Only an earlier minute that was counted as cleared excuses a lost desk reading, and not the minute
+  that's being judged. A minute is still counted as cleared if one limit is excused and the desk clears
+  the stage of another.

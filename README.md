@@ -65,6 +65,11 @@ last word: if it reads above the limit in that minute, although every stage that
 is within its share, nobody is cleared. Averages, incidents, Allowed and the count of missing readings
 ignore the desks.
 
+A missing desk reading clears nothing, but it can be an excuse. If some minute of a limit's span was
+counted as cleared for the stage, of any limit, and its desk now has no reading in that limit's band, the
+limit counts against it only if the home's own reading is above the limit's level. An excused minute
+isn't counted as cleared, and the warning stands as it was.
+
 **The drops are trusted for the whole festival,** so changing one judges the past again. **Other noise
 isn't allowed for:** the stages share the whole of a level, so traffic or a crowd can put a home over
 while every stage keeps to its share.

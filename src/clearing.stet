@@ -5,7 +5,7 @@ import ./drops { Drops }
 import ./monitor { Monitor, Readings }
 import ./shares { Status, share }
 import ./sound { Level }
-import ./terms { Home, Limit }
+import ./terms { Band, Home, Limit }
 
 // One minute's desk readings, and how every stage stood before any was sanctioned for that minute.
 pub type Desks { drops: Drops, readings: Readings, stages: List<Status> }
@@ -44,6 +44,36 @@ fn Desks.is_within(self, status: Status, home: Home, limit: Limit, sharers: Int)
   level = monitor.as_measured(@readings.get((status.stage, limit.band))) else return false
   drop = @drops.get(status.stage, home.name, limit.band) else panic("the drops are this permit's")
   level - drop <= share(limit.level, sharers) - status.cut
+}
+
+// What a stage that has been cleared can fall back on when its desk loses a reading.
+pub type Alibi { lost_bands: List<Band>, cleared_minutes_ago: Int }
+
+// Returns none if the stage has never been cleared.
+pub fn Alibi.of(stage: Str, last_cleared: Minute?, minute: Minute, readings: Readings) -> Alibi? {
+  claim every given: DeskMinute {
+    if last_cleared == given.last_cleared.get(stage)
+        and minute == given.minute
+        and identical(readings, given.readings) {
+      is_alibi_for(result, given, stage)
+    }
+  }
+
+  cleared_minutes_ago = minute - (try last_cleared)
+  lost_bands = Band.all.filter(band => monitor.as_measured(readings.get((stage, band))) is none)
+  Alibi { lost_bands, cleared_minutes_ago }
+}
+
+// Whether the desk has no reading in the band, and one of the latest `span` minutes was cleared.
+pub fn Alibi.covers(self, band: Band, span: Size) -> Bool {
+  @lost_bands.has(band) and @cleared_minutes_ago < span
+}
+
+pub spec fn is_alibi_for(alibi: Alibi?, given: DeskMinute, stage: Str) -> Bool {
+  cleared = given.last_cleared.get(stage) else return alibi is none
+  alibi is some(held) and held.cleared_minutes_ago == given.minute - cleared and every band: Band {
+    held.lost_bands.has(band) == (given.level(stage, band) is none)
+  }
 }
 
 pub spec fn Desks.follows(self, given: DeskMinute) -> Bool {

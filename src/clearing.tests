@@ -116,3 +116,29 @@ test "desk readings need drops, and a stage that's in the permit" {
   expect without.record(minute, Map(), overall([("Main", 90)])) fails :no_drops
   expect monitor.now() == july("09 18:00") and without.now() == july("09 18:00")
 }
+
+// Main is cleared of an excess in the bass at 20:05, while its overall average is far within the
+// limit.
+fn cleared_in_the_bass() -> Monitor {
+  var monitor = sample_monitor(drops_csv), at_home = overall([("Mill Lane", 40)])
+  monitor.warn("Main", july("09 20:00"))
+  play(edit monitor, "09 19:50", [40; 15])
+  at_home[("Mill Lane", :bass)] = 70
+  monitor.record(monitor.now(), at_home, Map.of_pairs([(("Main", Band.bass), Level(60))]))
+  expect monitor.cleared.get("Main") == 1
+  monitor
+}
+
+// A minute of 76 dB is legal after so much quiet, and minutes of 65 then put the average over.
+test "a lost desk reading is excused while a minute that was cleared of any limit is in the span" {
+  var monitor = cleared_in_the_bass()
+  lost = each(none, some(Level(20)))
+  expect judge(edit monitor, 76, lost, none) == "nothing"
+  for _ in 0..13 { expect judge(edit monitor, 65, lost, none) == "nothing" }
+  expect monitor.meters[0].state is :over
+
+  var measured = cleared_in_the_bass()
+  play(edit measured, "09 20:06", [76, 65, 65, 65])
+  expect judge(edit measured, 65, 92, none) == "sanctioned"
+  expect judge(edit monitor, 65, lost, none) == "sanctioned"
+}

@@ -1,6 +1,6 @@
 // One band at one home, with a rolling average for each limit that protects it.
 import ./calendar { Minute }
-import ./clearing { Desks }
+import ./clearing { Alibi, Desks }
 import ./desk_rules { DeskMinute }
 import ./monitor { Readings }
 import ./permit { Permit }
@@ -21,8 +21,9 @@ pub type Meter {
 pub data Gauge {
   limit: Limit,
   window: Window,
-  // Whether the limit was in force in the latest minute.
-  applies: Bool = false,
+  // How many minutes the average reaches back over, or 0 if the limit wasn't in force in the
+  // latest.
+  span: Size = 0,
   // How many more minutes it takes for the average's gap to roll out, or 0 if it has none. The
   // window can't tell a missing minute from one before the limit's hours began, which is no gap.
   gap_lasts: Size = 0,
@@ -91,26 +92,37 @@ pub fn Meter.record(edit self, permit: Permit, minute: Minute, level: Level?) {
 }
 
 // Whether any limit was in force in the latest minute.
-pub fn Meter.has_limit(self) -> Bool { @gauges.any(gauge => gauge.applies) }
+pub fn Meter.has_limit(self) -> Bool { @gauges.any(gauge => gauge.span > 0) }
 
-// Whether it's over a limit that the latest `count` minutes are over by themselves too, and that no
-// gap excuses.
-pub fn Meter.is_over_in_last(self, count: Size) -> Bool {
+// Whether it's over a limit that the latest `count` minutes are over by themselves too, and that
+// neither a gap nor the stage's alibi excuses.
+pub fn Meter.counts_against(self, alibi: Alibi?, count: Size) -> Bool {
+  claim if result { @latest is not none }
   claim every history: History {
-    if @follows(history) {
-      result == history.is_over_in_last(@home, @band, count) and (not result or @latest is not none)
+    every given: DeskMinute {
+      every stage: Text {
+        if @follows(history)
+            and given.minute == history.now() - 1
+            and clearing.is_alibi_for(alibi, given, stage) {
+          result == history.counts_at(given, stage, @home, @band, count)
+        }
+      }
     }
   }
 
   level = @latest else return false
-  @gauges.any(gauge => gauge.is_over_in_last(count, level))
+  @gauges.any(gauge => gauge.counts_against(alibi, count, level))
 }
 
 // Whether the stage's desk clears it of each such limit.
-pub fn Meter.is_cleared(self, desks: Desks, stage: Str, count: Size) -> Bool {
+pub fn Meter.is_cleared(self, desks: Desks, stage: Str, alibi: Alibi?, count: Size) -> Bool {
   claim every history: History {
     every given: DeskMinute {
-      if @follows(history) and desks.follows(given) and given.lineup.permit.has_stage(stage) {
+      if @follows(history)
+          and desks.follows(given)
+          and given.lineup.permit.has_stage(stage)
+          and given.minute == history.now() - 1
+          and clearing.is_alibi_for(alibi, given, stage) {
         result == history.is_cleared_at(given, stage, @home, @band, count)
       }
     }
@@ -118,7 +130,7 @@ pub fn Meter.is_cleared(self, desks: Desks, stage: Str, count: Size) -> Bool {
 
   level = @latest else return true
   @gauges.all(gauge => {
-    not gauge.is_over_in_last(count, level) or desks.clears(stage, @home, gauge.limit, level)
+    not gauge.counts_against(alibi, count, level) or desks.clears(stage, @home, gauge.limit, level)
   })
 }
 
@@ -147,29 +159,36 @@ fn Gauge.record(edit self, is_in_force: Bool, level: Level?) {
   }
 
   if is_in_force {
-    @applies = true
+    @span = min(@span + 1, @limit.minutes)
     @window.push(level.map(known => sound.energy(known)))
     @gap_lasts = if level is none { @limit.minutes } else { max(@gap_lasts - 1, 0) }
-  } else if @applies {
+  } else if @span > 0 {
     // Nothing that's played until the limit's hours begin again is held against it, nor is
     // anything that was played before.
     self = Gauge.new(@limit)
   }
 }
 
-fn Gauge.is_over_in_last(self, count: Size, level: Level) -> Bool {
+fn Gauge.counts_against(self, alibi: Alibi?, count: Size, level: Level) -> Bool {
   claim every history: History {
     every home: Home {
-      if @follows(history, home) and history.level(home, @limit.band, history.now() - 1) == level {
-        result == history.breaks_in_last(home, @limit, count)
+      every given: DeskMinute {
+        every stage: Text {
+          if @follows(history, home)
+              and history.level(home, @limit.band, history.now() - 1) == level
+              and given.minute == history.now() - 1
+              and clearing.is_alibi_for(alibi, given, stage) {
+            result == history.counts_against(given, stage, home, @limit, count)
+          }
+        }
       }
     }
   }
 
-  @is_over() and not @excuses(level) and @window.is_over_in_last(count)
+  @is_over() and not @excuses(alibi, level) and @window.is_over_in_last(count)
 }
 
-pub fn Gauge.is_over(self) -> Bool { @applies and @window.is_over() }
+pub fn Gauge.is_over(self) -> Bool { @span > 0 and @window.is_over() }
 
 pub fn Gauge.has_gap(self) -> Bool {
   claim every history: History {
@@ -181,8 +200,12 @@ pub fn Gauge.has_gap(self) -> Bool {
   @gap_lasts > 0
 }
 
-// An average with a gap may be over only for want of the quiet minutes that went unmeasured.
-fn Gauge.excuses(self, level: Level) -> Bool { @has_gap() and level <= @limit.level }
+// An average with a gap may be over only for want of the quiet minutes that went unmeasured, and
+// one that the alibi covers only for the sound that the stage was cleared of.
+fn Gauge.excuses(self, alibi: Alibi?, level: Level) -> Bool {
+  has_alibi = alibi is some(held) and held.covers(@limit.band, @span)
+  level <= @limit.level and (@has_gap() or has_alibi)
+}
 
 // Whether the meter holds just what the rules make of this history.
 pub spec fn Meter.follows(self, history: History) -> Bool {
@@ -205,6 +228,6 @@ spec fn Meter.has_gauges_for(self, permit: Permit) -> Bool {
 pub spec fn Gauge.follows(self, history: History, home: Home) -> Bool {
   @window.limit == sound.energy(@limit.level)
     and @window.minutes == history.latest(home, @limit, @limit.minutes)
-    and @applies == rules.is_in_force(history.permit, @limit, history.now() - 1)
+    and @span == history.span(@limit)
     and history.gap_rolls_out_in(home, @limit, @gap_lasts)
 }

@@ -681,7 +681,7 @@ test "nothing from before a limit's hours last began counts toward it" {
 test "a stage that was just cleared isn't sanctioned for a quiet minute, whatever its desk loses" {
   set_time_limit(120s)
   var at_risk = 0
-  for seed in 0..1000 {
+  for seed in 0..2000 {
     var rng = random.new(u32(seed)), festival = Festival { plan: random_plan(u32(seed)) }
     festival.warnings = [festivals.Warning { stage: "A", minute: 0, noted: 0 }]
     for stage in stages {

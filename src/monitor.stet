@@ -1,6 +1,6 @@
 // Follows a festival minute by minute. This is the library's way in.
 import ./calendar { Milliseconds, Minute, Stamp }
-import ./clearing { Desks }
+import ./clearing { Alibi, Desks }
 import ./desk_rules { DeskMinute, Lineup }
 import ./drops { Drops }
 import ./escalation { Standing }
@@ -28,6 +28,8 @@ pub type Monitor {
   pub readonly missed: Map<(Text, Band), Int> = Map(),
   // In how many minutes each stage's desk spared it a sanction, if there were any.
   pub readonly cleared: Map<Text, Int> = Map(),
+  // The latest of those minutes.
+  pub readonly last_cleared: Map<Text, Minute> = Map(),
   // All that it has been told of the minutes that it has judged.
   pub readonly history: ProofOnly<History>,
 }
@@ -53,7 +55,7 @@ pub spec fn Monitor.lineup(self) -> Lineup {
 }
 
 pub spec fn Monitor.at_desks(self, minute: Int, readings: Readings) -> DeskMinute {
-  DeskMinute { lineup: @lineup(), drops: @drops, readings, minute }
+  DeskMinute { lineup: @lineup(), last_cleared: @last_cleared, drops: @drops, readings, minute }
 }
 
 // Whether each stage got what the latest minute brought it, and has that minute counted as cleared
@@ -65,6 +67,12 @@ spec fn Monitor.has_judged(self, desks: DeskMinute, cleared_before: Map<Text, In
       and @history.brings(desks, stage, told, before, after)
       and (@cleared.get(stage) else 0)
         == (cleared_before.get(stage) else 0) + Int(@history.spares(desks, stage, told))
+      and @last_cleared.get(stage)
+        == if @history.spares(desks, stage, told) {
+          some(@now() - 1)
+        } else {
+          desks.last_cleared.get(stage)
+        }
   }
 }
 
@@ -102,7 +110,8 @@ pub fn Monitor.new(
 ) -> Monitor {
   claim identical(result.permit, old permit) and identical(result.programme, old programme)
   claim identical(result.drops, old drops)
-  claim result.history.minutes.is_empty() and result.cleared.is_empty()
+  claim result.history.minutes.is_empty()
+  claim result.cleared.is_empty() and result.last_cleared.is_empty()
   claim every _, standing in result.standings { standing.warnings.is_empty() }
 
   spec history = History { permit, minutes: [] }
@@ -196,7 +205,8 @@ pub fn Monitor.advance_to(edit self, minute: Minute) fails Refusal {
   claim identical(@programme, old @programme) and identical(@drops, old @drops)
 
   // No stage is sanctioned in a minute that nobody measured.
-  claim identical(@standings, old @standings) and identical(@cleared, old @cleared)
+  claim identical(@standings, old @standings)
+  claim identical(@cleared, old @cleared) and identical(@last_cleared, old @last_cleared)
 
   if not (@permit.starts() <= minute <= @permit.ends()) { fail :outside_permit }
   if minute < @now() { fail :already_judged }
@@ -218,7 +228,9 @@ fn Monitor.judge_minute(edit self, readings: Readings, at_desks: Readings) {
   claim identical(@history, (old @history).then(readings))
   claim identical(@programme, old @programme) and identical(@drops, old @drops)
   claim if readings.is_empty() {
-    identical(@standings, old @standings) and identical(@cleared, old @cleared)
+    identical(@standings, old @standings)
+      and identical(@cleared, old @cleared)
+      and identical(@last_cleared, old @last_cleared)
   }
 
   claim @has_judged((old self).at_desks(old @now(), at_desks), old @cleared)
@@ -248,6 +260,15 @@ fn Monitor.judge_minute(edit self, readings: Readings, at_desks: Readings) {
           + Int(not _rest.has(name) and @history.spares(given, name, before.prospect()))
     }
 
+    invariant every name, before in old @standings {
+      @last_cleared.get(name)
+        == if not _rest.has(name) and @history.spares(given, name, before.prospect()) {
+          some(minute)
+        } else {
+          (old @last_cleared).get(name)
+        }
+    }
+
     prove (old @standings).get(stage) is some(before) and identical(before, standing)
     was_spared = escalate(
       edit standing,
@@ -255,11 +276,15 @@ fn Monitor.judge_minute(edit self, readings: Readings, at_desks: Readings) {
       @meters,
       @programme,
       desks,
+      Alibi.of(stage, @last_cleared.get(stage), minute, at_desks),
       minute,
       @history,
       proof_only(given),
     )
-    if was_spared { @cleared.get_or_insert(stage, 0) += 1 }
+    if was_spared {
+      @cleared.get_or_insert(stage, 0) += 1
+      @last_cleared[stage] = minute
+    }
   }
 }
 
@@ -270,6 +295,7 @@ fn escalate(
   meters: [Meter],
   programme: Programme,
   desks: Desks?,
+  alibi: Alibi?,
   minute: Minute,
   history: ProofOnly<History>,
   given: ProofOnly<DeskMinute>,
@@ -277,6 +303,7 @@ fn escalate(
   proved require minute == history.now() - 1 and all_follow(meters, history)
   proved require clearing.stands_for(desks, given) and identical(programme, given.lineup.programme)
   proved require given.lineup.permit.has_stage(stage)
+  proved require given.minute == minute and clearing.is_alibi_for(alibi, given, stage)
   claim history.brings(given, stage, (old standing).prospect(), old standing, standing)
   claim result == history.spares(given, stage, (old standing).prospect())
   claim standing.steps == old standing.steps
@@ -289,15 +316,16 @@ fn escalate(
   slot = programme.playing(stage, minute) else return false
   since = max(threat.deadline, slot.starts)
   prove history.spares(given, stage, standing.prospect())
-    == (history.is_too_loud(stage, since) and history.is_cleared(given, stage, since))
-  prove if desks is none and history.is_too_loud(stage, since) {
+    == (history.is_too_loud(given, stage, since) and history.is_cleared(given, stage, since))
+  prove if desks is none and history.is_too_loud(given, stage, since) {
     not history.is_cleared(given, stage, since)
   } by {
     rules.missing_desk_reading_clears_nothing(history, given, stage, since)
   }
 
-  if not is_breaching(stage, meters, since, minute, history) { return false }
-  if desks is some(shown) and is_cleared(stage, meters, shown, minute - since + 1, history, given) {
+  if not is_breaching(stage, meters, alibi, since, minute, history, given) { return false }
+  if desks is some(shown)
+      and is_cleared(stage, meters, shown, alibi, minute - since + 1, history, given) {
     return true
   }
 
@@ -309,15 +337,19 @@ fn is_cleared(
   stage: Str,
   meters: [Meter],
   desks: Desks,
+  alibi: Alibi?,
   count: Size,
   history: ProofOnly<History>,
   given: ProofOnly<DeskMinute>,
 ) -> Bool {
   proved require all_follow(meters, history) and desks.follows(given)
   proved require given.lineup.permit.has_stage(stage)
+  proved require given.minute == history.now() - 1 and clearing.is_alibi_for(alibi, given, stage)
   claim result == history.is_cleared(given, stage, history.now() - count)
 
-  meters.all(meter => not meter.home.can_hear(stage) or meter.is_cleared(desks, stage, count))
+  meters.all(
+    meter => not meter.home.can_hear(stage) or meter.is_cleared(desks, stage, alibi, count)
+  )
 }
 
 // An average stays high for a while after a stage has turned down. So it counts against the stage
@@ -325,17 +357,20 @@ fn is_cleared(
 fn is_breaching(
   stage: Str,
   meters: [Meter],
+  alibi: Alibi?,
   since: Minute,
   minute: Minute,
   history: ProofOnly<History>,
+  given: ProofOnly<DeskMinute>,
 ) -> Bool {
   proved require minute == history.now() - 1 and all_follow(meters, history)
-  claim result == history.is_too_loud(stage, since)
+  proved require given.minute == minute and clearing.is_alibi_for(alibi, given, stage)
+  claim result == history.is_too_loud(given, stage, since)
   claim if result { meters.any(meter => meter.latest is not none) }
 
   since <= minute
     and meters.any(
-      meter => meter.home.can_hear(stage) and meter.is_over_in_last(minute - since + 1)
+      meter => meter.home.can_hear(stage) and meter.counts_against(alibi, minute - since + 1)
     )
 }
 

@@ -1,6 +1,7 @@
 // What the crew needs to know about the coming minutes.
 import ./calendar { Minute }
 import ./desk_levels { Basis, DeskLevel }
+import ./desk_rules { DeskMinute }
 import ./escalation { Prospect, Standing }
 import ./headroom { Headroom }
 import ./meter { Meter }
@@ -186,7 +187,7 @@ pub proof fn keeping_to_the_levels_is_enough(
   minutes: window.Length,
   told: StageOutlook,
   coming: [Readings],
-  programme: Programme,
+  desks: DeskMinute,
   deadline: Int,
 ) {
   spec given = ahead(monitor, minutes)
@@ -202,7 +203,7 @@ pub proof fn keeping_to_the_levels_is_enough(
     later.never_above(each.home, each.band, each.level, given.now)
   }
 
-  claim not later.is_breach(programme, told.stage, deadline)
+  claim not later.is_breach(desks, told.stage, deadline)
 
   prove told.has_ceilings_for(given.meters)
   prove every shown in given.meters {

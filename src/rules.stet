@@ -4,7 +4,6 @@ import ./desk_rules { DeskMinute }
 import ./escalation { Prospect, Standing }
 import ./monitor { Readings }
 import ./permit { Permit }
-import ./programme { Programme }
 import ./sound { Energy, Level }
 import ./terms { Band, Home, Limit }
 import ./window
@@ -65,6 +64,11 @@ spec fn run_began(permit: Permit, limit: Limit, now: Int) -> Int {
 
 // When the limit's hours last began, or now if the latest minute was outside them.
 pub spec fn History.hours_began(self, limit: Limit) -> Int { run_began(@permit, limit, @now()) }
+
+// How many of the latest minutes the limit's average reaches back over.
+pub spec fn History.span(self, limit: Limit) -> Int {
+  min(@now() - @hours_began(limit), limit.minutes)
+}
 
 // What a limit counts for one minute. It's none, and never a silence, if the reading is missing or
 // is from before the limit's hours last began.
@@ -160,17 +164,56 @@ pub spec fn History.is_over_in_last(self, home: Home, band: Band, count: Int) ->
   }
 }
 
+// If a stage's desk has no reading in the limit's band, and a minute of the limit's span was
+// counted as cleared for it, only a minute that's above the limit itself counts against it.
+pub spec fn History.has_alibi(
+  self,
+  desks: DeskMinute,
+  stage: Str,
+  home: Home,
+  limit: Limit,
+) -> Bool {
+  desks.level(stage, limit.band) is none
+    and desks.last_cleared.get(stage) is some(cleared)
+    and cleared >= @now() - @span(limit)
+    and not (@level(home, limit.band, @now() - 1) is some(level) and level > limit.level)
+}
+
+pub spec fn History.counts_against(
+  self,
+  desks: DeskMinute,
+  stage: Str,
+  home: Home,
+  limit: Limit,
+  count: Int,
+) -> Bool {
+  @breaks_in_last(home, limit, count) and not @has_alibi(desks, stage, home, limit)
+}
+
+pub spec fn History.counts_at(
+  self,
+  desks: DeskMinute,
+  stage: Str,
+  home: Home,
+  band: Band,
+  count: Int,
+) -> Bool {
+  any limit in @permit.terms.limits {
+    is_limit_for(@permit, limit, home, band) and @counts_against(desks, stage, home, limit, count)
+  }
+}
+
 // Whether that's so at a home that hears the stage, for the minutes from `since` on.
-pub spec fn History.is_too_loud(self, stage: Str, since: Int) -> Bool {
+pub spec fn History.is_too_loud(self, desks: DeskMinute, stage: Str, since: Int) -> Bool {
   since < @now() and any home in @permit.terms.homes {
-    home.can_hear(stage) and any band: Band { @is_over_in_last(home, band, @now() - since) }
+    home.can_hear(stage) and any band: Band { @counts_at(desks, stage, home, band, @now() - since) }
   }
 }
 
 // Whether the homes hold the latest minute against a stage that had until `deadline` to turn down.
-pub spec fn History.is_breach(self, programme: Programme, stage: Str, deadline: Int) -> Bool {
-  any slot in programme.slots(stage) {
-    slot.starts <= @now() - 1 < slot.ends and @is_too_loud(stage, max(deadline, slot.starts))
+pub spec fn History.is_breach(self, desks: DeskMinute, stage: Str, deadline: Int) -> Bool {
+  any slot in desks.lineup.programme.slots(stage) {
+    slot.starts <= @now() - 1 < slot.ends and @is_too_loud(desks, stage, max(deadline, slot.starts))
   }
 }
 
@@ -184,7 +227,8 @@ pub spec fn History.is_cleared_at(
   count: Int,
 ) -> Bool {
   every limit in @permit.terms.limits {
-    if is_limit_for(@permit, limit, home, band) and @breaks_in_last(home, limit, count) {
+    if is_limit_for(@permit, limit, home, band)
+        and @counts_against(desks, stage, home, limit, count) {
       @level(home, band, @now() - 1) is some(level) and desks.clears(stage, home, limit, level)
     }
   }
@@ -206,7 +250,7 @@ pub spec fn History.spares(self, desks: DeskMinute, stage: Str, told: Prospect) 
   any slot in desks.lineup.programme.slots(stage) {
     since = max(threat.deadline, slot.starts)
     slot.starts <= @now() - 1 < slot.ends
-      and @is_too_loud(stage, since)
+      and @is_too_loud(desks, stage, since)
       and @is_cleared(desks, stage, since)
   }
 }
@@ -223,7 +267,7 @@ pub spec fn History.brings(
 ) -> Bool {
   if after.warnings != before.warnings { return false }
   if told is :sanction(threat)
-      and @is_breach(desks.lineup.programme, stage, threat.deadline)
+      and @is_breach(desks, stage, threat.deadline)
       and not @spares(desks, stage, told) {
     after.sanctions.last() is some(added)
       and after.sanctions == before.sanctions + [added]
@@ -295,7 +339,7 @@ pub spec fn History.is_blameless_at(
 // Nor does it answer for missing minutes, or for a home that can't hear it.
 pub proof fn turning_down_is_enough(
   history: History,
-  programme: Programme,
+  desks: DeskMinute,
   stage: Str,
   deadline: Int,
 ) {
@@ -311,7 +355,7 @@ pub proof fn turning_down_is_enough(
     }
   }
 
-  claim not history.is_breach(programme, stage, deadline)
+  claim not history.is_breach(desks, stage, deadline)
 
   sound.louder_has_no_less_energy()
   prove every home in history.permit.terms.homes {
@@ -356,7 +400,7 @@ pub proof fn missing_desk_reading_clears_nothing(
 ) {
   require any home in history.permit.terms.homes {
     home.can_hear(stage) and any band: Band {
-      history.is_over_in_last(home, band, history.now() - since)
+      history.counts_at(desks, stage, home, band, history.now() - since)
         and (desks.drops is none or (desks.readings.get((stage, band)) else 0) <= 20)
     }
   }
