@@ -1246,3 +1246,55 @@ test "but it's no excuse for a minute that's above the limit itself" with scenar
     }
   })
 }
+
+// The last row repeats an earlier one, and no row falls in 20:01.
+test "readings at different times in one minute are averaged, at a home or at a desk"
+    with scenarios {
+  with_two_stages(() => {
+    write_readings("""
+      2027-07-09 20:00:00.1,Mill Lane,60.0,
+      2027-07-09 20:00:59.9,Mill Lane,60.2,
+      2027-07-09 20:02:00.1,Mill Lane,60,
+      2027-07-09 20:02:30,Mill Lane,NaN,
+      2027-07-09 20:02:59.9,Mill Lane,70,
+      2027-07-09 20:02:00.100,Mill Lane,60.0,
+      """)
+    rows = "2027-07-09 20:00:00.1,Main,80,\n2027-07-09 20:00:59.9,Main,81,\n"
+    write_file("desks.csv", "time,stage,overall,bass\n{rows}")
+    expect run_command("{all_files} {with_desks}") == CommandResult {
+      stdout: """
+        At 2027-07-09 20:03, for the next 5 minutes
+
+        Home       Band     Latest  Average  Allowed  Limit
+        Mill Lane  overall    67.5     65.3     64.4  evening: 65.0 dB over 15 min, 2 measured
+        Provisional, as readings are missing: Mill Lane overall
+
+        Main
+          On: The Lanterns, until 2027-07-09 23:00
+          Curfew: 2027-07-09 23:00
+          Keep overall to: 64.4 dB at Mill Lane
+          Desk overall: 91.3 dB steady, 91.3 dB at most
+          Another breach: a warning
+
+        Dub Tent
+          On: Lion Heart Sound, until 2027-07-09 23:00
+          Curfew: 2027-07-09 23:00
+          Keep overall to: 64.4 dB at Mill Lane
+          Desk overall: 99.3 dB steady, 99.3 dB at most
+          Another breach: a warning
+
+        Incidents: 1
+          2027-07-09 20:02 and still open, over for 1 minute
+            Limits: evening. Homes: Mill Lane
+            Worst: 0.3 dB over evening at Mill Lane, 2027-07-09 20:02
+            Playing: The Lanterns (Main), Lion Heart Sound (Dub Tent)
+
+        Sanctions: 0
+
+        Readings missing during acts: 1
+          Mill Lane, overall: 1 minute
+
+        """,
+    }
+  })
+}
