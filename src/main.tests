@@ -1,4 +1,5 @@
 // These tests run the real main on a simulated machine that has the example's files.
+import random
 import server/scenarios { CommandResult, run_command, write_file }
 
 const example = embed "../example/"
@@ -1296,5 +1297,34 @@ test "readings at different times in one minute are averaged, at a home or at a 
 
         """,
     }
+  })
+}
+
+// Rows at other seconds are added to the example's readings, and to its desks'.
+test "the order of the rows never changes the report" (seed: u32) with scenarios {
+  with_example(() => {
+    var rng = random.new(seed), readings = example_file("readings.csv")
+    var desks = "time,stage,overall,bass\n"
+    for minute in 20..40 {
+      for second in ["00.1", "30", "59.9"] {
+        time = "2027-07-09 22:{minute}:{second}"
+        readings.add("{time},Mill Lane,{60 + rng.below(15)},{55 + rng.below(15)}\n")
+        desks.add("{time},Main,{80 + rng.below(14)},{["", "70", "75"][rng.below(3)]}\n")
+      }
+    }
+
+    files = [("readings.csv", readings), ("desks.csv", desks)]
+      + ["stage-times.csv", "warnings.csv", "drops.csv"].map(name => (name, example_file(name)))
+    for (name, text) in files { write_file(name, text) }
+    in_order = run_command("{all_files} {with_desks}")
+    expect in_order.exit_code == 0
+
+    for (name, text) in files {
+      var lines = text.lines()
+      rng.shuffle(edit lines[1..])
+      write_file(name, lines.join("\n"))
+    }
+
+    expect run_command("{all_files} {with_desks}") == in_order
   })
 }
