@@ -1,11 +1,7 @@
 # Notes
 
 ## Open questions
-1. **Should the time to respond run from the start of a warning's minute, even if the warning came later
-   in it?** It doesn't, since rule 4 outranks "a time stands for the minute that it falls in". With 5
-   minutes to respond, a stage that's warned at 22:30:40 has until 22:35:40, so the first minute that can
-   count against it is 22:36. Counting 22:35 could sanction a stage that turned down in time. To allow
-   that, rule 4 would have to change.
+None.
 
 ## Rules that must always hold
 1. Loudness is averaged as energy, and never as decibels.
@@ -27,8 +23,9 @@
    whatever the other acts play, provided that no earlier reading arrives afterwards, and unless the
    home has the last word.
 10. A missing desk reading never clears its stage. It can be an excuse, which isn't counted as cleared.
-11. Adding seconds to the times of the readings, at the homes or at the desks, never changes the report.
-12. Files and options in whole minutes give the same report as they did before seconds were accepted.
+11. Adding seconds to the times of the readings, at the homes or at the desks, never changes the report
+    for files that are accepted without them.
+12. The order of the rows never changes the report.
 13. Filling in a missing minute never changes an Allowed level that wasn't provisional.
 14. Sound from before a limit's hours last began never counts toward that limit.
 
@@ -77,7 +74,7 @@
   which needn't be the one that's over. The crew isn't told to end the excess as soon as it can, but to
   keep to that level while the loud minutes roll out.
 - Readings from outside the permit's dates are left out, with a message. A warning or an act outside
-  them is refused, as are unknown names, overlapping acts and two different readings for one minute.
+  them is refused, as are unknown names, overlapping acts and two different readings for one time.
 - A last row with no line break is read as it stands, and refused if it lacks a cell or ends in one
   such as `-` or `Na`. A level that has lost a digit before its point is 20 or less, and so is missing.
 - A number up to 20 is missing however it's written, as with `0.05`, `1e1` or `-999.99`. One that's above
@@ -85,8 +82,8 @@
 - A local time that the clocks show twice needs its offset.
 - In the readings, the desk readings, the warnings and `--at`, a time with seconds stands for the minute
   that it falls in. The permit and the stage times need whole minutes.
-- Two rows in one minute, for one home or one desk, have to agree, whatever their seconds. A minute in
-  which no row falls is missing.
+- Each of a minute's readings has the same weight in its level, however they're spaced. A minute in which
+  no row falls is missing, even if a drifting clock put two in the one before.
 - A warning's seconds affect only when its time to respond is up. The minute that it falls in is the one
   that's shown, that has to be within the permit's dates, and that's compared with the report's time. A
   sanction in that minute uses it up.

@@ -36,7 +36,8 @@ earlier reading arrives afterwards.
 A row of the table is *provisional* if any limit for that home and band that applies in the coming
 minutes has a gap in its average, as of the last minute before the report's time. Its Allowed level may
 fall or rise when the missing readings come in. A line under the table names those rows, and in the
-library their headroom has `is_provisional`.
+library their headroom has `is_provisional`. Only missing minutes count, so a second row for a minute
+that already has a reading can still change a level that wasn't provisional.
 
     Provisional, as readings are missing: Mill Lane overall, Church Farm bass
 
@@ -87,10 +88,14 @@ shown as 22:30, and the first minute that can count against the stage is 22:36.
 | File | Columns | |
 |-|-|-|
 | Stage times | `stage,act,starts,ends` | |
-| Readings | `time,home,overall,bass` | For the minute that `time` falls in. Two rows for one home and minute have to agree. |
+| Readings | `time,home,overall,bass` | For the minute that `time` falls in. Two readings for the very same time have to agree. |
 | Warnings | `time,stage` | |
 | Drops | `stage,home,overall,bass` | From 0 to 200 dB, with exactly one row for each stage and each home that hears it. A cell may be empty only if no limit protects that home in that band. |
 | Desks | `time,stage,overall,bass` | Read like the readings, but they don't move the report's time. |
+
+Readings for one home or desk, in one band and minute, may differ if their times differ, to the
+millisecond. The minute's level is their energy average, rounded up to a tenth. Each time counts once,
+and missing readings are left out.
 
 A reading is missing if its cell is empty or it has no row. So is one of 20.0 dB or less, which is what
 a dead meter logs, and that goes for the library too. In the file, that's any number up to 20, however
@@ -197,12 +202,12 @@ The proofs take these as given, and they're only tested:
 Also only tested:
 - That a crew that's over at any level, and keeps to its level, gets no sanction that silence would
   have avoided. It needn't hold while an average has a gap, and NOTES.md says why.
-- Reading the files, including their times and which cells are missing.
+- Reading the files, including their times, which cells are missing, and the average of a minute's rows.
 - That a replay gives the monitor each warning before the minutes that it bears on, and each minute its
   own desk readings. The sanctions in the command's report depend on both.
 - That without `--at`, the report is for just after the last reading or warning, and no later.
-- That adding seconds to the readings' times never changes the report, and that files in whole minutes
-  give the report that they always did.
+- That the order of the rows never changes the report. Nor does adding seconds to the readings' times, for
+  files that are accepted without them.
 - The words of the report, and the exit codes.
 - The averages and latest readings that are shown, and the limit that's named beside them. The act that's
   shown as on or next, each incident's details and the count of missed readings.

@@ -777,7 +777,7 @@ test "desk readings are refused or left out as those at the homes are" with scen
     write_file("desks.csv", "{header}2027-07-09 20:00,Main,90,\n2027-07-09 20:00,Main,91,\n")
     expect run_command("{all_files} {with_desks}") == refusal(
       1,
-      "desks.csv: an earlier row gives 90.0 dB overall for that stage and minute, on line 3",
+      "desks.csv: an earlier row gives 90.0 dB overall for that stage and time, on line 3",
     )
   })
 }
@@ -972,19 +972,52 @@ test "rows in one minute may agree, and a minute with none is missing" with scen
   })
 }
 
-test "rows in one minute that differ are a mistake, at a home or at a desk" with scenarios {
-  with_two_stages(() => {
+test "a minute's average is rounded up" with scenarios {
+  with_one_stage(() => {
+    write_warnings([])
     write_readings("2027-07-09 20:00:10,Mill Lane,60,\n2027-07-09 20:00:40,Mill Lane,61,\n")
+    expect run_command(all_files) == CommandResult {
+      stdout: """
+        At 2027-07-09 20:01, for the next 5 minutes
+
+        Home       Band     Latest  Average  Allowed  Limit
+        Mill Lane  overall    60.6     60.6     65.5  evening: 65.0 dB over 15 min, 1 measured
+
+        Main
+          On: The Lanterns, until 2027-07-09 23:00
+          Curfew: 2027-07-09 23:00
+          Keep overall to: 65.5 dB at Mill Lane
+          Another breach: a warning
+
+        Incidents: 0
+
+        Sanctions: 0
+
+        Readings missing during acts: 0
+
+        """,
+    }
+  })
+}
+
+test "rows for the very same time that differ are a mistake, at a home or at a desk"
+    with scenarios {
+  with_two_stages(() => {
+    write_readings("""
+      2027-07-09 20:00:10,Mill Lane,60,
+      2027-07-09 20:00:40,Mill Lane,62,
+      2027-07-09 20:00:10.0,Mill Lane,61,
+      """)
     expect run_command(all_files) == refusal(
       1,
-      "readings.csv: an earlier row gives 60.0 dB overall for that home and minute, on line 3",
+      "readings.csv: an earlier row gives 60.0 dB overall for that home and time, on line 4",
     )
 
-    rows = "2027-07-09 20:00:10,Main,90,\n2027-07-09 20:00:40,Main,91,\n"
+    rows = "2027-07-09 20:00:10,Main,90,\n2027-07-09T19:00:10.0009Z,Main,91,\n"
     write_file("desks.csv", "time,stage,overall,bass\n{rows}")
     expect run_with_readings([(1, "60,")], with_desks) == refusal(
       1,
-      "desks.csv: an earlier row gives 90.0 dB overall for that stage and minute, on line 3",
+      "desks.csv: an earlier row gives 90.0 dB overall for that stage and time, on line 3",
     )
   })
 }

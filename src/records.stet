@@ -21,6 +21,19 @@ pub data MeterLog {
   rows_outside_permit: Size = 0,
 }
 
+// One minute's readings, by the place's number, the band and the millisecond. The key is small
+// because a month has millions of them.
+type Samples = Map<(u32, Band, u16), Level>
+
+// A meter log as it's being read, before each minute's readings are averaged.
+data SampleLog {
+  // Whether the places are homes or stages, and their names.
+  kind: Text,
+  places: List<Text>,
+  by_minute: Map<Minute, Samples> = Map(),
+  rows_outside_permit: Size = 0,
+}
+
 data SlotRow { stage: Text, act: Text, starts: Text, ends: Text }
 data WarningRow { time: Text, stage: Text }
 data ReadingRow { time: Text, home: Text, overall: Text, bass: Text }
@@ -58,27 +71,27 @@ pub fn read_warnings(permit: Permit, text: Str) -> List<Warning> {
 }
 
 pub fn read_readings(permit: Permit, text: Str) -> MeterLog {
-  var log = MeterLog {}
+  var log = SampleLog { kind: "home", places: permit.terms.homes.map(home => Text(home.name)) }
   each_row<ReadingRow>(text, row => {
     (overall, bass) = (read_reading(:overall, row.overall), read_reading(:bass, row.bass))
-    minute = read_stamp(permit, row.time).minute
-    if not permit.has_home(row.home) { fail refused(:unknown_home) }
-    log.add(permit, minute, "home", row.home, overall, bass)
+    time = read_stamp(permit, row.time)
+    place = log.places.find(row.home) else fail refused(:unknown_home)
+    log.add(permit, time, place, overall, bass)
   })
 
-  log
+  log.averaged()
 }
 
 pub fn read_desks(permit: Permit, text: Str) -> MeterLog {
-  var log = MeterLog {}
+  var log = SampleLog { kind: "stage", places: permit.terms.stages.map(stage => Text(stage)) }
   each_row<DeskRow>(text, row => {
     (overall, bass) = (read_reading(:overall, row.overall), read_reading(:bass, row.bass))
-    minute = read_stamp(permit, row.time).minute
-    if not permit.has_stage(row.stage) { fail refused(:unknown_stage) }
-    log.add(permit, minute, "stage", row.stage, overall, bass)
+    time = read_stamp(permit, row.time)
+    place = log.places.find(row.stage) else fail refused(:unknown_stage)
+    log.add(permit, time, place, overall, bass)
   })
 
-  log
+  log.averaged()
 }
 
 pub fn read_drops(permit: Permit, text: Str) -> Drops {
@@ -216,34 +229,53 @@ fn is_fault_code(cell: Str) -> Bool {
   digits == "2" or digits.starts_with("1")
 }
 
-// `kind` says whether `place` is a home or a stage.
-fn MeterLog.add(
+fn SampleLog.add(
   edit self,
   permit: Permit,
-  minute: Minute,
-  kind: Str,
-  place: Str,
+  time: Stamp,
+  place: Size,
   overall: Level?,
   bass: Level?,
 ) {
-  if permit.covers(minute) {
-    edit readings = @by_minute.get_or_insert(minute, Map())
-    add_level(edit readings, kind, place, :overall, overall)
-    add_level(edit readings, kind, place, :bass, bass)
-  } else {
+  if not permit.covers(time.minute) {
     @rows_outside_permit += 1
+    return
+  }
+
+  edit samples = @by_minute.get_or_insert(time.minute, Map())
+  for (band, cell) in [(Band.overall, overall), (Band.bass, bass)] {
+    level = monitor.as_measured(cell) else continue
+
+    // Logs that overlap repeat rows, which is harmless as long as they agree.
+    earlier = samples.get_or_insert((u32(place), band, u16(time.ms)), level)
+    if earlier != level {
+      fail InvalidRecord {
+        reason: "an earlier row gives {earlier} dB {band} for that {@kind} and time",
+      }
+    }
   }
 }
 
-// Logs that overlap repeat rows, which is harmless as long as they agree.
-fn add_level(edit readings: Readings, kind: Str, place: Str, band: Band, cell: Level?) {
-  level = monitor.as_measured(cell) else return
-  earlier = readings.get_or_insert((place, band), level)
-  if earlier != level {
-    fail InvalidRecord {
-      reason: "an earlier row gives {earlier} dB {band} for that {kind} and minute",
-    }
+fn SampleLog.averaged(take self) -> MeterLog {
+  var log = MeterLog { rows_outside_permit: @rows_outside_permit }
+  for minute, samples in take @by_minute { log.by_minute[minute] = averages(samples, @places) }
+  log
+}
+
+// A logger's clock drifts, so two of its rows can fall in one minute.
+fn averages(samples: Samples, places: [Text]) -> Readings {
+  var sums = Map<(u32, Band), (i128, Int)>()
+  for (place, band, _), level in samples {
+    edit sum = sums.get_or_insert((place, band), (0, 0))
+    sum = (sum.0 + sound.energy(level), sum.1 + 1)
   }
+
+  var readings: Readings = Map()
+  for (place, band), (energy, count) in sums {
+    readings[(places[place], band)] = sound.average(energy, count)
+  }
+
+  readings
 }
 
 fn each_row<Row: csv.Csv + Owned>(text: Str, handle: fn(Row) fails InvalidRecord) {

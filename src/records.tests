@@ -91,7 +91,7 @@ fn bad_reading(row: Str) -> Text {
 
 test bad_reading {
   "2027-07-09 20:00,Mill Lane,60,51"    =>
-    "an earlier row gives 50.0 dB bass for that home and minute, on line 3"
+    "an earlier row gives 50.0 dB bass for that home and time, on line 3"
   "2027-07-09 20:01,Mill,60,50"         => "the permit has no such home, on line 3"
   "20:01,Mill Lane,60,50"               => "20:01 isn't a time such as 2027-07-09 21:30, on line 3"
   "2027-07-09 20:01,Mill Lane,600,50"   => "overall: must be 0 to 200, on line 3"
