@@ -1361,3 +1361,45 @@ test "the order of the rows never changes the report" (seed: u32) with scenarios
     expect run_command("{all_files} {with_desks}") == in_order
   })
 }
+
+test "a limit may end at 24:00, so an excess across midnight is one incident" with scenarios {
+  with_one_stage(() => {
+    permit = evening_permit("""
+      , \{"name": "late", "band": "overall", "level": 55, "minutes": 5,
+        "from": "00:00", "until": "01:00"}
+      """)
+    write_file("permit.json", permit.replace("09 23:00", "10 01:00").replace("23:00", "24:00"))
+    write_file(
+      "stage-times.csv",
+      "stage,act,starts,ends\nMain,The Lanterns,2027-07-09 23:50,2027-07-10 01:00\n",
+    )
+    write_warnings([])
+    rows = rows_for("Mill Lane", [(20, "70,")])
+    write_readings(rows.replace("09 20:0", "09 23:5").replace("09 20:1", "10 00:0"))
+    expect run_command(all_files) == CommandResult {
+      stdout: """
+        At 2027-07-10 00:10, for the next 5 minutes
+
+        Home       Band     Latest  Average  Allowed  Limit
+        Mill Lane  overall    70.0     70.0     55.0  late: 55.0 dB over 5 min, 5 measured  OVER at any level
+
+        Main
+          On: The Lanterns, until 2027-07-10 01:00
+          Curfew: 2027-07-10 01:00
+          Keep overall to: 55.0 dB at Mill Lane
+          Another breach: a warning
+
+        Incidents: 1
+          2027-07-09 23:50 and still open, over for 20 minutes
+            Limits: evening, late. Homes: Mill Lane
+            Worst: 15.0 dB over late at Mill Lane, 2027-07-10 00:00
+            Playing: The Lanterns (Main)
+
+        Sanctions: 0
+
+        Readings missing during acts: 0
+
+        """,
+    }
+  })
+}
