@@ -95,3 +95,41 @@ test "a limit's hours follow the clocks when they change" {
     expect permit.is_in_force(late, minute) == (starts <= minute < starts + late_minutes)
   }
 }
+
+// The example permit, with these hours for its first limit.
+fn with_hours(from: Str, until: Str) -> Permit {
+  hours = "\"from\": \"{from}\", \"until\": \"{until}\""
+  Permit.from_json(permit_json().replace(`"from": "18:00", "until": "23:00"`, hours))
+}
+
+test "limits that hand over on any hour, up to 24:00, leave no minute out and share none" {
+  (hour, seconds) = (each(1..=24), each("", ":00", ":00.000"))
+  before = with_hours("{(hour - 1).zero_pad(2)}:00", "{hour.zero_pad(2)}:00{seconds}")
+  after = with_hours("{(hour % 24).zero_pad(2)}:00", "{(hour - 1).zero_pad(2)}:00")
+  midnight = july("10 00:00")
+  for minute in midnight..midnight + 1440 {
+    is_in_hour = (minute - midnight) / 60 == hour - 1
+    expect before.is_in_force(before.terms.limits[0], minute) == is_in_hour
+    expect after.is_in_force(after.terms.limits[0], minute) != is_in_hour
+  }
+}
+
+test "a limit until 24:00 is the same as one until 00:00" {
+  from = each("00:00", "00:01", "18:00", "23:59")
+  expect with_hours(from, "24:00").terms == with_hours(from, "00:00").terms
+}
+
+test "no limit starts at 24:00, or ends after it" {
+  expect with_hours(each("24:00", "24:00:00"), "02:00") fails InvalidPermit {
+    reason: `"limits[0].from": must be a time of day, such as 09:30`,
+  }
+
+  expect with_hours(
+    "18:00",
+    each("24:01", "24:00:01", "24:00:00.5", "25:00", "24", "24:"),
+  ) fails InvalidPermit { reason: `"limits[0].until": must be a time of day, such as 09:30` }
+
+  expect with_hours("18:00", "23:59:30") fails InvalidPermit {
+    reason: `"limits[0].until": must be a whole minute`,
+  }
+}
