@@ -109,7 +109,7 @@ The permit is JSON, as in [example/permit.json](example/permit.json):
 | `time_zone` | A name such as `Europe/London`. |
 | `nights`, `ends` | When each night `opens`, and its `curfew`. A night lasts until the next opens, and the last until `ends`. |
 | `stages`, `homes` | Their names. A home hears every stage, unless it lists those that it `hears`. |
-| `limits` | The `level` that a `band` (`overall` or `bass`) may average over so many `minutes` (up to 1440), daily `from` one time `until` another, which is the first minute that it doesn't cover. Equal times mean all day. It protects every home, unless it lists its `homes`. |
+| `limits` | The `level` that a `band` (`overall` or `bass`) may average over so many `minutes` (up to 1440), daily `from` one time `until` another, which is the first minute that it doesn't cover. `until` may be `24:00`, meaning `00:00`, but `from` may not. Equal times mean all day. It protects every home, unless it lists its `homes`. |
 | `response_minutes` | How long a stage has to turn down after a warning. |
 | `steps` | The `penalty` for each unheeded warning in turn: `notice`, `cut` (by `decibels`), `earlier_curfew` (by `minutes`) or `shutdown`. All but a notice have `lasts`, which is `night` or `festival`. The last step repeats. |
 

@@ -44,23 +44,43 @@ pub data Limit {
   minutes: window.Length,
   // The hours may run past midnight. If the two are equal, the limit applies all day.
   from: ClockTime,
-  until: ClockTime,
+  until: EndTime,
   // It protects every home, unless it lists some.
   homes: Names? = none,
 }
 
 pub type ClockTime = time.TimeOfDay where it.second == 0 and it.ms == 0, "must be a whole minute"
 
+pub type EndTime = Until where it.clock.second == 0 and it.clock.ms == 0, "must be a whole minute"
+
+// A time of day at which something ends, so midnight may also be written as 24:00.
+pub data Until { clock: time.TimeOfDay }
+
+pub Until is Shown {
+  fn text(self) -> Text { "{@clock}" }
+}
+
+pub Until is FromText {
+  misfit = "must be a time of day, such as 09:30"
+
+  fn read(text: Str) -> Until? {
+    rest = text.strip_prefix("24:") else return Until { clock: try time.TimeOfDay.parse(text) }
+    clock = try time.TimeOfDay.parse("00:{rest}")
+    if clock.ms_since_midnight() == 0 { Until { clock } } else { none }
+  }
+}
+
 pub fn Limit.protects(self, home: Str) -> Bool { includes(@homes, home) }
 
 pub fn Limit.covers(self, clock: time.TimeOfDay) -> Bool {
   // Going round the clock from `from`, it comes to this time before it comes to `until`.
-  claim result == (@from == @until or ms_round_clock(@from, clock) < ms_round_clock(@from, @until))
+  claim result
+    == (@from == @until.clock or ms_round_clock(@from, clock) < ms_round_clock(@from, @until.clock))
 
   now = clock.ms_since_midnight()
   has_started = now >= @from.ms_since_midnight()
-  has_not_ended = now < @until.ms_since_midnight()
-  is_overnight = @until.ms_since_midnight() <= @from.ms_since_midnight()
+  has_not_ended = now < @until.clock.ms_since_midnight()
+  is_overnight = @until.clock.ms_since_midnight() <= @from.ms_since_midnight()
   if is_overnight { has_started or has_not_ended } else { has_started and has_not_ended }
 }
 
