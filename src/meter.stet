@@ -21,8 +21,7 @@ pub type Meter {
 pub data Gauge {
   limit: Limit,
   window: Window,
-  // How many minutes the average reaches back over, or 0 if the limit wasn't in force in the
-  // latest.
+  // How many minutes the average reaches back over. It's 0 outside the limit's hours.
   span: Size = 0,
   // How many more minutes it takes for the average's gap to roll out, or 0 if it has none. The
   // window can't tell a missing minute from one before the limit's hours began, which is no gap.
@@ -163,8 +162,7 @@ fn Gauge.record(edit self, is_in_force: Bool, level: Level?) {
     @window.push(level.map(known => sound.energy(known)))
     @gap_lasts = if level is none { @limit.minutes } else { max(@gap_lasts - 1, 0) }
   } else if @span > 0 {
-    // Nothing that's played until the limit's hours begin again is held against it, nor is
-    // anything that was played before.
+    // The limit's hours are over, and its average starts afresh when they begin again.
     self = Gauge.new(@limit)
   }
 }

@@ -247,6 +247,10 @@ fn Monitor.judge_minute(edit self, readings: Readings, at_desks: Readings) {
     }
   }
 
+  // These two make the proof of `all_follow` much quicker.
+  prove has_every_meter(@meters, @permit.terms.homes)
+  prove every meter in @meters { meter.follows(@history.then(readings)) }
+
   @history = proof_only(@history.then(readings))
   found = finding(@meters, @permit, @programme, minute)
   prove all_follow(@meters, @history)

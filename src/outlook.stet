@@ -245,7 +245,6 @@ pub proof fn filling_in_changes_no_firm_level(
 
   claim again.headroom.level == shown.headroom.level
 
-  prove shown.is_right_for(monitor.history, minutes)
   prove every meter in monitor.meters {
     every refilled in filled.meters {
       if meter.home == shown.home
@@ -259,7 +258,6 @@ pub proof fn filling_in_changes_no_firm_level(
     }
   } by {
     headroom.same_levels_suit(meter, monitor.history, refilled, filled.history, minutes)
-    prove headroom.suits_meter(meter, monitor.permit, monitor.now(), minutes, shown.headroom.level)
     prove headroom.suits_meter(refilled, filled.permit, filled.now(), minutes, again.headroom.level)
   }
 }
