@@ -69,14 +69,20 @@ def cpu_seconds():
     return usage.ru_utime + usage.ru_stime
 
 
-# Returns the lines of the report, and the seconds of CPU time that it took. Each reading's time
-# ends in `second`.
+# Each reading's time ends in `second`.
 def run(days, level_at, minutes_ahead=1440, has_desks=False, second=""):
     write_files(days, level_at, second)
+    if has_desks:
+        write_desk_files(days, second)
+
+    return run_on_files(days, minutes_ahead, has_desks)
+
+
+# Returns the lines of the report, and the seconds of CPU time that it took.
+def run_on_files(days, minutes_ahead=1440, has_desks=False):
     files = ["permit.json", "stage-times.csv", "readings.csv", "warnings.csv"]
     command = [os.environ["PROGRAM"], *files, "--next", str(minutes_ahead)]
     if has_desks:
-        write_desk_files(days, second)
         # The last day is left to play, so that the stages have desk levels.
         command += ["--drops", "drops.csv", "--desks", "desks.csv", "--at", time((days - 1) * 1440)]
 
@@ -135,3 +141,14 @@ assert seconds < 12 * usual_seconds, f"with desks it took {seconds:.1f} s, and w
 stamped_lines, stamped_seconds = run(30, always_loud, has_desks=True, second=":59.999+01:00")
 assert stamped_lines == lines, "adding seconds to the readings changed the report"
 assert stamped_seconds < 4 * seconds, f"with seconds it took {stamped_seconds:.1f} s, and without {seconds:.1f} s"
+
+# Each home's logger now writes twice a minute, and the two readings average 70.0 dB.
+write_files(30, lambda minute: 69.9, ":00.1")
+with open("readings.csv", "a") as file:
+    for minute in range(30 * 1440):
+        at = time(minute) + ":59.9"
+        file.writelines(f"{at},{home},70.0,50.5\n" for home in HOMES)
+
+drifting_lines, drifting_seconds = run_on_files(30, has_desks=True)
+assert drifting_lines == lines, "two rows a minute didn't give the report of their average"
+assert drifting_seconds < 4 * seconds, f"two rows a minute took {drifting_seconds:.1f} s, and one {seconds:.1f} s"
