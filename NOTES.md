@@ -36,13 +36,15 @@ None.
   a 55 dB limit from 23:00, one minute of 56 dB at 23:00 sanctions a warned stage.
 - A limit rolls on if the clocks skip all of the time that's outside its hours.
 - The average that's shown, and whether it's provisional, are as of the last minute before the report's
-  time, even if the limit's hours end with that minute.
+  time, even if the limit's hours end with that minute. The level that's told for its next hours is
+  still worked out afresh.
 - Averages are shown rounded up, and allowed levels rounded down.
 - An incident starts only in a measured minute, and is recorded even if no stage is on.
 - A gap keeps an incident open until the meter that was over reads again, or no limit applies to it.
   Excesses at other homes in the meantime join the same incident.
 - A meter at a home can't tell stages apart. An excess counts against every stage that is on and that
-  the home hears, unless its desk clears it, and only those that were warned can escalate.
+  the home hears, unless it's excused or its desk clears it, and only those that were warned can
+  escalate.
 - The stage times say who is playing. An act that's listed past a curfew still answers for an excess,
   and the report names it. One that runs on past its listed end answers for nothing. Playing past a
   curfew, or above a cut, isn't itself a breach.
@@ -64,8 +66,8 @@ None.
   coming minutes. A curfew is never moved to before the end of the minute that earned it.
 - The allowed level is one figure for all of the coming minutes, so it drops as soon as they reach a
   tighter limit. It may use up all the headroom, and leave less for the minutes after.
-- A row is provisional for any gap in a limit that's coming, even one that would roll out in the next
-  minute, or that a late row couldn't turn into another level.
+- A row is provisional for any gap in a limit that's coming, even one that's about to roll out, or
+  where no late row could change the level.
 - The levels told, and "OVER at any level", are worked out from 0 dB up. So a level can be 20 dB or
   less, although a reading that low would be missing.
 - When not even silence would bring an average within its limit, the row says "OVER at any level", and

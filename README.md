@@ -141,19 +141,22 @@ Everything in src/ but main.stet is the library, and it does no input or output.
 for any permit and any order of calls. The proofs start at a loaded `Permit` and `Drops`, and at the
 stage times, readings and warnings as the monitor is given them. They stop at the monitor and at
 `outlook.ahead`, so the way from the files to the monitor, and from there to the report, is mostly only
-tested. They're about calls that return, so they don't rule out a panic.
+tested. They're about calls that return, so they don't rule out a panic. A monitor refuses a minute that
+it has already judged, so what's proved of keeping to a level doesn't cover a replay with late rows.
 
 Proved:
 - **Averages.** A limit is broken in a measured minute exactly when the mean energy of the minutes
-  measured in its span and its hours is above the limit's. A reading that's left out, is 20 dB or
-  less, or is in a skipped minute is missing. It isn't averaged at all, so it earns no headroom.
+  measured in its span is above the limit's. Sound from before its hours last began is never in that
+  span. A reading that's left out, is 20 dB or less, or is in a skipped minute is missing. It isn't
+  averaged at all, so it earns no headroom.
 - **Incidents.** A minute is in an incident exactly when some meter is over, or was over at its last
   reading and has had a limit in force ever since. Each unbroken run of such minutes is one incident.
 - **Sanctions.** A minute sanctions a stage exactly when all of these hold:
   - A warning stands, its time to respond is up, and the stage times have an act on.
   - A home that hears the stage is over a limit, both on its average and on just the minutes since that
     time ran out and the act began.
-  - If that average has a gap, the minute's own reading is above the limit too.
+  - If that average has a gap, the minute's own reading is above the limit too. So it is if the stage's
+    desk has no reading in that band, and an earlier minute of the span was counted as cleared for it.
   - The stage's desk doesn't clear it of that limit.
 
   So a stage is never sanctioned in a minute with no readings, or if those homes have read within their
@@ -169,7 +172,8 @@ Proved:
 - **Desk levels.** They're the figures described above. If every stage that has them keeps to either one,
   and the rest are silent, their sound at a home, by the drops, never adds up to more than Allowed.
 - **Who answers.** A desk clears its stage exactly as described above, and a missing desk reading never
-  does. A minute is counted as cleared exactly when that spared the stage a sanction.
+  does, though it may excuse it. A minute is counted as cleared exactly when clearing spared the stage a
+  sanction.
 - **Keeping steady.** A live stage isn't sanctioned in a minute when its desk shows it keeping to its steady
   levels, whatever the other acts play, unless a home has the last word. The levels hold for the minutes
   that they were given for, until the stage times change or the stage is sanctioned.
@@ -180,6 +184,9 @@ Proved:
   one, unless the level is already 200 dB. The exception is a meter that's over at any level, which
   means that even a steady 0 dB would break a limit. Its level is no higher than that limit. Levels are
   worked out as if a meter could measure down to 0 dB.
+- **Provisional levels.** A meter's level is provisional exactly when one of its limits that's ahead has
+  a gap. Filling in missing minutes never changes the Allowed level of one that wasn't, for the same
+  time and the same coming minutes.
 - **Cuts and curfews.** A stage's cut and curfew are just what its lasting sanctions come to. With no cut,
   its level at a home is the headroom, which can be above the limit. Under a cut, it's the lowest limit
   ahead less the cut, or the headroom if that's lower. An act is listed as past the curfew exactly when
