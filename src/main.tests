@@ -1,6 +1,8 @@
 // These tests run the real main on a simulated machine that has the example's files.
 import random
 import server/scenarios { CommandResult, run_command, write_file }
+import ./drafts { Draft, DraftLimit }
+import ./terms { EarlierCurfew, NightTerms, Shutdown }
 
 const example = embed "../example/"
 const all_files = "permit.json stage-times.csv readings.csv warnings.csv"
@@ -1401,5 +1403,245 @@ test "a limit may end at 24:00, so an excess across midnight is one incident" wi
 
         """,
     }
+  })
+}
+
+fn write_permit(draft: Draft) { write_file("permit.json", draft.json()) }
+
+fn write_stage_times(rows: Str) {
+  write_file("stage-times.csv", "stage,act,starts,ends\n{rows}")
+}
+
+// Main is warned first, but it isn't on until 20:10.
+test "sanctions are listed in the order of their breaches, and not of their warnings"
+    with scenarios {
+  with_two_stages(() => {
+    write_stage_times("""
+      Main,The Lanterns,2027-07-09 20:10,2027-07-09 23:00
+      Dub Tent,Lion Heart Sound,2027-07-09 20:00,2027-07-09 23:00
+      """)
+    write_warnings(["20:00,Main", "20:02,Dub Tent"])
+    expect run_with_readings([(12, "70,")]) == CommandResult {
+      stdout: """
+        At 2027-07-09 20:12, for the next 5 minutes
+
+        Home       Band     Latest  Average  Allowed  Limit
+        Mill Lane  overall    70.0     70.0     65.0  evening: 65.0 dB over 15 min, 12 measured  OVER at any level
+
+        Main
+          On: The Lanterns, until 2027-07-09 23:00
+          Curfew: 2027-07-09 23:00
+          Keep overall to: 65.0 dB at Mill Lane
+          Another breach: a warning
+
+        Dub Tent
+          On: Lion Heart Sound, until 2027-07-09 23:00
+          Curfew: 2027-07-09 23:00
+          Keep overall to: 65.0 dB at Mill Lane
+          Another breach: a warning
+
+        Incidents: 1
+          2027-07-09 20:00 and still open, over for 12 minutes
+            Limits: evening. Homes: Mill Lane
+            Worst: 5.0 dB over evening at Mill Lane, 2027-07-09 20:00
+            Playing: Lion Heart Sound (Dub Tent), The Lanterns (Main)
+
+        Sanctions: 2
+          2027-07-09 20:07 Dub Tent: a notice (warned at 2027-07-09 20:02)
+          2027-07-09 20:10 Main: a notice (warned at 2027-07-09 20:00)
+
+        Readings missing during acts: 0
+
+        """,
+    }
+  })
+}
+
+test "an act can't start a fraction of a second into a minute" with scenarios {
+  with_one_stage(() => {
+    write_stage_times("Main,The Lanterns,2027-07-09 20:00:00.5,2027-07-09 23:00\n")
+    write_warnings([])
+    expect run_with_readings([(1, "60,")])
+      == refusal(1, "stage-times.csv: 2027-07-09 20:00:00.5 isn't on a whole minute, on line 2")
+  })
+}
+
+test "a night's cut lapses, but an earlier curfew and a warning last into the next night"
+    with scenarios {
+  with_one_stage(() => {
+    write_permit(Draft {
+      nights: [
+        NightTerms { opens: "2027-07-09 20:00", curfew: "2027-07-09 23:00" },
+        NightTerms { opens: "2027-07-10 20:00", curfew: "2027-07-10 23:00" },
+      ],
+      ends: "2027-07-10 23:00",
+      limits: [DraftLimit { minutes: 3 }],
+      response_minutes: 1,
+      steps: [
+        drafts.cut_for_the_night,
+        :earlier_curfew(EarlierCurfew { minutes: 30, lasts: :festival }),
+        :shutdown(Shutdown { lasts: :night }),
+      ],
+    })
+
+    write_stage_times("""
+      Main,The Lanterns,2027-07-09 20:00,2027-07-09 20:10
+      Main,Roots Assembly,2027-07-10 20:00,2027-07-10 23:00
+      """)
+    write_warnings(["20:00,Main", "20:05,Main", "20:08,Main"])
+    first_night = rows_for("Mill Lane", [(2, "70,"), (3, "40,"), (2, "70,"), (3, "40,")])
+    second_night = rows_for("Mill Lane", [(3, "60,")]).replace("07-09", "07-10")
+    write_readings(first_night + second_night)
+    expect run_command(all_files) == CommandResult {
+      stdout: """
+        At 2027-07-10 20:03, for the next 5 minutes
+
+        Home       Band     Latest  Average  Allowed  Limit
+        Mill Lane  overall    60.0     60.0     65.0  evening: 65.0 dB over 3 min, 3 measured
+
+        Main
+          On: Roots Assembly, until 2027-07-10 23:00
+          Curfew: 2027-07-10 22:30, 30 minutes early
+          Past the curfew: Roots Assembly, until 2027-07-10 23:00
+          Keep overall to: 65.0 dB at Mill Lane
+          Another breach: a shutdown for the rest of the night (warned at 2027-07-09 20:08)
+
+        Incidents: 2
+          2027-07-09 20:00 to 2027-07-09 20:04, over for 4 minutes
+            Limits: evening. Homes: Mill Lane
+            Worst: 5.0 dB over evening at Mill Lane, 2027-07-09 20:00
+            Playing: The Lanterns (Main)
+          2027-07-09 20:05 to 2027-07-09 20:09, over for 4 minutes
+            Limits: evening. Homes: Mill Lane
+            Worst: 3.3 dB over evening at Mill Lane, 2027-07-09 20:06
+            Playing: The Lanterns (Main)
+
+        Sanctions: 2
+          2027-07-09 20:01 Main: a 3.0 dB cut for the rest of the night (warned at 2027-07-09 20:00)
+          2027-07-09 20:06 Main: a curfew 30 minutes earlier for the rest of the festival (warned at 2027-07-09 20:05)
+
+        Readings missing during acts: 0
+
+        """,
+    }
+  })
+}
+
+test "an excess and a time to respond run on as the clocks go back" with scenarios {
+  with_one_stage(() => {
+    write_permit(Draft {
+      nights: [NightTerms { opens: "2027-10-31 01:55+01:00", curfew: "2027-10-31 03:00" }],
+      ends: "2027-10-31 03:00",
+      limits: [DraftLimit { name: "late", level: 55, minutes: 5, from: "23:00", until: "03:00" }],
+    })
+
+    write_stage_times("Main,The Lanterns,2027-10-31 01:55+01:00,2027-10-31 03:00\n")
+    write_file("warnings.csv", "time,stage\n2027-10-31 01:57+01:00,Main\n")
+    var rows = ""
+    for minute in 55..60 { rows.add("2027-10-31 01:{minute}+01:00,Mill Lane,58,\n") }
+    for minute in 0..5 { rows.add("2027-10-31 01:0{minute}+00:00,Mill Lane,58,\n") }
+    write_readings(rows)
+    expect run_command(all_files) == CommandResult {
+      stdout: """
+        At 2027-10-31 01:05+00:00, for the next 5 minutes
+
+        Home       Band     Latest  Average  Allowed  Limit
+        Mill Lane  overall    58.0     58.0     55.0  late: 55.0 dB over 5 min, 5 measured  OVER at any level
+
+        Main
+          On: The Lanterns, until 2027-10-31 03:00
+          Curfew: 2027-10-31 03:00
+          Keep overall to: 55.0 dB at Mill Lane
+          Another breach: a warning
+
+        Incidents: 1
+          2027-10-31 01:55+01:00 and still open, over for 10 minutes
+            Limits: late. Homes: Mill Lane
+            Worst: 3.0 dB over late at Mill Lane, 2027-10-31 01:55+01:00
+            Playing: The Lanterns (Main)
+
+        Sanctions: 1
+          2027-10-31 01:02+00:00 Main: a notice (warned at 2027-10-31 01:57+01:00)
+
+        Readings missing during acts: 0
+
+        """,
+    }
+  })
+}
+
+test "an excess with nobody playing is an incident, up to the end of the permit" with scenarios {
+  with_one_stage(() => {
+    write_permit(Draft {
+      nights: [NightTerms { opens: "2027-07-09 20:00", curfew: "2027-07-09 20:03" }],
+      ends: "2027-07-09 20:06",
+    })
+
+    write_stage_times("Main,The Lanterns,2027-07-09 20:00,2027-07-09 20:03\n")
+    write_warnings([])
+    expect run_with_readings([(3, "60,"), (3, "75,")]) == CommandResult {
+      stdout: """
+        At 2027-07-09 20:06, for the next 5 minutes
+
+        No limit applies.
+
+        Main
+          No more acts
+          Curfew: 2027-07-09 20:03. The stage has to be silent.
+          Another breach: a warning
+
+        Incidents: 1
+          2027-07-09 20:03 to the end of the permit, over for 3 minutes
+            Limits: evening. Homes: Mill Lane
+            Worst: 7.2 dB over evening at Mill Lane, 2027-07-09 20:05
+            Playing: nobody
+
+        Sanctions: 0
+
+        Readings missing during acts: 0
+
+        """,
+    }
+  })
+}
+
+test "columns may be in any order, extra ones are ignored, and cells may be quoted" with scenarios {
+  with_one_stage(() => {
+    write_stage_times("Main,\"Roots, Rock\",2027-07-09 20:00,2027-07-09 23:00\n")
+    write_file("warnings.csv", "stage,note,time\nMain,\"by radio, twice\",2027-07-09 20:03\n")
+    var readings = "bass,overall,home,battery,time\n"
+    for minute in 0..5 { readings.add(",60,Mill Lane,98,2027-07-09 20:0{minute}\n") }
+    write_file("readings.csv", readings)
+    expect run_command(all_files) == CommandResult {
+      stdout: """
+        At 2027-07-09 20:05, for the next 5 minutes
+
+        Home       Band     Latest  Average  Allowed  Limit
+        Mill Lane  overall    60.0     60.0     67.2  evening: 65.0 dB over 15 min, 5 measured
+
+        Main
+          On: Roots, Rock, until 2027-07-09 23:00
+          Curfew: 2027-07-09 23:00
+          Keep overall to: 67.2 dB at Mill Lane
+          Another breach: a notice, from 2027-07-09 20:08 (warned at 2027-07-09 20:03)
+
+        Incidents: 0
+
+        Sanctions: 0
+
+        Readings missing during acts: 0
+
+        """,
+    }
+  })
+}
+
+test "a limit can't start at 24:00" with scenarios {
+  with_one_stage(() => {
+    late = DraftLimit { name: "late", level: 55, minutes: 5, from: "24:00", until: "02:00" }
+    write_permit(Draft { limits: [late] })
+    write_warnings([])
+    expect run_with_readings([(1, "60,")])
+      == refusal(1, `permit.json: "limits[0].from": must be a time of day, such as 09:30`)
   })
 }
