@@ -7,6 +7,9 @@ import ./shares { Status, share }
 import ./sound { Level }
 import ./terms { Band, Home, Limit }
 
+// In how many minutes a stage's desk has spared it a sanction, and the latest of them.
+pub data Cleared { minutes: Int, latest: Minute }
+
 // One minute's desk readings, and how every stage stood before any was sanctioned for that minute.
 pub type Desks { drops: Drops, readings: Readings, stages: List<Status> }
 
@@ -52,7 +55,7 @@ pub type Alibi { lost_bands: List<Band>, cleared_minutes_ago: Int }
 // Returns none if the stage has never been cleared.
 pub fn Alibi.of(stage: Str, last_cleared: Minute?, minute: Minute, readings: Readings) -> Alibi? {
   claim every given: DeskMinute {
-    if last_cleared == given.last_cleared.get(stage)
+    if last_cleared == given.cleared.get(stage)?.latest
         and minute == given.minute
         and identical(readings, given.readings) {
       is_alibi_for(result, given, stage)
@@ -70,7 +73,7 @@ pub fn Alibi.covers(self, band: Band, span: Size) -> Bool {
 }
 
 pub spec fn is_alibi_for(alibi: Alibi?, given: DeskMinute, stage: Str) -> Bool {
-  cleared = given.last_cleared.get(stage) else return alibi is none
+  cleared = given.cleared.get(stage)?.latest else return alibi is none
   alibi is some(held) and held.cleared_minutes_ago == given.minute - cleared and every band: Band {
     held.lost_bands.has(band) == (given.level(stage, band) is none)
   }

@@ -59,7 +59,7 @@ test "and only if that minute itself is above the limit" {
   expect judge(edit monitor, 70, 91.9, 110) == "cleared"
   expect judge(edit monitor, 65, 91.9, 99.9) == "cleared"
   expect judge(edit monitor, 65.1, 91.9, 99.9) == "sanctioned"
-  expect monitor.cleared.get("Main") == 2
+  expect monitor.cleared.get("Main")?.minutes == 2
 }
 
 test "a minute that would have brought no sanction isn't counted as cleared" {
@@ -125,7 +125,7 @@ fn cleared_in_the_bass() -> Monitor {
   play(edit monitor, "09 19:50", [40; 15])
   at_home[("Mill Lane", :bass)] = 70
   monitor.record(monitor.now(), at_home, Map.of_pairs([(("Main", Band.bass), Level(60))]))
-  expect monitor.cleared.get("Main") == 1
+  expect monitor.cleared.get("Main")?.minutes == 1
   monitor
 }
 

@@ -1,6 +1,6 @@
 // The rules for shares and desks, for the claims. As with rules.stet, none of this is ever run, so
 // keep it plain, and apart from the code that it checks.
-import ./calendar { Minute }
+import ./clearing { Cleared }
 import ./drops { Drops }
 import ./escalation { Sanction, Standing }
 import ./monitor { Readings }
@@ -57,11 +57,10 @@ pub spec fn tenths_each(level: Level, stages: Int) -> Int {
   level.units - sound.split(min(max(stages, 1), Int.max_value())).units
 }
 
-// One minute's desk readings, with the lineup as that minute began, and the latest minute before it
-// that was counted as cleared for each stage.
+// One minute's desk readings, with the lineup and the cleared minutes as that minute began.
 pub spec data DeskMinute {
   lineup: Lineup,
-  last_cleared: Map<Text, Minute>,
+  cleared: Map<Text, Cleared>,
   drops: Drops?,
   readings: Readings,
   minute: Int,

@@ -303,7 +303,7 @@ fn compare_record(festival: Festival, monitor: Monitor, edit seen: Seen) {
     seen.sanctions += sanctions.size
 
     cleared = festival.records()[stage].cleared.size
-    expect monitor.cleared.get(stage) == if cleared == 0 { none } else { some(cleared) }
+    expect monitor.cleared.get(stage)?.minutes == if cleared == 0 { none } else { some(cleared) }
     seen.cleared += cleared
   }
 

@@ -1,6 +1,6 @@
 // Follows a festival minute by minute. This is the library's way in.
 import ./calendar { Milliseconds, Minute, Stamp }
-import ./clearing { Alibi, Desks }
+import ./clearing { Alibi, Cleared, Desks }
 import ./desk_rules { DeskMinute, Lineup }
 import ./drops { Drops }
 import ./escalation { Standing }
@@ -26,10 +26,8 @@ pub type Monitor {
   pub readonly standings: Map<Text, Standing>,
   // How many readings each meter missed while a limit applied and its home could hear an act.
   pub readonly missed: Map<(Text, Band), Int> = Map(),
-  // In how many minutes each stage's desk spared it a sanction, if there were any.
-  pub readonly cleared: Map<Text, Int> = Map(),
-  // The latest of those minutes.
-  pub readonly last_cleared: Map<Text, Minute> = Map(),
+  // Just the stages that a desk has spared a sanction.
+  pub readonly cleared: Map<Text, Cleared> = Map(),
   // All that it has been told of the minutes that it has judged.
   pub readonly history: ProofOnly<History>,
 }
@@ -55,24 +53,23 @@ pub spec fn Monitor.lineup(self) -> Lineup {
 }
 
 pub spec fn Monitor.at_desks(self, minute: Int, readings: Readings) -> DeskMinute {
-  DeskMinute { lineup: @lineup(), last_cleared: @last_cleared, drops: @drops, readings, minute }
+  DeskMinute { lineup: @lineup(), cleared: @cleared, drops: @drops, readings, minute }
 }
 
 // Whether each stage got what the latest minute brought it, and has that minute counted as cleared
 // just if its desk spared it.
-spec fn Monitor.has_judged(self, desks: DeskMinute, cleared_before: Map<Text, Int>) -> Bool {
+spec fn Monitor.has_judged(self, desks: DeskMinute) -> Bool {
   every stage, before in desks.lineup.standings {
     told = before.prospect()
     @standings.get(stage) is some(after)
       and @history.brings(desks, stage, told, before, after)
-      and (@cleared.get(stage) else 0)
-        == (cleared_before.get(stage) else 0) + Int(@history.spares(desks, stage, told))
-      and @last_cleared.get(stage)
-        == if @history.spares(desks, stage, told) {
-          some(@now() - 1)
-        } else {
-          desks.last_cleared.get(stage)
-        }
+      and if @history.spares(desks, stage, told) {
+        @cleared.get(stage) is some(cleared)
+          and cleared.minutes == (desks.cleared.get(stage)?.minutes else 0) + 1
+          and cleared.latest == @now() - 1
+      } else {
+        @cleared.get(stage) == desks.cleared.get(stage)
+      }
   }
 }
 
@@ -111,7 +108,7 @@ pub fn Monitor.new(
   claim identical(result.permit, old permit) and identical(result.programme, old programme)
   claim identical(result.drops, old drops)
   claim result.history.minutes.is_empty()
-  claim result.cleared.is_empty() and result.last_cleared.is_empty()
+  claim result.cleared.is_empty()
   claim every _, standing in result.standings { standing.warnings.is_empty() }
 
   spec history = History { permit, minutes: [] }
@@ -185,9 +182,7 @@ pub fn Monitor.record(edit self, minute: Minute, readings: Readings, at_desks: R
   claim identical(@programme, old @programme) and identical(@drops, old @drops)
 
   // A stage is sanctioned exactly when the rules say, with the step that it was told of.
-  claim if succeeds {
-    @has_judged((old self).at_desks(minute, at_desks), old @cleared)
-  }
+  claim if succeeds { @has_judged((old self).at_desks(minute, at_desks)) }
 
   if not @permit.covers(minute) { fail :outside_permit }
   if readings.any((key, _) => not @permit.has_home(key.0)) { fail :unknown_home }
@@ -205,8 +200,7 @@ pub fn Monitor.advance_to(edit self, minute: Minute) fails Refusal {
   claim identical(@programme, old @programme) and identical(@drops, old @drops)
 
   // No stage is sanctioned in a minute that nobody measured.
-  claim identical(@standings, old @standings)
-  claim identical(@cleared, old @cleared) and identical(@last_cleared, old @last_cleared)
+  claim identical(@standings, old @standings) and identical(@cleared, old @cleared)
 
   if not (@permit.starts() <= minute <= @permit.ends()) { fail :outside_permit }
   if minute < @now() { fail :already_judged }
@@ -228,12 +222,10 @@ fn Monitor.judge_minute(edit self, readings: Readings, at_desks: Readings) {
   claim identical(@history, (old @history).then(readings))
   claim identical(@programme, old @programme) and identical(@drops, old @drops)
   claim if readings.is_empty() {
-    identical(@standings, old @standings)
-      and identical(@cleared, old @cleared)
-      and identical(@last_cleared, old @last_cleared)
+    identical(@standings, old @standings) and identical(@cleared, old @cleared)
   }
 
-  claim @has_judged((old self).at_desks(old @now(), at_desks), old @cleared)
+  claim @has_judged((old self).at_desks(old @now(), at_desks))
 
   minute = @now()
   spec given = @at_desks(minute, at_desks)
@@ -259,18 +251,13 @@ fn Monitor.judge_minute(edit self, readings: Readings, at_desks: Readings) {
   @log.record(found)
   for stage, edit standing in @standings {
     invariant every name, before in old @standings {
-      (@cleared.get(name) else 0)
-        == ((old @cleared).get(name) else 0)
-          + Int(not _rest.has(name) and @history.spares(given, name, before.prospect()))
-    }
-
-    invariant every name, before in old @standings {
-      @last_cleared.get(name)
-        == if not _rest.has(name) and @history.spares(given, name, before.prospect()) {
-          some(minute)
-        } else {
-          (old @last_cleared).get(name)
-        }
+      if not _rest.has(name) and @history.spares(given, name, before.prospect()) {
+        @cleared.get(name) is some(cleared)
+          and cleared.minutes == ((old @cleared).get(name)?.minutes else 0) + 1
+          and cleared.latest == minute
+      } else {
+        @cleared.get(name) == (old @cleared).get(name)
+      }
     }
 
     prove (old @standings).get(stage) is some(before) and identical(before, standing)
@@ -280,14 +267,14 @@ fn Monitor.judge_minute(edit self, readings: Readings, at_desks: Readings) {
       @meters,
       @programme,
       desks,
-      Alibi.of(stage, @last_cleared.get(stage), minute, at_desks),
+      Alibi.of(stage, @cleared.get(stage)?.latest, minute, at_desks),
       minute,
       @history,
       proof_only(given),
     )
     if was_spared {
-      @cleared.get_or_insert(stage, 0) += 1
-      @last_cleared[stage] = minute
+      minutes = (@cleared.get(stage)?.minutes else 0) + 1
+      @cleared[stage] = Cleared { minutes, latest: minute }
     }
   }
 }

@@ -92,8 +92,8 @@ fn stage_lines(stage: StageOutlook, monitor: Monitor) -> List<Text> {
     lines.push("  Desk {level.band.name}: {level.steady} dB steady, {level.at_most} dB at most")
   }
 
-  if monitor.cleared.get(stage.stage) is some(minutes) {
-    lines.push("  Cleared by its desk: {count_minutes(minutes)}")
+  if monitor.cleared.get(stage.stage) is some(cleared) {
+    lines.push("  Cleared by its desk: {count_minutes(cleared.minutes)}")
   }
 
   lines.push("  Another breach: {describe_prospect(stage.prospect, local, now)}")

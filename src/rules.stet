@@ -174,8 +174,8 @@ pub spec fn History.has_alibi(
   limit: Limit,
 ) -> Bool {
   desks.level(stage, limit.band) is none
-    and desks.last_cleared.get(stage) is some(cleared)
-    and cleared >= @now() - @span(limit)
+    and desks.cleared.get(stage) is some(cleared)
+    and cleared.latest >= @now() - @span(limit)
     and not (@level(home, limit.band, @now() - 1) is some(level) and level > limit.level)
 }
 
