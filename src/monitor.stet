@@ -228,15 +228,21 @@ fn Monitor.judge_minute(edit self, readings: Readings, at_desks: Readings) {
   claim @has_judged((old self).at_desks(old @now(), at_desks))
 
   minute = @now()
-  spec given = @at_desks(minute, at_desks)
-  desks = Desks.of(self, minute, at_desks)
+  @measure(readings)
+  @count_missed(minute)
+  @judge_stages(minute, at_desks)
+}
+
+// Feeds the next minute to the meters, and logs what they then show.
+fn Monitor.measure(edit self, readings: Readings) {
+  proved require @now() < @permit.ends()
+  claim identical(@history, (old @history).then(readings))
+  claim identical(self, Monitor { ..old self, meters: @meters, log: @log, history: @history })
+
+  minute = @now()
   for edit meter in @meters {
-    key = (Text(meter.home.name), meter.band)
-    level = as_measured(readings.get(key))
+    level = as_measured(readings.get((meter.home.name, meter.band)))
     meter.record(@permit, minute, level)
-    if level is none and meter.has_limit() {
-      if not heard_at(meter.home, @permit, @programme, minute).is_empty() { @missed.increment(key) }
-    }
   }
 
   // These two make the proof of `all_follow` much quicker.
@@ -249,6 +255,27 @@ fn Monitor.judge_minute(edit self, readings: Readings, at_desks: Readings) {
   prove is_true_of(found, @history)
 
   @log.record(found)
+}
+
+fn Monitor.count_missed(edit self, minute: Minute) {
+  claim identical(self, Monitor { ..old self, missed: @missed })
+
+  for meter in @meters {
+    if meter.latest is not none or not meter.has_limit() { continue }
+    if heard_at(meter.home, @permit, @programme, minute).is_empty() { continue }
+    @missed.increment((meter.home.name, meter.band))
+  }
+}
+
+// Sanctions or clears each stage for the minute that has just been measured.
+fn Monitor.judge_stages(edit self, minute: Minute, at_desks: Readings) {
+  proved require minute == @now() - 1
+  claim identical(self, Monitor { ..old self, standings: @standings, cleared: @cleared })
+  claim if @meters.all(meter => meter.latest is none) { identical(self, old self) }
+  claim @has_judged((old self).at_desks(minute, at_desks))
+
+  spec given = @at_desks(minute, at_desks)
+  desks = Desks.of(self, minute, at_desks)
   for stage, edit standing in @standings {
     invariant every name, before in old @standings {
       if not _rest.has(name) and @history.spares(given, name, before.prospect()) {
