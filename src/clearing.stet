@@ -1,7 +1,7 @@
-// Whether a stage's desk clears it of an excess at a home.
+// What a stage's desk can do for it: clear it of an excess at a home, or excuse it while the desk
+// has lost its reading.
 import ./calendar { Minute }
 import ./desk_rules { DeskMinute }
-import ./drops { Drops }
 import ./monitor { Monitor, Readings }
 import ./shares { Status, share }
 import ./sound { Level }
@@ -10,90 +10,98 @@ import ./terms { Band, Home, Limit }
 // In how many minutes a stage's desk has spared it a sanction, and the latest of them.
 pub data Cleared { minutes: Int, latest: Minute }
 
-// One minute's desk readings, and how every stage stood before any was sanctioned for that minute.
-pub type Desks { drops: Drops, readings: Readings, stages: List<Status> }
+// One minute's desk readings, with the monitor as it is before any stage is judged for that minute.
+pub type Desks {
+  monitor: read Monitor,
+  pub readonly minute: Minute,
+  readings: read Readings,
+  // One for each stage. It's left empty if there are no readings, as no stage can be cleared then.
+  by_stage: List<Desk>,
+}
+  claim @readings.is_empty() or has_every_desk(@by_stage, @monitor.at_desks(@minute, @readings))
 
-// Returns none if there's nothing by which a stage could be cleared.
-pub fn Desks.of(monitor: Monitor, minute: Minute, readings: Readings) -> Desks? {
-  claim stands_for(result, monitor.at_desks(minute, readings))
+// Every limit at every home asks about these, so they're looked up just once a minute.
+data Desk { status: Status, overall: Level?, bass: Level? }
 
-  if readings.is_empty() { return none }
-  drops = try monitor.drops
-  stages = monitor.permit.terms.stages.map(stage => shares.status(monitor, stage, minute))
-  Desks { drops, readings, stages }
+pub fn Desks.of(monitor: Monitor, minute: Minute, readings: Readings) -> Desks {
+  claim result.minute == minute and identical(result.given(), monitor.at_desks(minute, readings))
+
+  if readings.is_empty() { return Desks { monitor, minute, readings, by_stage: [] } }
+  by_stage = monitor.permit.terms.stages.map(stage => Desk {
+    status: shares.status(monitor, stage, minute),
+    overall: level_at(readings, stage, :overall),
+    bass: level_at(readings, stage, :bass),
+  })
+
+  Desks { monitor, minute, readings, by_stage }
 }
 
 // Whether the limit doesn't count against the stage, at a home that hears it and read `at_home`.
 pub fn Desks.clears(self, stage: Str, home: Home, limit: Limit, at_home: Level) -> Bool {
-  claim every given: DeskMinute {
-    if @follows(given) and given.lineup.permit.has_stage(stage) {
-      result == given.clears(stage, home, limit, at_home)
-    }
+  claim if @given().lineup.permit.has_stage(stage) {
+    result == @given().clears(stage, home, limit, at_home)
   }
 
-  sharers = @stages.count(each => each.is_live and home.can_hear(each.stage))
-  is_within = @stages.any(each => each.stage == stage and @is_within(each, home, limit, sharers))
+  if @readings.is_empty() { return false }
+  desk = @by_stage.first_where(each => each.status.stage == stage) else return false
+  sharers = @by_stage.count(each => each.status.is_live and home.can_hear(each.status.stage))
+  @is_within_share(desk, home, limit, sharers) and not @has_last_word(home, limit, sharers, at_home)
+}
 
-  // If the desks can't account for what the home heard, they or the drops are wrong.
-  has_last_word = at_home > limit.level and @stages.all(each => {
-    not (each.is_on and home.can_hear(each.stage)) or @is_within(each, home, limit, sharers)
+// Whether the stage's desk has no reading in the band, but cleared it in the latest `span` minutes.
+pub fn Desks.was_lost_since_clearing(self, stage: Str, band: Band, span: Size) -> Bool {
+  cleared = @monitor.cleared.get(stage) else return false
+  @minute - cleared.latest < span and level_at(@readings, stage, band) is none
+}
+
+fn Desks.is_within_share(self, desk: Desk, home: Home, limit: Limit, sharers: Int) -> Bool {
+  proved require desk.is_right_for(@given())
+  proved require sharers == @monitor.lineup().sharers(home, @minute)
+  claim result == @given().is_within_share(desk.status.stage, home, limit)
+
+  if not desk.status.is_live { return false }
+  level = desk.level(limit.band) else return false
+  drops = @monitor.drops else return false
+  drop =
+    drops.get(desk.status.stage, home.name, limit.band) else panic("the drops are this permit's")
+  level - drop <= share(limit.level, sharers) - desk.status.cut
+}
+
+// If the desks can't account for what the home heard, they or the drops are wrong.
+fn Desks.has_last_word(self, home: Home, limit: Limit, sharers: Int, at_home: Level) -> Bool {
+  proved require has_every_desk(@by_stage, @given())
+  proved require sharers == @monitor.lineup().sharers(home, @minute)
+  claim result == @given().has_last_word(home, limit, at_home)
+
+  at_home > limit.level and @by_stage.all(desk => {
+    is_heard = desk.status.is_on and home.can_hear(desk.status.stage)
+    not is_heard or @is_within_share(desk, home, limit, sharers)
   })
-
-  is_within and not has_last_word
 }
 
-fn Desks.is_within(self, status: Status, home: Home, limit: Limit, sharers: Int) -> Bool {
-  if not status.is_live { return false }
-  level = monitor.as_measured(@readings.get((status.stage, limit.band))) else return false
-  drop = @drops.get(status.stage, home.name, limit.band) else panic("the drops are this permit's")
-  level - drop <= share(limit.level, sharers) - status.cut
-}
-
-// What a stage that has been cleared can fall back on when its desk loses a reading.
-pub type Alibi { lost_bands: List<Band>, cleared_minutes_ago: Int }
-
-// Returns none if the stage has never been cleared.
-pub fn Alibi.of(stage: Str, last_cleared: Minute?, minute: Minute, readings: Readings) -> Alibi? {
-  claim every given: DeskMinute {
-    if last_cleared == given.cleared.get(stage)?.latest
-        and minute == given.minute
-        and identical(readings, given.readings) {
-      is_alibi_for(result, given, stage)
-    }
-  }
-
-  cleared_minutes_ago = minute - (try last_cleared)
-  lost_bands = Band.all.filter(band => monitor.as_measured(readings.get((stage, band))) is none)
-  Alibi { lost_bands, cleared_minutes_ago }
-}
-
-// Whether the desk has no reading in the band, and one of the latest `span` minutes was cleared.
-pub fn Alibi.covers(self, band: Band, span: Size) -> Bool {
-  @lost_bands.has(band) and @cleared_minutes_ago < span
-}
-
-pub spec fn is_alibi_for(alibi: Alibi?, given: DeskMinute, stage: Str) -> Bool {
-  cleared = given.cleared.get(stage)?.latest else return alibi is none
-  alibi is some(held) and held.cleared_minutes_ago == given.minute - cleared and every band: Band {
-    held.lost_bands.has(band) == (given.level(stage, band) is none)
+fn Desk.level(self, band: Band) -> Level? {
+  match band {
+    :overall => @overall
+    :bass => @bass
   }
 }
 
-pub spec fn Desks.follows(self, given: DeskMinute) -> Bool {
-  names = given.lineup.permit.terms.stages
-  given.drops is some(table)
-    and identical(@drops, table)
-    and identical(@readings, given.readings)
-    and @stages.size == names.size
-    and every index, status in @stages {
-      status.stage == names[index] and status.is_right_for(given.lineup, given.minute)
-    }
+fn level_at(readings: Readings, stage: Str, band: Band) -> Level? {
+  monitor.as_measured(readings.get((stage, band)))
 }
 
-pub spec fn stands_for(desks: Desks?, given: DeskMinute) -> Bool {
-  if desks is some(shown) {
-    shown.follows(given)
-  } else {
-    given.readings.is_empty() or given.drops is none
+// The same minute, as the rules see it.
+pub spec fn Desks.given(self) -> DeskMinute { @monitor.at_desks(@minute, @readings) }
+
+spec fn has_every_desk(desks: [Desk], given: DeskMinute) -> Bool {
+  stages = given.lineup.permit.terms.stages
+  desks.size == stages.size and every index, desk in desks {
+    desk.status.stage == stages[index] and desk.is_right_for(given)
   }
+}
+
+spec fn Desk.is_right_for(self, given: DeskMinute) -> Bool {
+  @status.is_right_for(given.lineup, given.minute)
+    and @overall == given.level(@status.stage, :overall)
+    and @bass == given.level(@status.stage, :bass)
 }

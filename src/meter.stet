@@ -1,7 +1,6 @@
 // One band at one home, with a rolling average for each limit that protects it.
 import ./calendar { Minute }
-import ./clearing { Alibi, Desks }
-import ./desk_rules { DeskMinute }
+import ./clearing { Desks }
 import ./monitor { Readings }
 import ./permit { Permit }
 import ./rules { History }
@@ -93,43 +92,36 @@ pub fn Meter.record(edit self, permit: Permit, minute: Minute, level: Level?) {
 // Whether any limit was in force in the latest minute.
 pub fn Meter.has_limit(self) -> Bool { @gauges.any(gauge => gauge.span > 0) }
 
-// Whether it's over a limit that the latest `count` minutes are over by themselves too, and that
-// neither a gap nor the stage's alibi excuses.
-pub fn Meter.counts_against(self, alibi: Alibi?, count: Size) -> Bool {
+// Whether it's over a limit, both on its average and on just the minutes from `since` to the desks'
+// minute, and the stage has no excuse for that.
+pub fn Meter.counts_against(self, desks: Desks, stage: Str, since: Minute) -> Bool {
+  require since <= desks.minute
   claim if result { @latest is not none }
   claim every history: History {
-    every given: DeskMinute {
-      every stage: Text {
-        if @follows(history)
-            and given.minute == history.now() - 1
-            and clearing.is_alibi_for(alibi, given, stage) {
-          result == history.counts_at(given, stage, @home, @band, count)
-        }
-      }
+    if @follows(history) and desks.minute == history.now() - 1 {
+      result == history.counts_at(desks.given(), stage, @home, @band, history.now() - since)
     }
   }
 
   level = @latest else return false
-  @gauges.any(gauge => gauge.counts_against(alibi, count, level))
+  @gauges.any(gauge => gauge.counts_against(desks, stage, since, level))
 }
 
-// Whether the stage's desk clears it of each such limit.
-pub fn Meter.is_cleared(self, desks: Desks, stage: Str, alibi: Alibi?, count: Size) -> Bool {
+// Whether the stage's desk clears it of each of this meter's limits that counts against it.
+pub fn Meter.is_cleared(self, desks: Desks, stage: Str, since: Minute) -> Bool {
+  require since <= desks.minute
   claim every history: History {
-    every given: DeskMinute {
-      if @follows(history)
-          and desks.follows(given)
-          and given.lineup.permit.has_stage(stage)
-          and given.minute == history.now() - 1
-          and clearing.is_alibi_for(alibi, given, stage) {
-        result == history.is_cleared_at(given, stage, @home, @band, count)
-      }
+    if @follows(history)
+        and desks.minute == history.now() - 1
+        and desks.given().lineup.permit.has_stage(stage) {
+      result == history.is_cleared_at(desks.given(), stage, @home, @band, history.now() - since)
     }
   }
 
   level = @latest else return true
   @gauges.all(gauge => {
-    not gauge.counts_against(alibi, count, level) or desks.clears(stage, @home, gauge.limit, level)
+    not gauge.counts_against(desks, stage, since, level)
+      or desks.clears(stage, @home, gauge.limit, level)
   })
 }
 
@@ -167,23 +159,21 @@ fn Gauge.record(edit self, is_in_force: Bool, level: Level?) {
   }
 }
 
-fn Gauge.counts_against(self, alibi: Alibi?, count: Size, level: Level) -> Bool {
+fn Gauge.counts_against(self, desks: Desks, stage: Str, since: Minute, level: Level) -> Bool {
+  require since <= desks.minute
   claim every history: History {
     every home: Home {
-      every given: DeskMinute {
-        every stage: Text {
-          if @follows(history, home)
-              and history.level(home, @limit.band, history.now() - 1) == level
-              and given.minute == history.now() - 1
-              and clearing.is_alibi_for(alibi, given, stage) {
-            result == history.counts_against(given, stage, home, @limit, count)
-          }
-        }
+      if @follows(history, home)
+          and desks.minute == history.now() - 1
+          and history.level(home, @limit.band, desks.minute) == level {
+        result == history.counts_against(desks.given(), stage, home, @limit, history.now() - since)
       }
     }
   }
 
-  @is_over() and not @excuses(alibi, level) and @window.is_over_in_last(count)
+  @is_over()
+    and not @excuses(desks, stage, level)
+    and @window.is_over_in_last(desks.minute - since + 1)
 }
 
 pub fn Gauge.is_over(self) -> Bool { @span > 0 and @window.is_over() }
@@ -199,10 +189,9 @@ pub fn Gauge.has_gap(self) -> Bool {
 }
 
 // An average with a gap may be over only for want of the quiet minutes that went unmeasured, and
-// one that the alibi covers only for the sound that the stage was cleared of.
-fn Gauge.excuses(self, alibi: Alibi?, level: Level) -> Bool {
-  has_alibi = alibi is some(held) and held.covers(@limit.band, @span)
-  level <= @limit.level and (@has_gap() or has_alibi)
+// one with a cleared minute only for the sound that the stage was cleared of.
+fn Gauge.excuses(self, desks: Desks, stage: Str, level: Level) -> Bool {
+  level <= @limit.level and (@has_gap() or desks.was_lost_since_clearing(stage, @limit.band, @span))
 }
 
 // Whether the meter holds just what the rules make of this history.

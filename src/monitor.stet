@@ -1,6 +1,6 @@
 // Follows a festival minute by minute. This is the library's way in.
 import ./calendar { Milliseconds, Minute, Stamp }
-import ./clearing { Alibi, Cleared, Desks }
+import ./clearing { Cleared }
 import ./desk_rules { DeskMinute, Lineup }
 import ./drops { Drops }
 import ./escalation { Standing }
@@ -11,6 +11,7 @@ import ./programme { Programme, Slot }
 import ./rules { History }
 import ./sound { Level }
 import ./terms { Band, Home }
+import ./verdicts
 
 // One minute's levels, by band and by home, or for the desks by stage. One that's left out, or is
 // 20 dB or less, is missing.
@@ -56,21 +57,23 @@ pub spec fn Monitor.at_desks(self, minute: Int, readings: Readings) -> DeskMinut
   DeskMinute { lineup: @lineup(), cleared: @cleared, drops: @drops, readings, minute }
 }
 
-// Whether each stage got what the latest minute brought it, and has that minute counted as cleared
-// just if its desk spared it.
 spec fn Monitor.has_judged(self, desks: DeskMinute) -> Bool {
-  every stage, before in desks.lineup.standings {
-    told = before.prospect()
-    @standings.get(stage) is some(after)
-      and @history.brings(desks, stage, told, before, after)
-      and if @history.spares(desks, stage, told) {
-        @cleared.get(stage) is some(cleared)
-          and cleared.minutes == (desks.cleared.get(stage)?.minutes else 0) + 1
-          and cleared.latest == @now() - 1
-      } else {
-        @cleared.get(stage) == desks.cleared.get(stage)
-      }
-  }
+  every stage, before in desks.lineup.standings { @has_judged_stage(desks, stage, before) }
+}
+
+// Whether the stage got what the latest minute brought it, and has that minute counted as cleared
+// just if its desk spared it.
+spec fn Monitor.has_judged_stage(self, desks: DeskMinute, stage: Str, before: Standing) -> Bool {
+  told = before.prospect()
+  @standings.get(stage) is some(after)
+    and @history.brings(desks, stage, told, before, after)
+    and if @history.spares(desks, stage, told) {
+      @cleared.get(stage) is some(cleared)
+        and cleared.minutes == (desks.cleared.get(stage)?.minutes else 0) + 1
+        and cleared.latest == @now() - 1
+    } else {
+      @cleared.get(stage) == desks.cleared.get(stage)
+    }
 }
 
 spec fn all_follow(meters: [Meter], history: History) -> Bool {
@@ -275,121 +278,27 @@ fn Monitor.judge_stages(edit self, minute: Minute, at_desks: Readings) {
   claim @has_judged((old self).at_desks(minute, at_desks))
 
   spec given = @at_desks(minute, at_desks)
-  desks = Desks.of(self, minute, at_desks)
-  for stage, edit standing in @standings {
+  by_stage = verdicts.for_stages(self, at_desks)
+  for stage, verdict in by_stage {
+    invariant identical(self, Monitor { ..old self, standings: @standings, cleared: @cleared })
     invariant every name, before in old @standings {
-      if not _rest.has(name) and @history.spares(given, name, before.prospect()) {
-        @cleared.get(name) is some(cleared)
-          and cleared.minutes == ((old @cleared).get(name)?.minutes else 0) + 1
-          and cleared.latest == minute
+      if _rest.has(name) {
+        @standings.get(name) is some(after)
+          and identical(after, before)
+          and @cleared.get(name) == given.cleared.get(name)
       } else {
-        @cleared.get(name) == (old @cleared).get(name)
+        @has_judged_stage(given, name, before)
       }
     }
 
-    prove (old @standings).get(stage) is some(before) and identical(before, standing)
-    was_spared = escalate(
-      edit standing,
-      stage,
-      @meters,
-      @programme,
-      desks,
-      Alibi.of(stage, @cleared.get(stage)?.latest, minute, at_desks),
-      minute,
-      @history,
-      proof_only(given),
-    )
-    if was_spared {
-      minutes = (@cleared.get(stage)?.minutes else 0) + 1
-      @cleared[stage] = Cleared { minutes, latest: minute }
+    match verdict {
+      :sanctioned => @standings[stage].breach(minute)
+      :cleared => {
+        minutes = (@cleared.get(stage)?.minutes else 0) + 1
+        @cleared[stage] = Cleared { minutes, latest: minute }
+      }
     }
   }
-}
-
-// Returns whether the stage's desk spared it a sanction.
-fn escalate(
-  edit standing: Standing,
-  stage: Str,
-  meters: [Meter],
-  programme: Programme,
-  desks: Desks?,
-  alibi: Alibi?,
-  minute: Minute,
-  history: ProofOnly<History>,
-  given: ProofOnly<DeskMinute>,
-) -> Bool {
-  proved require minute == history.now() - 1 and all_follow(meters, history)
-  proved require clearing.stands_for(desks, given) and identical(programme, given.lineup.programme)
-  proved require given.lineup.permit.has_stage(stage)
-  proved require given.minute == minute and clearing.is_alibi_for(alibi, given, stage)
-  claim history.brings(given, stage, (old standing).prospect(), old standing, standing)
-  claim result == history.spares(given, stage, (old standing).prospect())
-  claim standing.steps == old standing.steps
-    and standing.response_minutes == old standing.response_minutes
-  claim if meters.all(meter => meter.latest is none) {
-    identical(standing, old standing) and not result
-  }
-
-  :sanction(threat) = standing.prospect() else return false
-  slot = programme.playing(stage, minute) else return false
-  since = max(threat.deadline, slot.starts)
-  prove history.spares(given, stage, standing.prospect())
-    == (history.is_too_loud(given, stage, since) and history.is_cleared(given, stage, since))
-  prove if desks is none and history.is_too_loud(given, stage, since) {
-    not history.is_cleared(given, stage, since)
-  } by {
-    rules.missing_desk_reading_clears_nothing(history, given, stage, since)
-  }
-
-  if not is_breaching(stage, meters, alibi, since, minute, history, given) { return false }
-  if desks is some(shown)
-      and is_cleared(stage, meters, shown, alibi, minute - since + 1, history, given) {
-    return true
-  }
-
-  standing.breach(minute)
-  false
-}
-
-fn is_cleared(
-  stage: Str,
-  meters: [Meter],
-  desks: Desks,
-  alibi: Alibi?,
-  count: Size,
-  history: ProofOnly<History>,
-  given: ProofOnly<DeskMinute>,
-) -> Bool {
-  proved require all_follow(meters, history) and desks.follows(given)
-  proved require given.lineup.permit.has_stage(stage)
-  proved require given.minute == history.now() - 1 and clearing.is_alibi_for(alibi, given, stage)
-  claim result == history.is_cleared(given, stage, history.now() - count)
-
-  meters.all(
-    meter => not meter.home.can_hear(stage) or meter.is_cleared(desks, stage, alibi, count)
-  )
-}
-
-// An average stays high for a while after a stage has turned down. So it counts against the stage
-// only if the minutes from `since` to `minute` are over the limit by themselves too.
-fn is_breaching(
-  stage: Str,
-  meters: [Meter],
-  alibi: Alibi?,
-  since: Minute,
-  minute: Minute,
-  history: ProofOnly<History>,
-  given: ProofOnly<DeskMinute>,
-) -> Bool {
-  proved require minute == history.now() - 1 and all_follow(meters, history)
-  proved require given.minute == minute and clearing.is_alibi_for(alibi, given, stage)
-  claim result == history.is_too_loud(given, stage, since)
-  claim if result { meters.any(meter => meter.latest is not none) }
-
-  since <= minute
-    and meters.any(
-      meter => meter.home.can_hear(stage) and meter.counts_against(alibi, minute - since + 1)
-    )
 }
 
 fn finding(meters: [Meter], permit: Permit, programme: Programme, minute: Minute) -> Finding {
