@@ -144,7 +144,7 @@ pub proof fn keeping_steady_is_enough(
     steady_is_within_share(monitor, minutes, told, desks, home, limit)
   }
 
-  prove every since: Int { later.is_cleared(desks, told.stage, since) }
+  prove every since: Int { later.is_cleared_at_every_home(desks, told.stage, since) }
 }
 
 // Whether it's one of the coming minutes, the stage is live and has had no sanction since it was
@@ -195,7 +195,7 @@ proof fn steady_is_within_share(
   prove desks.lineup.tenths_cut(told.stage, desks.minute) <= told.restrictions.cut.units
   prove monitor.lineup().is_live(told.stage, desks.minute)
   prove monitor.lineup().is_live_in(told.stage, now, minutes)
-  prove rules.in_force(monitor.permit, limit, now, minutes)[desks.minute - now]
+  prove rules.schedule(monitor.permit, limit, now, minutes)[desks.minute - now]
   prove monitor.history.is_coming(limit, home, limit.band, minutes)
   prove basis.gives(told.desk_levels, given.meters)
   prove every shown in given.meters {

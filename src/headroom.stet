@@ -5,7 +5,7 @@ import ./meter { Gauge, Meter }
 import ./calendar { Minute }
 import ./monitor { Readings }
 import ./permit { Permit }
-import ./rules { History, in_force }
+import ./rules { History, schedule }
 import ./sound { Level }
 import ./terms { Home, Limit }
 import ./window
@@ -27,7 +27,7 @@ pub data Headroom {
 // Returns none if no limit will be in force in the `minutes` that start at `now`.
 pub fn of_meter(meter: Meter, permit: Permit, now: Minute, minutes: Size) -> Headroom? {
   claim (result is none)
-    == not meter.gauges.any(gauge => in_force(permit, gauge.limit, now, minutes).has(true))
+    == not meter.gauges.any(gauge => schedule(permit, gauge.limit, now, minutes).has(true))
 
   // The level is the loudest that every average can take, unless not even 0 dB would do.
   claim if result is some(room) {
@@ -44,25 +44,25 @@ pub fn of_meter(meter: Meter, permit: Permit, now: Minute, minutes: Size) -> Hea
 
   claim if result is some(room) {
     (every gauge in meter.gauges {
-      if in_force(permit, gauge.limit, now, minutes).has(true) {
+      if schedule(permit, gauge.limit, now, minutes).has(true) {
         room.lowest_limit <= gauge.limit.level
       }
     })
       and any gauge in meter.gauges {
-        in_force(permit, gauge.limit, now, minutes).has(true)
+        schedule(permit, gauge.limit, now, minutes).has(true)
           and room.lowest_limit == gauge.limit.level
       }
   }
 
   claim if result is some(room) {
     room.is_provisional == any gauge in meter.gauges {
-      in_force(permit, gauge.limit, now, minutes).has(true) and gauge.has_gap()
+      schedule(permit, gauge.limit, now, minutes).has(true) and gauge.has_gap()
     }
   }
 
   // A limit that's over at any level is still not to be played above, nor broken again.
   claim every gauge in meter.gauges {
-    applies = in_force(permit, gauge.limit, now, minutes)
+    applies = schedule(permit, gauge.limit, now, minutes)
     if goes_over(gauge, applies, 0) {
       result is some(room) and can_hold(gauge, applies, room.level)
     }
@@ -83,7 +83,7 @@ pub fn of_meter(meter: Meter, permit: Permit, now: Minute, minutes: Size) -> Hea
 }
 
 fn when_in_force(permit: Permit, limit: Limit, now: Minute, minutes: Size) -> List<Bool> {
-  claim result == in_force(permit, limit, now, minutes)
+  claim result == schedule(permit, limit, now, minutes)
 
   List.filled_by(minutes, index => permit.is_in_force(limit, now + index))
 }
@@ -188,7 +188,7 @@ pub spec fn suits_meter(
   level: Level,
 ) -> Bool {
   every gauge in meter.gauges {
-    suits(gauge, in_force(permit, gauge.limit, now, minutes), level)
+    suits(gauge, schedule(permit, gauge.limit, now, minutes), level)
   }
 }
 
@@ -200,7 +200,7 @@ pub spec fn meter_goes_over(
   level: Level,
 ) -> Bool {
   any gauge in meter.gauges {
-    goes_over(gauge, in_force(permit, gauge.limit, now, minutes), level)
+    goes_over(gauge, schedule(permit, gauge.limit, now, minutes), level)
   }
 }
 
@@ -233,7 +233,7 @@ pub proof fn steady_level_is_blameless(meter: Meter, history: History, most: Lev
       later = history.then_all(coming)
       if 1 <= coming.size <= minutes
           and later.never_above(meter.home.name, meter.band, most, history.now())
-          and not later.is_excused(meter.home, gauge.limit) {
+          and not later.has_gap_excuse(meter.home, gauge.limit) {
         not later.breaks(meter.home, gauge.limit, gauge.limit.minutes)
       }
     }
@@ -262,7 +262,7 @@ pub proof fn same_levels_suit(
 
   prove every gauge in meter.gauges {
     every other in refilled.gauges {
-      applies = in_force(history.permit, gauge.limit, history.now(), minutes)
+      applies = schedule(history.permit, gauge.limit, history.now(), minutes)
       if other.limit == gauge.limit and applies.has(true) { identical(other.window, gauge.window) }
     }
   } by {

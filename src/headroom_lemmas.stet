@@ -12,7 +12,7 @@ proof fn limit_is_kept(
   spec limit = gauge.limit
   spec now = history.now()
   spec later = history.then_all(coming)
-  spec applies = in_force(history.permit, limit, now, minutes)
+  spec applies = schedule(history.permit, limit, now, minutes)
 
   require gauge.follows(history, home) and not goes_over(gauge, applies, most)
   require 1 <= coming.size <= minutes and later.never_above(home.name, limit.band, most, now)

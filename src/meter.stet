@@ -99,7 +99,7 @@ pub fn Meter.counts_against(self, desks: Desks, stage: Str, since: Minute) -> Bo
   claim if result { @latest is not none }
   claim every history: History {
     if @follows(history) and desks.minute == history.now() - 1 {
-      result == history.counts_at(desks.given(), stage, @home, @band, history.now() - since)
+      result == history.meter_counts_against(desks.given(), stage, @home, @band, since)
     }
   }
 
@@ -114,7 +114,7 @@ pub fn Meter.is_cleared(self, desks: Desks, stage: Str, since: Minute) -> Bool {
     if @follows(history)
         and desks.minute == history.now() - 1
         and desks.given().lineup.permit.has_stage(stage) {
-      result == history.is_cleared_at(desks.given(), stage, @home, @band, history.now() - since)
+      result == history.is_cleared_at_meter(desks.given(), stage, @home, @band, since)
     }
   }
 
@@ -166,7 +166,7 @@ fn Gauge.counts_against(self, desks: Desks, stage: Str, since: Minute, level: Le
       if @follows(history, home)
           and desks.minute == history.now() - 1
           and history.level(home, @limit.band, desks.minute) == level {
-        result == history.counts_against(desks.given(), stage, home, @limit, history.now() - since)
+        result == history.limit_counts_against(desks.given(), stage, home, @limit, since)
       }
     }
   }

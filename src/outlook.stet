@@ -207,11 +207,7 @@ pub proof fn keeping_to_the_levels_is_enough(
 
   prove told.has_ceilings_for(given.meters)
   prove every shown in given.meters {
-    every count: Int {
-      if shown.home.can_hear(told.stage) {
-        not later.is_over_in_last(shown.home, shown.band, count)
-      }
-    }
+    if shown.home.can_hear(told.stage) { later.is_over_only_for_gaps(shown.home, shown.band) }
   } by {
     prove shown.is_right_for(monitor.history, minutes)
     prove any each in told.ceilings { each.is_for(shown, told.restrictions.cut) }
@@ -225,7 +221,7 @@ pub proof fn keeping_to_the_levels_is_enough(
       }
     }
   } by {
-    prove rules.in_force(monitor.permit, limit, given.now, minutes)[coming.size - 1]
+    prove rules.schedule(monitor.permit, limit, given.now, minutes)[coming.size - 1]
   }
 }
 

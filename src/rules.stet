@@ -1,5 +1,7 @@
 // The permit's rules, stated from the whole history of readings. The monitor's claims say that it
 // follows them. None of this is ever run, so keep it plain, and apart from the code that it checks.
+part breach_rules
+
 import ./desk_rules { DeskMinute }
 import ./escalation { Prospect, Standing }
 import ./monitor { Readings }
@@ -145,147 +147,13 @@ pub spec fn History.gap_rolls_out_in(self, home: Home, limit: Limit, count: Int)
     and every minute in gap_ends..@now() { not @is_missed(home, limit, minute) }
 }
 
-// While an average has a gap, only a minute that's above the limit itself counts against a stage.
-pub spec fn History.is_excused(self, home: Home, limit: Limit) -> Bool {
-  @has_gap(home, limit)
-    and not (@level(home, limit.band, @now() - 1) is some(level) and level > limit.level)
-}
-
-// Whether the limit is broken with no excuse, and is broken too by just the latest `count` minutes.
-pub spec fn History.breaks_in_last(self, home: Home, limit: Limit, count: Int) -> Bool {
-  @breaks(home, limit, limit.minutes)
-    and @breaks(home, limit, min(count, limit.minutes))
-    and not @is_excused(home, limit)
-}
-
-pub spec fn History.is_over_in_last(self, home: Home, band: Band, count: Int) -> Bool {
-  any limit in @permit.terms.limits {
-    is_limit_for(@permit, limit, home, band) and @breaks_in_last(home, limit, count)
-  }
-}
-
-// If a stage's desk has no reading in the limit's band, and a minute of the limit's span was
-// counted as cleared for it, only a minute that's above the limit itself counts against it.
-pub spec fn History.has_alibi(
-  self,
-  desks: DeskMinute,
-  stage: Str,
-  home: Home,
-  limit: Limit,
-) -> Bool {
-  desks.level(stage, limit.band) is none
-    and desks.cleared.get(stage) is some(cleared)
-    and cleared.latest >= @now() - @span(limit)
-    and not (@level(home, limit.band, @now() - 1) is some(level) and level > limit.level)
-}
-
-pub spec fn History.counts_against(
-  self,
-  desks: DeskMinute,
-  stage: Str,
-  home: Home,
-  limit: Limit,
-  count: Int,
-) -> Bool {
-  @breaks_in_last(home, limit, count) and not @has_alibi(desks, stage, home, limit)
-}
-
-pub spec fn History.counts_at(
-  self,
-  desks: DeskMinute,
-  stage: Str,
-  home: Home,
-  band: Band,
-  count: Int,
-) -> Bool {
-  any limit in @permit.terms.limits {
-    is_limit_for(@permit, limit, home, band) and @counts_against(desks, stage, home, limit, count)
-  }
-}
-
-// Whether that's so at a home that hears the stage, for the minutes from `since` on.
-pub spec fn History.is_too_loud(self, desks: DeskMinute, stage: Str, since: Int) -> Bool {
-  since < @now() and any home in @permit.terms.homes {
-    home.can_hear(stage) and any band: Band { @counts_at(desks, stage, home, band, @now() - since) }
-  }
-}
-
-// Whether the homes hold the latest minute against a stage that had until `deadline` to turn down.
-pub spec fn History.is_breach(self, desks: DeskMinute, stage: Str, deadline: Int) -> Bool {
-  any slot in desks.lineup.programme.slots(stage) {
-    slot.starts <= @now() - 1 < slot.ends and @is_too_loud(desks, stage, max(deadline, slot.starts))
-  }
-}
-
-// Whether the stage's desk clears it of each limit that's broken in that way.
-pub spec fn History.is_cleared_at(
-  self,
-  desks: DeskMinute,
-  stage: Str,
-  home: Home,
-  band: Band,
-  count: Int,
-) -> Bool {
-  every limit in @permit.terms.limits {
-    if is_limit_for(@permit, limit, home, band)
-        and @counts_against(desks, stage, home, limit, count) {
-      @level(home, band, @now() - 1) is some(level) and desks.clears(stage, home, limit, level)
-    }
-  }
-}
-
-pub spec fn History.is_cleared(self, desks: DeskMinute, stage: Str, since: Int) -> Bool {
-  every home in @permit.terms.homes {
-    every band: Band {
-      if home.can_hear(stage) { @is_cleared_at(desks, stage, home, band, @now() - since) }
-    }
-  }
-}
-
-// Whether the latest minute is a breach by the homes, and the stage's desk clears it of all of it.
-pub spec fn History.spares(self, desks: DeskMinute, stage: Str, told: Prospect) -> Bool {
-  opaque
-
-  :sanction(threat) = told else return false
-  any slot in desks.lineup.programme.slots(stage) {
-    since = max(threat.deadline, slot.starts)
-    slot.starts <= @now() - 1 < slot.ends
-      and @is_too_loud(desks, stage, since)
-      and @is_cleared(desks, stage, since)
-  }
-}
-
-// Whether the latest minute brought a stage just what it had been `told`: the step if it was in
-// breach and wasn't spared, and otherwise nothing.
-pub spec fn History.brings(
-  self,
-  desks: DeskMinute,
-  stage: Str,
-  told: Prospect,
-  before: Standing,
-  after: Standing,
-) -> Bool {
-  if after.warnings != before.warnings { return false }
-  if told is :sanction(threat)
-      and @is_breach(desks, stage, threat.deadline)
-      and not @spares(desks, stage, told) {
-    after.sanctions.last() is some(added)
-      and after.sanctions == before.sanctions + [added]
-      and added.step == threat.step
-      and added.warned == threat.warned
-      and added.breach == @now() - 1
-  } else {
-    after.sanctions == before.sanctions
-  }
-}
-
-// Whether the limit is in force in each of the coming minutes.
-pub spec fn in_force(permit: Permit, limit: Limit, now: Int, minutes: Int) -> [Bool] {
+// A limit's schedule says, for each of the coming minutes, whether it's in force.
+pub spec fn schedule(permit: Permit, limit: Limit, now: Int, minutes: Int) -> [Bool] {
   range_list(now, now + minutes).map(minute => is_in_force(permit, limit, minute))
 }
 
 pub spec fn History.is_coming(self, limit: Limit, home: Home, band: Band, minutes: Int) -> Bool {
-  is_limit_for(@permit, limit, home, band) and in_force(@permit, limit, @now(), minutes).has(true)
+  is_limit_for(@permit, limit, home, band) and schedule(@permit, limit, @now(), minutes).has(true)
 }
 
 pub spec fn History.is_provisional(self, home: Home, band: Band, minutes: Int) -> Bool {
@@ -316,7 +184,7 @@ pub spec fn History.never_above(self, home: Str, band: Band, most: Level, since:
   }
 }
 
-// Whether the meter holds nothing against a stage in the coming minutes, as long as it never reads
+// Whether the meter counts against no stage in the coming minutes, as long as it never reads
 // more than `most`.
 pub spec fn History.is_blameless_at(
   self,
@@ -326,48 +194,10 @@ pub spec fn History.is_blameless_at(
   minutes: Int,
 ) -> Bool {
   every coming: List<Readings> {
-    every count: Int {
-      later = @then_all(coming)
-      if 1 <= coming.size <= minutes and later.never_above(home.name, band, most, @now()) {
-        not later.is_over_in_last(home, band, count)
-      }
+    later = @then_all(coming)
+    if 1 <= coming.size <= minutes and later.never_above(home.name, band, most, @now()) {
+      later.is_over_only_for_gaps(home, band)
     }
-  }
-}
-
-// However loud it was before, a stage that's down to the limits by its deadline isn't in breach.
-// Nor does it answer for missing minutes, or for a home that can't hear it.
-pub proof fn turning_down_is_enough(
-  history: History,
-  desks: DeskMinute,
-  stage: Str,
-  deadline: Int,
-) {
-  require every home in history.permit.terms.homes {
-    every limit in history.permit.terms.limits {
-      every minute in deadline..history.now() {
-        if home.can_hear(stage)
-            and is_in_force(history.permit, limit, minute)
-            and history.level(home, limit.band, minute) is some(level) {
-          level <= limit.level or not limit.protects(home.name)
-        }
-      }
-    }
-  }
-
-  claim not history.is_breach(desks, stage, deadline)
-
-  sound.louder_has_no_less_energy()
-  prove every home in history.permit.terms.homes {
-    every limit in history.permit.terms.limits {
-      every count in 0..=history.now() - deadline {
-        if home.can_hear(stage) and limit.protects(home.name) {
-          not history.breaks(home, limit, count)
-        }
-      }
-    }
-  } by {
-    window.excess_has_a_loud_minute(history.latest(home, limit, count), sound.energy(limit.level))
   }
 }
 
@@ -388,24 +218,6 @@ pub proof fn dead_meter_is_not_silence(
 
   claim next.latest(home, limit, limit.minutes)
     == history.then(Readings()).latest(home, limit, limit.minutes)
-}
-
-// A stage isn't cleared if its desk has no reading in a band that's held against it. Nor is it
-// without drops.
-pub proof fn missing_desk_reading_clears_nothing(
-  history: History,
-  desks: DeskMinute,
-  stage: Str,
-  since: Int,
-) {
-  require any home in history.permit.terms.homes {
-    home.can_hear(stage) and any band: Band {
-      history.counts_at(desks, stage, home, band, history.now() - since)
-        and (desks.drops is none or (desks.readings.get((stage, band)) else 0) <= 20)
-    }
-  }
-
-  claim not history.is_cleared(desks, stage, since)
 }
 
 pub proof fn whole_span_stands(history: History, filled: History, home: Home, limit: Limit) {

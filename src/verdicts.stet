@@ -41,13 +41,16 @@ fn for_stage(monitor: Monitor, desks: Desks, stage: Str, told: Prospect) -> Verd
   // An average stays high for a while after a stage has turned down. So the stage answers only for
   // the minutes since its time ran out and its act began.
   since = max(threat.deadline, slot.starts)
-  if since > desks.minute or not is_blamed(monitor, desks, stage, since) { return none }
-  if is_cleared(monitor, desks, stage, since) { :cleared } else { :sanctioned }
+  if since > desks.minute or not any_home_counts_against(monitor, desks, stage, since) {
+    return none
+  }
+
+  if is_cleared_at_every_home(monitor, desks, stage, since) { :cleared } else { :sanctioned }
 }
 
-fn is_blamed(monitor: Monitor, desks: Desks, stage: Str, since: Minute) -> Bool {
+fn any_home_counts_against(monitor: Monitor, desks: Desks, stage: Str, since: Minute) -> Bool {
   proved require since <= desks.minute and desks.minute == monitor.now() - 1
-  claim result == monitor.history.is_too_loud(desks.given(), stage, since)
+  claim result == monitor.history.any_home_counts_against(desks.given(), stage, since)
   claim if result { monitor.meters.any(meter => meter.latest is not none) }
 
   monitor.meters.any(meter => {
@@ -55,10 +58,10 @@ fn is_blamed(monitor: Monitor, desks: Desks, stage: Str, since: Minute) -> Bool 
   })
 }
 
-fn is_cleared(monitor: Monitor, desks: Desks, stage: Str, since: Minute) -> Bool {
+fn is_cleared_at_every_home(monitor: Monitor, desks: Desks, stage: Str, since: Minute) -> Bool {
   proved require since <= desks.minute and desks.minute == monitor.now() - 1
   proved require desks.given().lineup.permit.has_stage(stage)
-  claim result == monitor.history.is_cleared(desks.given(), stage, since)
+  claim result == monitor.history.is_cleared_at_every_home(desks.given(), stage, since)
 
   monitor.meters.all(meter => {
     not meter.home.can_hear(stage) or meter.is_cleared(desks, stage, since)
