@@ -1,29 +1,13 @@
 // These tests run the real main on a simulated machine that has the example's files.
 import random
 import server/scenarios { CommandResult, run_command, write_file }
+import ./command/scenes {
+  all_files, example_file, refusal, report_at, rows_for, run_with_readings, two_acts, two_drops,
+  with_desks, with_example, with_one_stage, with_two_stages, write_desk_runs, write_desks,
+  write_drops, write_permit, write_readings, write_stage_times, write_warnings,
+}
 import ./drafts { Draft, DraftLimit }
-import ./terms { EarlierCurfew, NightTerms, Shutdown }
-
-const example = embed "../example/"
-const all_files = "permit.json stage-times.csv readings.csv warnings.csv"
-
-fn example_file(name: Str) -> Text {
-  (_, bytes) = example.first_where(file => file.0 == name) else panic("it's in example/")
-  bytes.utf8_lossy()
-}
-
-fn with_example(scene: fn()) {
-  scenarios.run(main, autostart: false, () => {
-    for (name, bytes) in example { write_file(name, bytes) }
-    scene()
-  })
-}
-
-fn report_at(time: Str) -> Text { run_command("{all_files} --at 2027-07-{time}").stdout }
-
-fn refusal(exit_code: u8, message: Str) -> CommandResult {
-  CommandResult { exit_code, stderr: "allowance: {message}\n" }
-}
+import ./terms { EarlierCurfew, Home, NightTerms, Shutdown }
 
 test "the example's report" with scenarios {
   with_example(() => {
@@ -47,8 +31,7 @@ test "a report can be for another time, and look further ahead" with scenarios {
 
 test "a stage that keeps ignoring warnings loses time, and then is shut down" with scenarios {
   with_example(() => {
-    times = ["22:16", "22:23", "22:30", "23:01"]
-    write_file("warnings.csv", "stage,time\n" + times.map(at => "Main,2027-07-09 {at}\n").join(""))
+    write_warnings(["22:16,Main", "22:23,Main", "22:30,Main", "23:01,Main"])
     expect report_at("09T23:01").contains("Curfew: 2027-07-10 00:30, 30 minutes early\n")
     expect report_at("09T23:01").contains("Past the curfew: Sister Marcia, until 2027-07-10 01:00")
     expect report_at("09T23:01").contains("Another breach: a shutdown for the rest of the night")
@@ -85,66 +68,22 @@ test "each kind of failure has its exit code, and prints no report" with scenari
     expect run_command("x stage-times.csv readings.csv warnings.csv")
       == refusal(2, "\"x\": no such file or folder")
 
-    write_file("warnings.csv", "time,stage\n2027-07-09 22:00,Side\n")
+    write_warnings(["22:00,Side"])
     expect run_command(all_files)
       == refusal(1, "warnings.csv: the permit has no such stage, on line 2")
 
-    write_file("permit.json", example_file("permit.json").replace("Europe/", ""))
+    write_permit(Draft { time_zone: "London" })
     expect run_command(all_files) == refusal(1, "permit.json: there's no time zone called London")
   })
 }
 
 test "no incident is shown as open once the permit has ended" with scenarios {
   with_example(() => {
-    write_file("readings.csv", "time,home,overall,bass\n2027-07-11 01:58,Mill Lane,80,\n")
+    write_readings("2027-07-11 01:58,Mill Lane,80,\n")
     expect report_at("11T01:59").contains("01:58 and still open, over for 1 minute\n")
     expect report_at("11T02:00").contains("01:58 to the end of the permit, over for 1 minute\n")
     expect not report_at("11T02:00").contains("Kept open")
   })
-}
-
-fn evening_permit(more_limits: Str = "") -> Text {
-  """
-    \{"time_zone": "Europe/London",
-      "nights": [\{"opens": "2027-07-09 20:00", "curfew": "2027-07-09 23:00"}],
-      "ends": "2027-07-09 23:00", "stages": ["Main"], "homes": [\{"name": "Mill Lane"}],
-      "limits": [\{"name": "evening", "band": "overall", "level": 65, "minutes": 15,
-        "from": "20:00", "until": "23:00"}{more_limits}],
-      "response_minutes": 5,
-      "steps": [\{"penalty": "notice"}, \{"penalty": "cut", "decibels": 3, "lasts": "night"}]}
-    """
-}
-
-// Main is on from 20:00, and is warned as it starts.
-fn with_one_stage(scene: fn()) {
-  scenarios.run(main, autostart: false, () => {
-    write_file("permit.json", evening_permit())
-    write_file(
-      "stage-times.csv",
-      "stage,act,starts,ends\nMain,The Lanterns,2027-07-09 20:00,2027-07-09 23:00\n",
-    )
-
-    write_file("warnings.csv", "time,stage\n2027-07-09 20:00,Main\n")
-    scene()
-  })
-}
-
-// From 20:00 on, each run is so many minutes with the same overall and bass cells.
-fn rows_for(place: Str, runs: [(Int, Str)], seconds: Str = "") -> Text {
-  var text = "", minute = 0
-  for (minutes, cells) in runs {
-    for _ in 0..minutes {
-      text.add("2027-07-09 20:{minute.zero_pad(2)}{seconds},{place},{cells}\n")
-      minute += 1
-    }
-  }
-
-  text
-}
-
-fn run_with_readings(runs: [(Int, Str)], options: Str = "") -> CommandResult {
-  write_file("readings.csv", "time,home,overall,bass\n" + rows_for("Mill Lane", runs))
-  run_command("{all_files} {options}".trim())
 }
 
 test "a quiet minute after a gap brings no sanction" with scenarios {
@@ -249,10 +188,8 @@ test "a gap excuses a minute on the limit, and the warning stands for the next" 
 
 test "a gap in the other band excuses nothing" with scenarios {
   with_one_stage(() => {
-    write_file("permit.json", evening_permit("""
-      , \{"name": "evening bass", "band": "bass", "level": 62, "minutes": 15,
-        "from": "20:00", "until": "23:00"}
-      """))
+    bass = DraftLimit { name: "evening bass", band: :bass, level: 62 }
+    write_permit(Draft { limits: [DraftLimit {}, bass] })
     result = run_with_readings([(10, "50,50"), (4, "69,50"), (1, "69,"), (2, "64,"), (3, "64,50")])
     expect result == CommandResult {
       stdout: """
@@ -322,7 +259,7 @@ test "nor does a gap that has rolled out of the average" with scenarios {
 
 test "a meter that dies and logs 0.1 isn't taken for silence" with scenarios {
   with_one_stage(() => {
-    write_file("warnings.csv", "time,stage\n")
+    write_warnings([])
     result = run_with_readings([(15, "68,"), (10, "0.1,")])
     expect result == CommandResult {
       stdout: """
@@ -357,7 +294,7 @@ test "a meter that dies and logs 0.1 isn't taken for silence" with scenarios {
 
 test "a meter that logs -1 or NaN doesn't stop the report" with scenarios {
   with_one_stage(() => {
-    write_file("warnings.csv", "time,stage\n")
+    write_warnings([])
     cells: List<Text> = ["60,", "-1,", "NaN,", "20.0,", "-inf,", "-999.99,", "nan,", "20.1,"]
     result = run_with_readings(cells.map(each => (1, each[..])))
     expect result == CommandResult {
@@ -388,37 +325,12 @@ test "a meter that logs -1 or NaN doesn't stop the report" with scenarios {
 
 test "any other cell that isn't a level still does" with scenarios {
   with_one_stage(() => {
-    write_file("warnings.csv", "time,stage\n")
+    write_warnings([])
     expect run_with_readings([(1, "60,"), (1, "loud,"), (1, "60,")]) == refusal(
       1,
       "readings.csv: overall: must be a number with at most 1 decimal places, on line 3",
     )
   })
-}
-
-const two_acts = """
-  stage,act,starts,ends
-  Main,The Lanterns,2027-07-09 20:00,2027-07-09 23:00
-  Dub Tent,Lion Heart Sound,2027-07-09 20:00,2027-07-09 23:00
-
-  """
-
-const two_drops = "stage,home,overall,bass\nMain,Mill Lane,30,\nDub Tent,Mill Lane,38,\n"
-
-// Main and the Dub Tent are both on from 20:00, and neither has been warned.
-fn with_two_stages(scene: fn()) {
-  scenarios.run(main, autostart: false, () => {
-    write_file("permit.json", evening_permit().replace(`"Main"`, `"Main", "Dub Tent"`))
-    write_file("stage-times.csv", two_acts)
-    write_file("warnings.csv", "time,stage\n")
-    write_file("drops.csv", two_drops)
-    scene()
-  })
-}
-
-// Each is a time on the evening, and a stage.
-fn write_warnings(rows: [Str]) {
-  write_file("warnings.csv", "time,stage\n" + rows.map(row => "2027-07-09 {row}\n").join(""))
 }
 
 test "two stages share a level, each at its own desk" with scenarios {
@@ -458,46 +370,33 @@ test "two stages share a level, each at its own desk" with scenarios {
 
 test "a stage has a share if its act starts within the coming minutes" with scenarios {
   with_two_stages(() => {
-    write_file(
-      "permit.json",
-      """
-        \{"time_zone": "Europe/London",
-          "nights": [\{"opens": "2027-07-09 20:00", "curfew": "2027-07-09 23:00"}],
-          "ends": "2027-07-09 23:00", "stages": ["Main", "Dub Tent", "Yard"],
-          "homes": [\{"name": "Mill Lane"}, \{"name": "Church Farm", "hears": ["Dub Tent", "Yard"]}],
-          "limits": [
-            \{"name": "evening", "band": "overall", "level": 65, "minutes": 15,
-              "from": "20:00", "until": "20:18"},
-            \{"name": "late", "band": "overall", "level": 55, "minutes": 5,
-              "from": "20:18", "until": "23:00"},
-            \{"name": "bass", "band": "bass", "level": 62, "minutes": 15,
-              "from": "20:00", "until": "23:00", "homes": ["Church Farm"]}],
-          "response_minutes": 5,
-          "steps": [\{"penalty": "notice"}, \{"penalty": "cut", "decibels": 3, "lasts": "night"}]}
-        """,
-    )
-    write_file(
-      "stage-times.csv",
-      """
-        stage,act,starts,ends
-        Main,The Lanterns,2027-07-09 20:00,2027-07-09 23:00
-        Dub Tent,Lion Heart Sound,2027-07-09 20:19,2027-07-09 23:00
-        Yard,Selector Joy,2027-07-09 20:20,2027-07-09 23:00
-        """,
-    )
-    write_file(
-      "drops.csv",
-      """
-        stage,home,overall,bass
-        Main,Mill Lane,35.5,
-        Dub Tent,Mill Lane,45,
-        Yard,Mill Lane,40,
-        Dub Tent,Church Farm,40,33
-        Yard,Church Farm,42,36
-        """,
-    )
+    write_permit(Draft {
+      stages: ["Main", "Dub Tent", "Yard"],
+      homes: [
+        Home { name: "Mill Lane" },
+        Home { name: "Church Farm", hears: ["Dub Tent", "Yard"] },
+      ],
+      limits: [
+        DraftLimit { until: "20:18" },
+        DraftLimit { name: "late", level: 55, minutes: 5, from: "20:18" },
+        DraftLimit { name: "bass", band: :bass, level: 62, homes: ["Church Farm"] },
+      ],
+    })
+
+    write_stage_times("""
+      Main,The Lanterns,2027-07-09 20:00,2027-07-09 23:00
+      Dub Tent,Lion Heart Sound,2027-07-09 20:19,2027-07-09 23:00
+      Yard,Selector Joy,2027-07-09 20:20,2027-07-09 23:00
+      """)
+    write_drops("""
+      Main,Mill Lane,35.5,
+      Dub Tent,Mill Lane,45,
+      Yard,Mill Lane,40,
+      Dub Tent,Church Farm,40,33
+      Yard,Church Farm,42,36
+      """)
     rows = rows_for("Church Farm", [(15, "50,58")]) + rows_for("Mill Lane", [(15, "60,")])
-    write_file("readings.csv", "time,home,overall,bass\n{rows}")
+    write_readings(rows)
     expect run_command("{all_files} --drops drops.csv") == CommandResult {
       stdout: """
         At 2027-07-09 20:15, for the next 5 minutes
@@ -543,14 +442,14 @@ test "a stage has a share if its act starts within the coming minutes" with scen
 
 test "a cut comes off a stage's share, and a stage that's shut down has none" with scenarios {
   with_two_stages(() => {
-    permit = evening_permit()
-      .replace(`"Main"`, `"Main", "Dub Tent", "Yard"`)
-      .replace(`"response_minutes": 5`, `"response_minutes": 1`)
-      .replace(`{"penalty": "notice"}, `, "")
-      .replace(`"night"}`, `"night"}, {"penalty": "shutdown", "lasts": "night"}`)
-    write_file("permit.json", permit)
-    write_file("stage-times.csv", "{two_acts}Yard,Selector Joy,2027-07-09 20:00,2027-07-09 23:00\n")
-    write_file("drops.csv", "{two_drops}Yard,Mill Lane,41,\n")
+    write_permit(Draft {
+      stages: ["Main", "Dub Tent", "Yard"],
+      response_minutes: 1,
+      steps: [drafts.cut_for_the_night, :shutdown(Shutdown { lasts: :night })],
+    })
+
+    write_stage_times("{two_acts}Yard,Selector Joy,2027-07-09 20:00,2027-07-09 23:00\n")
+    write_drops("{two_drops}Yard,Mill Lane,41,\n")
     write_warnings(["20:00,Main", "20:00,Dub Tent", "20:02,Dub Tent"])
     result = run_with_readings([(5, "68,"), (15, "50,")], "--drops drops.csv")
     expect result == CommandResult {
@@ -602,24 +501,17 @@ test "a cut comes off a stage's share, and a stage that's shut down has none" wi
 
 test "drops that leave out a stage are refused" with scenarios {
   with_two_stages(() => {
-    write_file("drops.csv", "stage,home,overall,bass\nMain,Mill Lane,30,\n")
+    write_drops("Main,Mill Lane,30,\n")
     expect run_with_readings([(2, "60,")], "--drops drops.csv")
       == refusal(1, "drops.csv: there's no row for Dub Tent at Mill Lane")
   })
-}
-
-const with_desks = "--drops drops.csv --desks desks.csv"
-
-fn write_desks(main_runs: [(Int, Str)], dub_tent_runs: [(Int, Str)]) {
-  rows = rows_for("Main", main_runs) + rows_for("Dub Tent", dub_tent_runs)
-  write_file("desks.csv", "time,stage,overall,bass\n{rows}")
 }
 
 // The desks read for two minutes longer than the home.
 test "a stage that has turned down isn't sanctioned for another's sound" with scenarios {
   with_two_stages(() => {
     write_warnings(["20:05,Main", "20:05,Dub Tent"])
-    write_desks([(7, "95,"), (10, "91.9,")], [(7, "103,"), (10, "104.8,")])
+    write_desk_runs([(7, "95,"), (10, "91.9,")], [(7, "103,"), (10, "104.8,")])
     result = run_with_readings([(15, "68,")], with_desks)
     expect result == CommandResult {
       stdout: """
@@ -665,7 +557,7 @@ test "a stage that has turned down isn't sanctioned for another's sound" with sc
 test "a desk that fails doesn't clear its stage, and nor does one a tenth over" with scenarios {
   with_two_stages(() => {
     write_warnings(["20:05,Main", "20:14,Main"])
-    write_desks(
+    write_desk_runs(
       [(13, "91.9,"), (1, "-nan,"), (5, "91.9,"), (1, "92,")],
       [(11, "104.8,"), (1, "-Infinity,"), (8, "104.8,")],
     )
@@ -715,7 +607,7 @@ test "a desk that fails doesn't clear its stage, and nor does one a tenth over" 
 test "the home has the last word when every desk is within its share" with scenarios {
   with_two_stages(() => {
     write_warnings(["20:05,Main", "20:05,Dub Tent"])
-    write_desks([(12, "91.9,")], [(12, "99.9,")])
+    write_desk_runs([(12, "91.9,")], [(12, "99.9,")])
     result = run_with_readings([(12, "66,")], with_desks)
     expect result == CommandResult {
       stdout: """
@@ -757,7 +649,7 @@ test "the home has the last word when every desk is within its share" with scena
 
 test "desk readings without drops are a wrong option" with scenarios {
   with_two_stages(() => {
-    write_desks([(2, "90,")], [])
+    write_desk_runs([(2, "90,")], [])
     expect run_with_readings([(2, "60,")], "--desks desks.csv")
       == refusal(2, "--desks needs --drops")
   })
@@ -765,26 +657,23 @@ test "desk readings without drops are a wrong option" with scenarios {
 
 test "desk readings are refused or left out as those at the homes are" with scenarios {
   with_two_stages(() => {
-    header = "time,stage,overall,bass\n"
-    write_file("desks.csv", "{header}2027-07-09 19:59,Main,90,\n")
+    write_desks("2027-07-09 19:59,Main,90,\n")
     expect run_with_readings([(2, "60,")], with_desks) == CommandResult {
       stdout: run_command("{all_files} --drops drops.csv").stdout,
       stderr: "allowance: left out 1 row of desk readings from outside the permit's dates\n",
     }
 
-    write_file("desks.csv", "{header}2027-07-09 20:00,Mill Lane,90,\n")
+    write_desks("2027-07-09 20:00,Mill Lane,90,\n")
     expect run_command("{all_files} {with_desks}")
       == refusal(1, "desks.csv: the permit has no such stage, on line 2")
 
-    write_file("desks.csv", "{header}2027-07-09 20:00,Main,90,\n2027-07-09 20:00,Main,91,\n")
+    write_desks("2027-07-09 20:00,Main,90,\n2027-07-09 20:00,Main,91,\n")
     expect run_command("{all_files} {with_desks}") == refusal(
       1,
       "desks.csv: an earlier row gives 90.0 dB overall for that stage and time, on line 3",
     )
   })
 }
-
-fn write_readings(rows: Str) { write_file("readings.csv", "time,home,overall,bass\n{rows}") }
 
 test "a meter may log each minute from the second that it was switched on" with scenarios {
   with_one_stage(() => {
@@ -821,8 +710,7 @@ test "a meter may log each minute from the second that it was switched on" with 
 
 test "meters may differ in their seconds, fractions and offsets" with scenarios {
   with_one_stage(() => {
-    homes = `{"name": "Mill Lane"}, {"name": "Church Farm"}`
-    write_file("permit.json", evening_permit().replace(`{"name": "Mill Lane"}`, homes))
+    write_permit(Draft { homes: [Home { name: "Mill Lane" }, Home { name: "Church Farm" }] })
     write_warnings([])
     in_utc = rows_for("Church Farm", [(2, "60,"), (1, "70,"), (1, "55,")], ":59.9Z")
     write_readings(
@@ -892,13 +780,13 @@ test "a report for a time with seconds is for the start of that minute" with sce
 // Neither desk has a row for 20:08.
 test "a desk's reading goes with the home's for the same minute" with scenarios {
   with_two_stages(() => {
-    write_file("stage-times.csv", two_acts.replace("Lion Heart Sound", "Lion Heart"))
-    write_file("drops.csv", two_drops.replace("38", "30"))
+    write_stage_times(two_acts.replace("Lion Heart Sound", "Lion Heart"))
+    write_drops("Main,Mill Lane,30,\nDub Tent,Mill Lane,30,\n")
     write_warnings(["20:00,Main"])
     write_readings(rows_for("Mill Lane", [(10, "70.1,")], ":20"))
     rows = rows_for("Dub Tent", [(10, "100,")], ":05") + rows_for("Main", [(10, "85,")], ":55")
     kept = rows.lines().filter(row => not row.contains(" 20:08:"))
-    write_file("desks.csv", "time,stage,overall,bass\n{kept.join("\n")}\n")
+    write_desks("{kept.join("\n")}\n")
     expect run_command("{all_files} {with_desks}") == CommandResult {
       stdout: """
         At 2027-07-09 20:10, for the next 5 minutes
@@ -1016,7 +904,7 @@ test "rows for the very same time that differ are a mistake, at a home or at a d
     )
 
     rows = "2027-07-09 20:00:10,Main,90,\n2027-07-09T19:00:10.0009Z,Main,91,\n"
-    write_file("desks.csv", "time,stage,overall,bass\n{rows}")
+    write_desks(rows)
     expect run_with_readings([(1, "60,")], with_desks) == refusal(
       1,
       "desks.csv: an earlier row gives 90.0 dB overall for that stage and time, on line 3",
@@ -1027,14 +915,12 @@ test "rows for the very same time that differ are a mistake, at a home or at a d
 test "the stage times and the permit still need whole minutes" with scenarios {
   with_one_stage(() => {
     write_readings("2027-07-09 20:00:40,Mill Lane,60,\n")
-    write_file(
-      "stage-times.csv",
-      "stage,act,starts,ends\nMain,The Lanterns,2027-07-09 20:00:30,2027-07-09 23:00\n",
-    )
+    write_stage_times("Main,The Lanterns,2027-07-09 20:00:30,2027-07-09 23:00\n")
     expect run_command(all_files)
       == refusal(1, "stage-times.csv: 2027-07-09 20:00:30 isn't on a whole minute, on line 2")
 
-    write_file("permit.json", evening_permit().replace("09 20:00", "09 20:00:30"))
+    night = NightTerms { opens: "2027-07-09 20:00:30", curfew: "2027-07-09 23:00" }
+    write_permit(Draft { nights: [night] })
     expect run_command(all_files)
       == refusal(1, "permit.json: 2027-07-09 20:00:30 isn't on a whole minute")
   })
@@ -1089,12 +975,9 @@ test "a stage that's warned partway through a minute loses none of its time" wit
 // Church Farm has no rows, and only Mill Lane has a limit on its bass.
 test "a level that rests on missing readings is named as provisional" with scenarios {
   with_one_stage(() => {
-    permit = evening_permit("""
-      , \{"name": "evening bass", "band": "bass", "level": 62, "minutes": 15,
-        "from": "20:00", "until": "23:00", "homes": ["Mill Lane"]}
-      """)
-    homes = `{"name": "Mill Lane"}, {"name": "Church Farm"}`
-    write_file("permit.json", permit.replace(`{"name": "Mill Lane"}`, homes))
+    bass = DraftLimit { name: "evening bass", band: :bass, level: 62, homes: ["Mill Lane"] }
+    homes: List<Home> = [Home { name: "Mill Lane" }, Home { name: "Church Farm" }]
+    write_permit(Draft { homes, limits: [DraftLimit {}, bass] })
     result = run_with_readings([(10, "50,55"), (4, "69,55"), (1, ",55")], "--at 2027-07-09T20:15")
     expect result == CommandResult {
       stdout: """
@@ -1132,10 +1015,8 @@ test "a level that rests on missing readings is named as provisional" with scena
 
 test "so is one whose gap is in a limit that the row doesn't name" with scenarios {
   with_one_stage(() => {
-    write_file("permit.json", evening_permit("""
-      , \{"name": "short", "band": "overall", "level": 66, "minutes": 3,
-        "from": "20:00", "until": "23:00"}
-      """))
+    short = DraftLimit { name: "short", level: 66, minutes: 3 }
+    write_permit(Draft { limits: [DraftLimit {}, short] })
     write_warnings(["20:03:00.5,Main"])
     expect run_with_readings([(2, "60,"), (1, ","), (4, "60,")]) == CommandResult {
       stdout: """
@@ -1166,11 +1047,8 @@ test "so is one whose gap is in a limit that the row doesn't name" with scenario
 // The limit lapses from 20:20 until 20:25.
 test "a limit's average starts afresh when its hours begin again" with scenarios {
   with_one_stage(() => {
-    permit = evening_permit()
-      .replace(`"evening"`, `"long"`)
-      .replace(`"level": 65, "minutes": 15`, `"level": 60, "minutes": 20`)
-      .replace(`"from": "20:00", "until": "23:00"`, `"from": "20:25", "until": "20:20"`)
-    write_file("permit.json", permit)
+    long = DraftLimit { name: "long", level: 60, minutes: 20, from: "20:25", until: "20:20" }
+    write_permit(Draft { limits: [long] })
     result = run_with_readings([(15, "40,"), (5, "65,"), (8, "40,"), (1, "60.1,"), (1, "40,")])
     expect result == CommandResult {
       stdout: """
@@ -1199,7 +1077,7 @@ test "a limit's average starts afresh when its hours begin again" with scenarios
 // Main's desk clears it from 20:05 until 20:14, and then has no readings.
 fn run_after_losing_the_desk(last_at_home: Str) -> CommandResult {
   write_warnings(["20:00,Main"])
-  write_desks([(15, "80,"), (2, ",")], [(15, "108,"), (1, "70,"), (1, "103,")])
+  write_desk_runs([(15, "80,"), (2, ",")], [(15, "108,"), (1, "70,"), (1, "103,")])
   run_with_readings([(15, "70,"), (1, "40,"), (1, last_at_home)], with_desks)
 }
 
@@ -1296,7 +1174,7 @@ test "readings at different times in one minute are averaged, at a home or at a 
       2027-07-09 20:02:00.100,Mill Lane,60.0,
       """)
     rows = "2027-07-09 20:00:00.1,Main,80,\n2027-07-09 20:00:59.9,Main,81,\n"
-    write_file("desks.csv", "time,stage,overall,bass\n{rows}")
+    write_desks(rows)
     expect run_command("{all_files} {with_desks}") == CommandResult {
       stdout: """
         At 2027-07-09 20:03, for the next 5 minutes
@@ -1366,15 +1244,16 @@ test "the order of the rows never changes the report" (seed: u32) with scenarios
 
 test "a limit may end at 24:00, so an excess across midnight is one incident" with scenarios {
   with_one_stage(() => {
-    permit = evening_permit("""
-      , \{"name": "late", "band": "overall", "level": 55, "minutes": 5,
-        "from": "00:00", "until": "01:00"}
-      """)
-    write_file("permit.json", permit.replace("09 23:00", "10 01:00").replace("23:00", "24:00"))
-    write_file(
-      "stage-times.csv",
-      "stage,act,starts,ends\nMain,The Lanterns,2027-07-09 23:50,2027-07-10 01:00\n",
-    )
+    write_permit(Draft {
+      nights: [NightTerms { opens: "2027-07-09 20:00", curfew: "2027-07-10 01:00" }],
+      ends: "2027-07-10 01:00",
+      limits: [
+        DraftLimit { until: "24:00" },
+        DraftLimit { name: "late", level: 55, minutes: 5, from: "00:00", until: "01:00" },
+      ],
+    })
+
+    write_stage_times("Main,The Lanterns,2027-07-09 23:50,2027-07-10 01:00\n")
     write_warnings([])
     rows = rows_for("Mill Lane", [(20, "70,")])
     write_readings(rows.replace("09 20:0", "09 23:5").replace("09 20:1", "10 00:0"))
@@ -1404,12 +1283,6 @@ test "a limit may end at 24:00, so an excess across midnight is one incident" wi
         """,
     }
   })
-}
-
-fn write_permit(draft: Draft) { write_file("permit.json", draft.json()) }
-
-fn write_stage_times(rows: Str) {
-  write_file("stage-times.csv", "stage,act,starts,ends\n{rows}")
 }
 
 // Main is warned first, but it isn't on until 20:10.
@@ -1536,7 +1409,7 @@ test "an excess and a time to respond run on as the clocks go back" with scenari
     })
 
     write_stage_times("Main,The Lanterns,2027-10-31 01:55+01:00,2027-10-31 03:00\n")
-    write_file("warnings.csv", "time,stage\n2027-10-31 01:57+01:00,Main\n")
+    write_warnings(["01:57+01:00,Main"], day: "2027-10-31")
     var rows = ""
     for minute in 55..60 { rows.add("2027-10-31 01:{minute}+01:00,Mill Lane,58,\n") }
     for minute in 0..5 { rows.add("2027-10-31 01:0{minute}+00:00,Mill Lane,58,\n") }
