@@ -43,7 +43,7 @@ test "seconds don't carry a time over a change of the clocks" {
   expect london().parse_stamp("2027-10-31 01:59:59.9999") fails :repeated
 }
 
-test "second 60, and less than a millisecond, are still read as whole minutes" {
+test "second 60, and less than a millisecond, are read as whole minutes" {
   time = each("21:29:60", "21:30:00.0009")
   expect london().parse("2027-07-09 {time}") == london().parse("2027-07-09 21:30")
 }

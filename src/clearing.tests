@@ -1,4 +1,4 @@
-import ./samples { drops_csv, july, play, sample_monitor }
+import ./samples { after_ignoring, drops_csv, july, play, sample_monitor }
 
 // Both stages are on, so Main's share of the 65 dB at Mill Lane is 91.9 dB at its desk, and the Dub
 // Tent's is 99.9. The home has read 70 dB for 15 minutes, with no gap, and Main's time to respond
@@ -54,7 +54,7 @@ test "the home has the last word only if every stage is shown to be within its s
   expect verdict(70, 91.9, each(none, some(20))) == "cleared"
 }
 
-test "and only if that minute itself is above the limit" {
+test "the home has the last word only in a minute that's above the limit itself" {
   var monitor = warned_monitor()
   expect judge(edit monitor, 70, 91.9, 110) == "cleared"
   expect judge(edit monitor, 65, 91.9, 99.9) == "cleared"
@@ -74,36 +74,31 @@ test "a desk that clears one band doesn't clear the other" {
 }
 
 // The stage ignores so many warnings, and then Main's time to respond to a new one runs out.
-fn after_ignoring(stage: Str, warnings: Int) -> Monitor {
-  var monitor = sample_monitor(drops_csv)
-  for index in 0..warnings {
-    monitor.warn(stage, july("09 21:{index}0"))
-    play(edit monitor, "09 21:{index}5", [70])
-  }
-
+fn warned_after_ignoring(stage: Str, warnings: Int) -> Monitor {
+  var monitor = after_ignoring(stage, warnings, drops_csv)
   monitor.warn("Main", july("09 21:45"))
   monitor.advance_to(july("09 21:50"))
   monitor
 }
 
 test "a cut comes off a stage's share" {
-  var monitor = after_ignoring("Main", 2)
+  var monitor = warned_after_ignoring("Main", 2)
   expect judge(edit monitor, 70, 88.9, 110) == "cleared"
   expect judge(edit monitor, 70, 89, 110) == "sanctioned"
 }
 
 test "a stage that's on past its curfew has no share, and takes the last word from the home" {
-  var monitor = after_ignoring("Dub Tent", 4)
+  var monitor = warned_after_ignoring("Dub Tent", 4)
   expect judge(edit monitor, 70, 95, 50) == "cleared"
   expect judge(edit monitor, 70, 95.1, 50) == "sanctioned"
 
-  var shut_down = after_ignoring("Main", 4)
+  var shut_down = warned_after_ignoring("Main", 4)
   expect judge(edit shut_down, 70, 50, 110) == "sanctioned"
 }
 
 // Under its new cut, Main would be over its share, and that would clear the Dub Tent.
 test "one stage's sanction doesn't change how another is judged in the same minute" {
-  var monitor = after_ignoring("Main", 1)
+  var monitor = warned_after_ignoring("Main", 1)
   monitor.warn("Dub Tent", july("09 21:45"))
   expect judge(edit monitor, 70, 91.9, 99.9) == "sanctioned"
   expect sanctions(monitor, "Dub Tent") == 1

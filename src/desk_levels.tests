@@ -1,4 +1,4 @@
-import ./samples { drops_csv, july, play, sample_monitor }
+import ./samples { after_ignoring, drops_csv, july, play, sample_monitor }
 
 // Each stage's levels, as "band steady at_most".
 fn told(monitor: Monitor, minutes: window.Length = 5) -> List<Text> {
@@ -7,26 +7,15 @@ fn told(monitor: Monitor, minutes: window.Length = 5) -> List<Text> {
   })
 }
 
-// Main is warned, and is still too loud five minutes later. It does that so many times from 21:00.
-fn after_ignoring(warnings: Int) -> Monitor {
-  var monitor = sample_monitor(drops_csv)
-  for index in 0..warnings {
-    monitor.warn("Main", july("09 21:{index}0"))
-    play(edit monitor, "09 21:{index}5", [70])
-  }
-
-  monitor
-}
-
 // The Dub Tent has Church Farm to itself, and that's where its bass and its most are set.
-test "each figure is the lowest over the homes that hear the stage" {
+test "each desk level is the lowest over the homes that hear the stage" {
   var monitor = sample_monitor(drops_csv.replace("40,28", "37,28"))
   play(edit monitor, "09 21:00", [55; 15])
   expect told(monitor)
     == ["overall 91.9 96.3, bass 83.9 83.9", "overall 99.9 102.0, bass 90.0 90.0"]
 }
 
-test "there are none without drops, or until an act is within the coming minutes" {
+test "there are no desk levels without drops, or until an act is within the coming minutes" {
   var monitor = sample_monitor(drops_csv), without = sample_monitor()
   monitor.advance_to(july("09 19:55"))
   without.advance_to(july("09 19:55"))
@@ -35,14 +24,14 @@ test "there are none without drops, or until an act is within the coming minutes
 }
 
 test "a cut comes off the stage's share of the limit, and leaves it no headroom" {
-  var monitor = after_ignoring(2)
+  var monitor = after_ignoring("Main", 2, drops_csv)
   play(edit monitor, "09 21:30", [55; 15])
   expect told(monitor)
     == ["overall 88.9 88.9, bass 80.9 80.9", "overall 99.9 104.3, bass 90.0 90.0"]
 }
 
 test "a stage that's shut down has no share, until the next night is within the coming minutes" {
-  var monitor = after_ignoring(4)
+  var monitor = after_ignoring("Main", 4, drops_csv)
   monitor.advance_to(july("09 23:30"))
   expect told(monitor) == ["", "overall 93.0 93.0, bass 80.0 80.0"]
 

@@ -1,6 +1,7 @@
 // Writes permits for the tests. Each term has a default, so a test names only those that matter to
 // it. Times are plain text, so that a draft can say what a permit may not.
 import json { Json }
+import ./permit { Permit }
 import ./sound { Level }
 import ./terms { Band, Cut, Home, NightTerms, Step }
 
@@ -31,3 +32,5 @@ pub data DraftLimit {
 Draft is Json
 
 pub fn Draft.json(self) -> Text { json.encode(self) }
+
+pub fn Draft.load(self) -> Permit { Permit.from_json(@json()) }

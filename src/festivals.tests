@@ -1,14 +1,14 @@
 // Random festivals for model.tests, and the calls that feed one to the library. Times are minutes
 // from the first opening, which is half an hour before midnight. Levels are tenths of a decibel.
-import json
 import random
+import ./drafts { Draft, DraftLimit }
 import ./drops { Drops }
 import ./monitor { Monitor, Readings }
 import ./permit { Permit }
 import ./programme { Programme, Slot }
 import ./records
 import ./sound { Decibels }
-import ./terms { Band, Cut, EarlierCurfew, Lasts, Shutdown, Step }
+import ./terms { Band, Cut, EarlierCurfew, Home, Lasts, NightTerms, Shutdown, Step }
 
 // Near hears both stages, A and B. Far hears only B.
 pub const meters: [(Str, Band); 4] = [
@@ -200,24 +200,29 @@ fn logged_time(minute: Int, edit rng: random.Rng) -> Text {
 
 fn permit_for(plan: Plan) -> Permit {
   nights = plan.nights.map(((opens, curfew)) => {
-    `{"opens": "` + date_and_time(opens) + `", "curfew": "` + date_and_time(curfew) + `"}`
+    NightTerms { opens: date_and_time(opens), curfew: date_and_time(curfew) }
   })
 
-  var limits = List<Text>()
-  for rule in plan.rules {
-    homes = if rule.home is some(home) { ", \"homes\": [\"{home}\"]" } else { "" }
-    limits.push("""
-      \{"name": "{rule.name}", "band": "{rule.band}", "level": {Decibels.units(rule.tenths)},
-        "minutes": {rule.length}, "from": "{clock(rule.from)}", "until": "{clock(rule.until)}"{homes}}
-      """)
-  }
+  limits = plan.rules.map(rule => DraftLimit {
+    name: rule.name,
+    band: rule.band,
+    level: Decibels.units(rule.tenths),
+    minutes: rule.length,
+    from: clock(rule.from),
+    until: clock(rule.until),
+    homes: if rule.home is some(home) { [home] } else { none },
+  })
 
-  Permit.from_json("""
-    \{"time_zone": "America/Jamaica", "nights": [{nights.join(", ")}],
-      "ends": "{date_and_time(plan.ends)}", "stages": ["A", "B"],
-      "homes": [\{"name": "Near"}, \{"name": "Far", "hears": ["B"]}], "limits": [{limits.join(", ")}],
-      "response_minutes": {plan.response_minutes}, "steps": {json.encode(plan.steps)}}
-    """)
+  Draft {
+    time_zone: "America/Jamaica",
+    nights,
+    ends: date_and_time(plan.ends),
+    stages: ["A", "B"],
+    homes: [Home { name: "Near" }, Home { name: "Far", hears: ["B"] }],
+    limits,
+    response_minutes: plan.response_minutes,
+    steps: plan.steps,
+  }.load()
 }
 
 // What a meter logs for a minute that it didn't measure, if it logs anything.

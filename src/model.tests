@@ -480,7 +480,7 @@ test "the library agrees with the model when the stages have desks" {
   expect seen.sanctions > 1000 and seen.cleared > 500 and seen.desk_levels > 1000
 }
 
-test "a festival that's read from files agrees with the model too" (seed: u32) {
+test "a festival that's read from files agrees with the model" (seed: u32) {
   var festival = random_festival(random_plan(seed), seed +% 1), seen = Seen {}
 
   // A file doesn't say when a warning was written down.

@@ -1,4 +1,6 @@
+import ./drafts { Draft, DraftLimit }
 import ./samples { july, play, sample_monitor, sample_permit }
+import ./terms { NightTerms }
 
 fn reading(home: Str, band: Band, level: Level) -> Readings {
   Map.of_pairs([((Text(home), band), level)])
@@ -159,15 +161,16 @@ test "a reading is missed only while a limit applies and the home can hear an ac
 }
 
 test "a legal day under a long limit brings no incident the next morning" {
-  permit = Permit.from_json("""
-    \{"time_zone": "Europe/London",
-      "nights": [\{"opens": "2027-07-09 07:00", "curfew": "2027-07-09 23:00"},
-        \{"opens": "2027-07-10 07:00", "curfew": "2027-07-10 23:00"}],
-      "ends": "2027-07-10 23:00", "stages": ["Main"], "homes": [\{"name": "Mill Lane"}],
-      "limits": [\{"name": "day", "band": "overall", "level": 60, "minutes": 960,
-        "from": "07:00", "until": "23:00"}],
-      "response_minutes": 5, "steps": [\{"penalty": "notice"}]}
-    """)
+  permit = Draft {
+    nights: [
+      NightTerms { opens: "2027-07-09 07:00", curfew: "2027-07-09 23:00" },
+      NightTerms { opens: "2027-07-10 07:00", curfew: "2027-07-10 23:00" },
+    ],
+    ends: "2027-07-10 23:00",
+    limits: [DraftLimit { name: "day", level: 60, minutes: 960, from: "07:00", until: "23:00" }],
+    steps: [:notice],
+  }.load()
+
   var monitor = Monitor.new(permit, Programme.new())
   play(edit monitor, "09 07:00", [40; 720])
   play(edit monitor, "09 19:00", [65; 240])

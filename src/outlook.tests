@@ -1,15 +1,4 @@
-import ./samples { july, play, sample_monitor }
-
-// Main is warned, and is still too loud five minutes later. It does that so many times from 21:00.
-fn after_ignoring(warnings: Int) -> Monitor {
-  var monitor = sample_monitor()
-  for index in 0..warnings {
-    monitor.warn("Main", july("09 21:{index}0"))
-    play(edit monitor, "09 21:{index}5", [70])
-  }
-
-  monitor
-}
+import ./samples { after_ignoring, july, play, sample_monitor }
 
 fn ceilings(stage: StageOutlook) -> Text {
   stage.ceilings.map(each => "{each.home} {each.band} {each.level}").join(", ")
@@ -28,7 +17,7 @@ test "a stage is given the headroom at each home that hears it" {
 }
 
 test "a cut holds one stage below the limits, until the next night" {
-  var monitor = after_ignoring(2)
+  var monitor = after_ignoring("Main", 2)
   play(edit monitor, "09 21:30", [55; 15])
   expect ceilings(ahead(monitor, 5).stages[0]) == "Mill Lane overall 62.0, Mill Lane bass 59.0"
   expect ahead(monitor, 5).stages[1].ceilings[0].level == 69.4
@@ -38,7 +27,7 @@ test "a cut holds one stage below the limits, until the next night" {
 }
 
 test "an earlier curfew shows which acts no longer fit, on the next night too" {
-  var monitor = after_ignoring(3)
+  var monitor = after_ignoring("Main", 3)
   monitor.advance_to(july("10 20:00"))
   stages = ahead(monitor, 5).stages
   expect stages[0].restrictions.curfew == july("11 00:30")
@@ -47,7 +36,7 @@ test "an earlier curfew shows which acts no longer fit, on the next night too" {
 }
 
 test "a stage that's shut down is given no level to play at" {
-  stage = ahead(after_ignoring(4), 5).stages[0]
+  stage = ahead(after_ignoring("Main", 4), 5).stages[0]
   expect stage.restrictions.curfew == july("09 21:36")
   expect stage.ceilings.is_empty() and stage.overruns.size == 2
 }
@@ -73,7 +62,7 @@ test "a level below the limit can be over if the meter drops out, but brings no 
 }
 
 test "a cut comes off the lowest limit ahead, even if another limit sets the headroom" {
-  var monitor = after_ignoring(2)
+  var monitor = after_ignoring("Main", 2)
   play(edit monitor, "09 22:44", [50.5; 14])
   play(edit monitor, "09 22:58", [76.6])
   outlook = ahead(monitor, 2)
@@ -88,7 +77,7 @@ test "a cut that's deeper than the limit leaves nothing to play" {
 }
 
 test "an act that has ended is no longer listed as past the curfew" {
-  var monitor = after_ignoring(4)
+  var monitor = after_ignoring("Main", 4)
   monitor.advance_to(july("09 21:59"))
   expect ahead(monitor, 5).stages[0].overruns.size == 2
 

@@ -1,4 +1,6 @@
+import ./drafts { Draft, DraftLimit }
 import ./samples { july, permit_json, sample_permit }
+import ./terms { Home }
 
 fn limits_at(day_and_time: Str) -> Text {
   permit = sample_permit()
@@ -16,8 +18,14 @@ test limits_at {
   "11 18:00" => ""
 }
 
+// It has one limit, with these hours, and the example's dates.
+fn with_hours(from: Str, until: Str) -> Permit {
+  example = sample_permit().terms
+  Draft { nights: example.nights, ends: example.ends, limits: [DraftLimit { from, until }] }.load()
+}
+
 test "a limit that starts and ends at the same time applies all day" {
-  permit = Permit.from_json(permit_json().replace(`"until": "23:00"`, `"until": "18:00"`))
+  permit = with_hours("18:00", "18:00")
   for minute in permit.starts()..permit.ends() {
     expect permit.is_in_force(permit.terms.limits[0], minute)
   }
@@ -72,12 +80,14 @@ test "a permit needs nights, homes, limits and steps" {
 }
 
 test "a home or a limit may list several names" {
-  listing = permit_json()
-    .replace(`["Dub Tent"]`, `["Dub Tent", "Main"]`)
-    .replace(`"late",`, `"late", "homes": ["Church Farm", "Mill Lane"],`)
-  given = Permit.from_json(listing).terms
+  given = Draft {
+    stages: ["Main", "Dub Tent"],
+    homes: [Home { name: "Mill Lane" }, Home { name: "Church Farm", hears: ["Dub Tent", "Main"] }],
+    limits: [DraftLimit { homes: ["Church Farm", "Mill Lane"] }],
+  }.load().terms
+
   expect given.homes[1].can_hear("Main") and given.homes[1].can_hear("Dub Tent")
-  expect given.limits[1].protects("Mill Lane") and given.limits[1].protects("Church Farm")
+  expect given.limits[0].protects("Mill Lane") and given.limits[0].protects("Church Farm")
 }
 
 // The claims take `is_in_force` as given, so only tests say that it follows the local clocks.
@@ -94,12 +104,6 @@ test "a limit's hours follow the clocks when they change" {
   for minute in permit.starts()..permit.ends() {
     expect permit.is_in_force(late, minute) == (starts <= minute < starts + late_minutes)
   }
-}
-
-// The example permit, with these hours for its first limit.
-fn with_hours(from: Str, until: Str) -> Permit {
-  hours = "\"from\": \"{from}\", \"until\": \"{until}\""
-  Permit.from_json(permit_json().replace(`"from": "18:00", "until": "23:00"`, hours))
 }
 
 test "limits that hand over on any hour, up to 24:00, leave no minute out and share none" {

@@ -1,5 +1,5 @@
 import random
-import ./samples { drops_csv, july, permit_json, sample_permit }
+import ./samples { drops_csv, july, sample_permit }
 
 const stage_times =
   "stage,act,starts,ends\nMain,\"Roots, Rock\",2027-07-09 20:00,2027-07-09 21:00\n"
@@ -166,7 +166,7 @@ test "wherever a file is cut, it's refused, or each reading in it is right to th
   }
 }
 
-test "a level of three digits that's cut to one or two is missing too" {
+test "a level of three digits that's cut to one or two is missing" {
   log = readings("2027-07-09 20:00,Mill Lane,60," + each("1", "10", "20"))
   expect log.by_minute.get(july("09 20:00"))?.values() == [60.0]
 }
@@ -197,25 +197,28 @@ test "any negative number is read as an empty cell" (whole: u64, fraction: u64, 
   )
 }
 
-test "so is any number up to 20, however many decimals it has" (whole: u8, fraction: u64) {
+test "any number up to 20 is read as an empty cell, however many decimals it has" (
+  whole: u8,
+  fraction: u64,
+) {
   expect_as_empty(each("{whole % 20}.{fraction}", "+0{whole % 20}.{fraction}{fraction}"))
 }
 
-test "even one that's written with an exponent, or is 20 to within a float's precision" {
+test "a number up to 20 is missing even with an exponent, or within a float's precision of 20" {
   (nines, zeros) = ("9".repeat(40), "0".repeat(40))
   expect_as_empty(
     each("0.05", "19.99", "1E1", "2e1", "1e-999", ".2E+2", "19.{nines}", "20.{zeros}")
   )
 }
 
-test "so are NaN, -NaN, -inf and -infinity, in any letter case" {
+test "NaN, -NaN, -inf and -infinity are read as empty cells, in any letter case" {
   expect_as_empty(each("", "-") + each("n", "N") + each("a", "A") + each("n", "N"))
   expect_as_empty(
     "-" + each("i", "I") + each("n", "N") + each("f", "F") + each("", "inity", "INITY", "iNitY")
   )
 }
 
-test "a cell that only looks like one of those is refused, with its line" {
+test "a cell that only looks like a fault code is refused, with its line" {
   cell = each(
     "-",
     "-.",
@@ -277,7 +280,9 @@ test bad_drop {
 }
 
 test "a home that no limit protects needs its rows, but they may be empty" {
-  permit = Permit.from_json(permit_json().replace(`"band"`, `"homes": ["Mill Lane"], "band"`))
+  var given = sample_permit().terms
+  for edit limit in given.limits { limit.homes = ["Mill Lane"] }
+  permit = Permit.new(given)
   table = read_drops(permit, drops_csv.replace("40,28", ","))
   expect table.get("Dub Tent", "Church Farm", :bass) is none
   expect read_drops(

@@ -18,7 +18,7 @@ test "cuts add up, and each lasts as long as the permit says" {
   expect on_night(second_night, sanctions) == Restrictions { cut: 1.5, curfew: 1840 }
 }
 
-test "earlier curfews add up too" {
+test "earlier curfews add up" {
   sanctions = [imposed(10, earlier(:night)), imposed(20, earlier(:festival))]
   expect on_night(first_night, sanctions).curfew == 340
   expect on_night(second_night, sanctions).curfew == 1810

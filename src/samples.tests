@@ -54,3 +54,15 @@ pub fn play(edit monitor: Monitor, day_and_time: Str, levels: [Level]) {
     monitor.record(first + index, Map.of_pairs([(("Mill Lane", Band.overall), level)]))
   }
 }
+
+// The stage is warned, and is still too loud five minutes later. It does that so many times, every
+// ten minutes from 21:00.
+pub fn after_ignoring(stage: Str, warnings: Int, drops: Str? = none) -> Monitor {
+  var monitor = sample_monitor(drops)
+  for index in 0..warnings {
+    monitor.warn(stage, july("09 21:{index}0"))
+    play(edit monitor, "09 21:{index}5", [70])
+  }
+
+  monitor
+}
