@@ -1,60 +1,14 @@
-// Random festivals for model.tests, and the calls that feed one to the library. Times are minutes
-// from the first opening, which is half an hour before midnight. Levels are tenths of a decibel.
+// Random festivals, in the model's terms, and the calls that feed one to the library.
 import random
 import ./drafts { Draft, DraftLimit }
 import ./drops { Drops }
+import ./model { Festival, Plan, Rule, Warning, meters, stages }
 import ./monitor { Monitor, Readings }
 import ./permit { Permit }
 import ./programme { Programme, Slot }
 import ./records
 import ./sound { Decibels }
 import ./terms { Band, Cut, EarlierCurfew, Home, Lasts, NightTerms, Shutdown, Step }
-
-// Near hears both stages, A and B. Far hears only B.
-pub const meters: [(Str, Band); 4] = [
-  ("Near", :overall),
-  ("Near", :bass),
-  ("Far", :overall),
-  ("Far", :bass),
-]
-
-pub const stages: [Str; 2] = ["A", "B"]
-
-// A limit, for one home or for both.
-pub data Rule {
-  name: Text,
-  band: Band,
-  tenths: Int,
-  length: Int,
-  from: Int,
-  until: Int,
-  home: Text? = none,
-}
-
-// The permit and the stage times.
-pub data Plan {
-  // When each opens, and its curfew.
-  nights: List<(Int, Int)>,
-  ends: Int,
-  rules: List<Rule>,
-  response_minutes: Int,
-  steps: List<Step>,
-  acts: List<Slot>,
-}
-
-// It was given at that `second` of `minute`, and the monitor hears of it at `noted`.
-pub data Warning { stage: Text, minute: Int, second: Int = 0, noted: Int }
-
-// `levels` has a row for each minute so far, and in it a reading for each meter.
-pub data Festival {
-  plan: Plan,
-  levels: List<List<Int?>> = [],
-  warnings: List<Warning> = [],
-  // By stage and meter. It's empty if the festival has no drops.
-  drops: Map<(Text, Int), Int> = Map(),
-  // By minute, stage and band.
-  desks: Map<(Int, Text, Band), Int> = Map(),
-}
 
 fn act(stage: Str, starts: Int, ends: Int) -> Slot {
   Slot { stage, act: "{stage}{starts}", starts, ends }
