@@ -128,7 +128,7 @@ Everything in src/ but main.stet is the library, and it does no input or output.
 |-|-|
 | Load the terms and the stage times | `Permit.from_json` or `Permit.new`, and `Programme.add` |
 | Follow a festival | `Monitor.new`, then `record` for each minute, `warn`, and `advance_to` when no readings come |
-| Read a time that has seconds | The permit's `calendar.parse_stamp`. Pass a warning's `minute` and `ms` to `warn` |
+| Read a time that has seconds | The permit's `calendar.parse_stamp`. It returns the `Stamp` that `warn` takes |
 | Use the desks | `Survey.add` and `Drops.new`. Pass the drops to `Monitor.new`, and each minute's desk readings to `record` |
 | Get the headroom, desk levels, curfews and what a breach would bring | `outlook.ahead`, or `report.write` for text |
 | See what has happened | A monitor's `log.incidents`, `standings`, `cleared` and `missed` |

@@ -1,4 +1,5 @@
 // Feeds the library a minute at a time, as a program at the mixing desk would.
+import /src/calendar { Stamp }
 import /src/monitor { Monitor, Readings }
 import /src/outlook
 import /src/permit { Permit }
@@ -19,7 +20,7 @@ fn main() {
     monitor.record(minute, readings)
   }
 
-  monitor.warn("Main", monitor.now())
+  monitor.warn("Main", Stamp { minute: monitor.now() })
   stage = outlook.ahead(monitor, 5).stages[0]
   for ceiling in stage.ceilings {
     Console.print("{ceiling.home} {ceiling.band}: {ceiling.level} dB")

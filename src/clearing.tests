@@ -1,11 +1,11 @@
-import ./samples { after_ignoring, drops_csv, july, play, sample_monitor }
+import ./samples { after_ignoring, drops_csv, july, play, sample_monitor, warn }
 
 // Both stages are on, so Main's share of the 65 dB at Mill Lane is 91.9 dB at its desk, and the Dub
 // Tent's is 99.9. The home has read 70 dB for 15 minutes, with no gap, and Main's time to respond
 // is up.
 fn warned_monitor() -> Monitor {
   var monitor = sample_monitor(drops_csv)
-  monitor.warn("Main", july("09 20:00"))
+  warn(edit monitor, "Main", "09 20:00")
   play(edit monitor, "09 19:50", [70; 15])
   monitor
 }
@@ -76,7 +76,7 @@ test "a desk that clears one band doesn't clear the other" {
 // The stage ignores so many warnings, and then Main's time to respond to a new one runs out.
 fn warned_after_ignoring(stage: Str, warnings: Int) -> Monitor {
   var monitor = after_ignoring(stage, warnings, drops_csv)
-  monitor.warn("Main", july("09 21:45"))
+  warn(edit monitor, "Main", "09 21:45")
   monitor.advance_to(july("09 21:50"))
   monitor
 }
@@ -99,7 +99,7 @@ test "a stage that's on past its curfew has no share, and takes the last word fr
 // Under its new cut, Main would be over its share, and that would clear the Dub Tent.
 test "one stage's sanction doesn't change how another is judged in the same minute" {
   var monitor = warned_after_ignoring("Main", 1)
-  monitor.warn("Dub Tent", july("09 21:45"))
+  warn(edit monitor, "Dub Tent", "09 21:45")
   expect judge(edit monitor, 70, 91.9, 99.9) == "sanctioned"
   expect sanctions(monitor, "Dub Tent") == 1
 }
@@ -116,7 +116,7 @@ test "desk readings need drops, and a stage that's in the permit" {
 // limit.
 fn cleared_in_the_bass() -> Monitor {
   var monitor = sample_monitor(drops_csv), at_home = overall([("Mill Lane", 40)])
-  monitor.warn("Main", july("09 20:00"))
+  warn(edit monitor, "Main", "09 20:00")
   play(edit monitor, "09 19:50", [40; 15])
   at_home[("Mill Lane", :bass)] = 70
   monitor.record(monitor.now(), at_home, Map.of_pairs([(("Main", Band.bass), Level(60))]))

@@ -1,5 +1,5 @@
 // One stage's warnings, and the steps that it has been moved up for not heeding them.
-import ./calendar { Milliseconds, Minute, Stamp }
+import ./calendar { Minute, Stamp }
 import ./terms { Step, Steps }
 
 // A step that was imposed for a breach in the minute `breach`, after a warning in `warned`.
@@ -42,10 +42,10 @@ pub fn Standing.new(steps: Steps, response_minutes: u32) -> Standing {
 }
 
 // Warnings may be noted in any order.
-pub fn Standing.warn(edit self, minute: Minute, ms: Milliseconds = 0) {
-  claim @warnings == old @warnings + [Stamp { minute, ms }] and @sanctions == old @sanctions
+pub fn Standing.warn(edit self, time: Stamp) {
+  claim @warnings == old @warnings + [time] and @sanctions == old @sanctions
 
-  @warnings.push(Stamp { minute, ms })
+  @warnings.push(time)
 }
 
 // The earliest warning that stands is the one that counts, so repeating it buys no more time.

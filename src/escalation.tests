@@ -5,7 +5,7 @@ const shutdown: Step = :shutdown(Shutdown { lasts: :night })
 // A stage with five minutes to respond, and these warnings.
 fn warned_at(minutes: [Minute]) -> Standing {
   var standing = Standing.new([:notice, shutdown], 5)
-  for minute in minutes { standing.warn(minute) }
+  for minute in minutes { standing.warn(Stamp { minute }) }
   standing
 }
 
@@ -46,7 +46,7 @@ test "the steps go in order, and the last one repeats" {
 test "a warning partway through a minute still gets the whole time to respond" {
   (response_minutes, ms) = (each(0, 5), each(1, 30_000, 59_999))
   var standing = Standing.new([:notice], u32(response_minutes))
-  standing.warn(10, ms)
+  standing.warn(Stamp { minute: 10, ms })
   for minute in 0..100 { standing.breach(minute) }
   expect standing.sanctions
     == [Sanction { step: :notice, warned: 10, breach: 11 + response_minutes }]
@@ -54,13 +54,13 @@ test "a warning partway through a minute still gets the whole time to respond" {
 
 test "of two warnings in one minute the earlier counts, in whatever order they're noted" {
   var standing = warned_at([])
-  for ms in each([0, 30_000], [30_000, 0]) { standing.warn(10, ms) }
+  for ms in each([0, 30_000], [30_000, 0]) { standing.warn(Stamp { minute: 10, ms }) }
   expect standing.prospect() == :sanction(Threat { step: :notice, warned: 10, deadline: 15 })
 }
 
 test "a sanction uses up a warning from later in its own minute" {
   var standing = warned_at([10])
-  standing.warn(15, 59_999)
+  standing.warn(Stamp { minute: 15, ms: 59_999 })
   standing.breach(15)
   expect standing.prospect() == :warning
 }

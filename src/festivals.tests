@@ -1,5 +1,6 @@
 // Random festivals, in the model's terms, and the calls that feed one to the library.
 import random
+import ./calendar { Stamp }
 import ./drafts { Draft, DraftLimit }
 import ./drops { Drops }
 import ./model { Festival, Plan, Rule, Warning, meters, stages }
@@ -210,7 +211,8 @@ pub fn monitor_through(festival: Festival) -> Monitor {
   for minute, row in festival.levels {
     for warning in festival.warnings {
       if warning.noted == minute {
-        monitor.warn(warning.stage, opens + warning.minute, warning.second * 1000)
+        time = Stamp { minute: opens + warning.minute, ms: warning.second * 1000 }
+        monitor.warn(warning.stage, time)
       }
     }
 

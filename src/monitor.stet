@@ -1,5 +1,5 @@
 // Follows a festival minute by minute. This is the library's way in.
-import ./calendar { Milliseconds, Minute, Stamp }
+import ./calendar { Minute, Stamp }
 import ./clearing { Cleared }
 import ./desk_rules { DeskMinute, Lineup }
 import ./drops { Drops }
@@ -146,11 +146,11 @@ fn meters_at(home: Home, permit: Permit) -> List<Meter> {
 // Returns the first minute that hasn't been judged.
 pub fn Monitor.now(self) -> Minute { @log.now }
 
-// Notes that a stage was warned `ms` into `minute`. If that's in the past, the time to
-// respond still runs from then, but minutes that have passed aren't judged again.
-pub fn Monitor.warn(edit self, stage: Str, minute: Minute, ms: Milliseconds = 0) fails Refusal {
+// Notes that a stage was warned. If `time` is in the past, the time to respond still runs from
+// then, but minutes that have passed aren't judged again.
+pub fn Monitor.warn(edit self, stage: Str, time: Stamp) fails Refusal {
   claim if fails { identical(self, old self) }
-  claim succeeds == (@permit.covers(minute) and @permit.has_stage(stage))
+  claim succeeds == (@permit.covers(time.minute) and @permit.has_stage(stage))
   claim identical(self, Monitor { ..old self, standings: @standings })
 
   // It goes on that stage's record and no other, and brings nothing by itself.
@@ -158,16 +158,12 @@ pub fn Monitor.warn(edit self, stage: Str, minute: Minute, ms: Milliseconds = 0)
     @standings.get(name) is some(after)
       and after.sanctions == before.sanctions
       and after.warnings
-        == if succeeds and name == stage {
-          before.warnings + [Stamp { minute, ms }]
-        } else {
-          before.warnings
-        }
+        == if succeeds and name == stage { before.warnings + [time] } else { before.warnings }
   }
 
-  if not @permit.covers(minute) { fail :outside_permit }
+  if not @permit.covers(time.minute) { fail :outside_permit }
   edit standing = @standings.get(stage) else fail :unknown_stage
-  standing.warn(minute, ms)
+  standing.warn(time)
 }
 
 // Judges a minute by all of its readings. Any minutes that were skipped to reach it are missing.

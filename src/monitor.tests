@@ -1,5 +1,5 @@
 import ./drafts { Draft, DraftLimit }
-import ./samples { july, play, sample_monitor, sample_permit }
+import ./samples { july, play, sample_monitor, sample_permit, warn }
 import ./terms { NightTerms }
 
 fn reading(home: Str, band: Band, level: Level) -> Readings {
@@ -69,7 +69,7 @@ fn breaches(monitor: Monitor, stage: Str) -> Text {
 
 test "only the stage that was warned escalates, and only once its time is up" {
   var monitor = sample_monitor()
-  monitor.warn("Main", july("09 20:10"))
+  warn(edit monitor, "Main", "09 20:10")
   play(edit monitor, "09 20:00", [70; 60])
   expect breaches(monitor, "Main") == "09 20:15"
   expect breaches(monitor, "Dub Tent") == ""
@@ -77,7 +77,7 @@ test "only the stage that was warned escalates, and only once its time is up" {
 
 test "a stage that turns down in time isn't punished while the average recovers" {
   var monitor = sample_monitor()
-  monitor.warn("Main", july("09 20:10"))
+  warn(edit monitor, "Main", "09 20:10")
   play(edit monitor, "09 20:00", [75; 15])
   play(edit monitor, "09 20:15", [65; 10])
   expect monitor.log.incidents[0].ends is none
@@ -89,7 +89,7 @@ test "a stage that turns down in time isn't punished while the average recovers"
 
 test "a loud minute inside a legal average is no breach" {
   var monitor = sample_monitor()
-  monitor.warn("Main", july("09 20:05"))
+  warn(edit monitor, "Main", "09 20:05")
   play(edit monitor, "09 20:00", [50; 10])
   play(edit monitor, "09 20:10", [70])
   expect breaches(monitor, "Main") == ""
@@ -97,7 +97,7 @@ test "a loud minute inside a legal average is no breach" {
 
 test "a missing minute is never a breach" {
   var monitor = sample_monitor()
-  monitor.warn("Main", july("09 20:00"))
+  warn(edit monitor, "Main", "09 20:00")
   play(edit monitor, "09 20:00", [80; 5])
   monitor.advance_to(july("09 21:00"))
   expect breaches(monitor, "Main") == ""
@@ -106,7 +106,7 @@ test "a missing minute is never a breach" {
 // The meter misses 20:05.
 test "a gap excuses a stage until it has rolled out, and not a minute longer" {
   var monitor = sample_monitor()
-  monitor.warn("Main", july("09 20:00"))
+  warn(edit monitor, "Main", "09 20:00")
   play(edit monitor, "09 20:00", [50; 5])
   play(edit monitor, "09 20:06", [50; 4])
   play(edit monitor, "09 20:10", [69; 5])
@@ -119,16 +119,16 @@ test "a gap excuses a stage until it has rolled out, and not a minute longer" {
 test "minutes before a limit's hours are no gap, and nor are those that another meter misses" {
   var monitor = sample_monitor()
   play(edit monitor, "09 23:00", [60])
-  monitor.warn("Main", july("09 22:50"))
+  warn(edit monitor, "Main", "09 22:50")
   play(edit monitor, "09 23:01", [55])
   expect breaches(monitor, "Main") == "09 23:01"
 }
 
 test "warnings and steps carry over to later acts and nights" {
   var monitor = sample_monitor()
-  monitor.warn("Main", july("09 20:00"))
+  warn(edit monitor, "Main", "09 20:00")
   play(edit monitor, "09 22:30", [70])
-  monitor.warn("Main", july("09 22:31"))
+  warn(edit monitor, "Main", "09 22:31")
   play(edit monitor, "10 20:30", [70])
   expect breaches(monitor, "Main") == "09 22:30, 10 20:30"
   expect monitor.standings.get("Main")?.sanctions.last()?.step is some(:cut(_))
@@ -136,7 +136,7 @@ test "warnings and steps carry over to later acts and nights" {
 
 test "a stage doesn't answer for sound from before its act, or at a home that can't hear it" {
   var monitor = sample_monitor()
-  monitor.warn("Main", july("09 19:00"))
+  warn(edit monitor, "Main", "09 19:00")
   play(edit monitor, "09 19:55", [80, 80, 80, 80, 80, 60, 60])
   monitor.record(july("09 21:00"), reading("Church Farm", :bass, 90))
   expect breaches(monitor, "Main") == ""
@@ -144,8 +144,8 @@ test "a stage doesn't answer for sound from before its act, or at a home that ca
 
 test "a warning has to name a stage, within the permit's dates" {
   var monitor = sample_monitor()
-  expect monitor.warn("Side", july("09 20:00")) fails :unknown_stage
-  expect monitor.warn("Main", july("08 20:00")) fails :outside_permit
+  expect warn(edit monitor, "Side", "09 20:00") fails :unknown_stage
+  expect warn(edit monitor, "Main", "08 20:00") fails :outside_permit
 }
 
 test "a reading is missed only while a limit applies and the home can hear an act" {

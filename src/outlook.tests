@@ -1,4 +1,4 @@
-import ./samples { after_ignoring, july, play, sample_monitor }
+import ./samples { after_ignoring, july, play, sample_monitor, warn }
 
 fn ceilings(stage: StageOutlook) -> Text {
   stage.ceilings.map(each => "{each.home} {each.band} {each.level}").join(", ")
@@ -44,7 +44,7 @@ test "a stage that's shut down is given no level to play at" {
 // A missing minute counts as right on the limit, which here is louder than the crew was told.
 test "a level below the limit can be over if the meter drops out, but brings no sanction" {
   var monitor = sample_monitor()
-  monitor.warn("Main", july("09 20:05"))
+  warn(edit monitor, "Main", "09 20:05")
   play(edit monitor, "09 20:00", [50; 10])
   play(edit monitor, "09 20:10", [69; 5])
   room = ahead(monitor, 5).meters[0].headroom
@@ -88,7 +88,7 @@ test "an act that has ended is no longer listed as past the curfew" {
 // Only the 80 dB holds the average over, but the quiet minutes roll out right behind it.
 test "a stage that's over at any level isn't sanctioned for keeping to its level" {
   var monitor = sample_monitor()
-  monitor.warn("Main", july("09 19:56"))
+  warn(edit monitor, "Main", "09 19:56")
   play(edit monitor, "09 20:00", [80])
   play(edit monitor, "09 20:01", [50; 9])
   play(edit monitor, "09 20:10", [70; 4])
@@ -105,7 +105,7 @@ test "a stage that's over at any level isn't sanctioned for keeping to its level
 // The meter misses 20:05, which excuses 20:15 to 20:19.
 test "a stage that's over at any level can be sanctioned at its level once a gap has rolled out" {
   var monitor = sample_monitor()
-  monitor.warn("Main", july("09 20:00"))
+  warn(edit monitor, "Main", "09 20:00")
   play(edit monitor, "09 20:00", [50; 5])
   play(edit monitor, "09 20:06", [50; 4])
   play(edit monitor, "09 20:10", [69; 5])

@@ -1,6 +1,6 @@
 // Reads the promoters' CSV files, whose rows may be in any order, and replays them.
 import csv
-import ./calendar { Milliseconds, Minute, Stamp, TimeProblem }
+import ./calendar { Minute, Stamp, TimeProblem }
 import ./drops { Drop, Drops, Survey }
 import ./monitor { Monitor, Readings, Refusal }
 import ./permit { Permit }
@@ -11,7 +11,7 @@ import ./terms { Band }
 
 pub data InvalidRecord { reason: Text }
 
-pub data Warning { stage: Text, minute: Minute, ms: Milliseconds = 0 }
+pub data Warning { stage: Text, time: Stamp }
 
 // What the meters at the homes read, or those at the desks.
 pub data MeterLog {
@@ -61,10 +61,10 @@ pub fn read_stage_times(permit: Permit, text: Str) -> Programme {
 pub fn read_warnings(permit: Permit, text: Str) -> List<Warning> {
   var warnings = List<Warning>()
   each_row<WarningRow>(text, row => {
-    Stamp { minute, ms } = read_stamp(permit, row.time)
+    time = read_stamp(permit, row.time)
     if not permit.has_stage(row.stage) { fail refused(:unknown_stage) }
-    if not permit.covers(minute) { fail refused(:outside_permit) }
-    warnings.push(Warning { stage: row.stage, minute, ms })
+    if not permit.covers(time.minute) { fail refused(:outside_permit) }
+    warnings.push(Warning { stage: row.stage, time })
   })
 
   warnings
@@ -130,7 +130,7 @@ pub fn replay(
       result.now() == minute
     } else {
       (every minute, _ in log.by_minute { minute < result.now() })
-        and warnings.all(warning => warning.minute <= result.now())
+        and warnings.all(warning => warning.time.minute <= result.now())
     }
   }
 
@@ -148,7 +148,7 @@ pub fn replay(
   minutes = log.by_minute.keys().sorted()
   now = until else max(
     minutes.last().map(last => last + 1) else permit.starts(),
-    warnings.map(warning => warning.minute).max() else permit.starts(),
+    warnings.map(warning => warning.time.minute).max() else permit.starts(),
   )
 
   var monitor = Monitor.new(permit, programme, drops)
@@ -157,7 +157,7 @@ pub fn replay(
       standing.warnings == given_to(stage, warnings[..index], now)
     }
 
-    if warning.minute <= now { monitor.warn(warning.stage, warning.minute, warning.ms) }
+    if warning.time.minute <= now { monitor.warn(warning.stage, warning.time) }
   }
 
   // In a minute with no readings at the homes, there's nothing for a desk to clear.
@@ -191,8 +191,8 @@ spec fn MeterLog.agrees_with(self, history: History) -> Bool {
 
 spec fn given_to(stage: Str, warnings: [Warning], now: Int) -> [Stamp] {
   warnings
-    .filter(warning => warning.stage == stage and warning.minute <= now)
-    .map(warning => Stamp { minute: warning.minute, ms: warning.ms })
+    .filter(warning => warning.stage == stage and warning.time.minute <= now)
+    .map(warning => warning.time)
 }
 
 // Returns none if the cell is empty, or has what a meter logs in place of a level.

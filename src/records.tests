@@ -1,4 +1,5 @@
 import random
+import ./calendar { Milliseconds }
 import ./samples { drops_csv, july, sample_permit }
 
 const stage_times =

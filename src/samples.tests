@@ -1,5 +1,5 @@
 // The example permit and a festival under it, for the tests of several modules.
-import ./calendar { Minute }
+import ./calendar { Minute, Stamp }
 import ./monitor { Monitor }
 import ./permit { Permit }
 import ./programme { Programme, Slot }
@@ -55,12 +55,16 @@ pub fn play(edit monitor: Monitor, day_and_time: Str, levels: [Level]) {
   }
 }
 
+pub fn warn(edit monitor: Monitor, stage: Str, day_and_time: Str) {
+  monitor.warn(stage, Stamp { minute: july(day_and_time) })
+}
+
 // The stage is warned, and is still too loud five minutes later. It does that so many times, every
 // ten minutes from 21:00.
 pub fn after_ignoring(stage: Str, warnings: Int, drops: Str? = none) -> Monitor {
   var monitor = sample_monitor(drops)
   for index in 0..warnings {
-    monitor.warn(stage, july("09 21:{index}0"))
+    warn(edit monitor, stage, "09 21:{index}0")
     play(edit monitor, "09 21:{index}5", [70])
   }
 
