@@ -132,7 +132,7 @@ Everything in src/ but main.stet is the library, and it does no input or output.
 | Use the desks | `Survey.add` and `Drops.new`. Pass the drops to `Monitor.new`, and each minute's desk readings to `record` |
 | Get the headroom, desk levels, curfews and what a breach would bring | `outlook.ahead`, or `report.write` for text |
 | See what has happened | A monitor's `log.incidents`, `standings`, `cleared` and `missed` |
-| Work from CSV | The `read_` functions in `records`, and `records.replay` |
+| Work from CSV | The `read_` functions in `records`, and `replay.run` |
 
 ## What's proved, and what's tested
 

@@ -8,6 +8,7 @@ import ./monitor { Monitor, Readings }
 import ./permit { Permit }
 import ./programme { Programme, Slot }
 import ./records
+import ./replay
 import ./sound { Decibels }
 import ./terms { Band, Cut, EarlierCurfew, Home, Lasts, NightTerms, Shutdown, Step }
 
@@ -255,7 +256,7 @@ pub fn monitor_from_files(festival: Festival, seed: u32) -> Monitor {
   })
 
   permit = permit_for(festival.plan)
-  records.replay(
+  replay.run(
     permit,
     records.read_stage_times(permit, "stage,act,starts,ends\n" + acts.join("")),
     records.read_readings(permit, "time,home,overall,bass\n" + rows.join("")),

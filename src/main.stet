@@ -6,8 +6,10 @@ import cli
 import io
 import system
 import ./calendar { Minute }
+import ./meter_log { MeterLog }
 import ./permit { Permit }
-import ./records { MeterLog }
+import ./records
+import ./replay
 import ./report
 import ./window
 
@@ -60,7 +62,7 @@ fn run(options: Options) {
   mention_left_out(log, "readings")
   mention_left_out(desks, "desk readings")
 
-  monitor = records.replay(permit, programme, log, warnings, until, drops, desks) catch _ {
+  monitor = replay.run(permit, programme, log, warnings, until, drops, desks) catch _ {
     panic("every name and time was checked as it was read")
   }
 
