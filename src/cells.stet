@@ -2,7 +2,7 @@
 import ./calendar { Minute, Stamp, TimeProblem }
 import ./permit { Permit }
 import ./records { InvalidRecord }
-import ./sound { Decibels, Level }
+import ./sound { Decibels, Level, dead_meter_level }
 import ./terms { Band }
 
 // Returns none if the cell is empty, or has what a meter logs in place of a level.
@@ -25,18 +25,26 @@ pub fn read_level(band: Band, cell: Str) -> Level? {
 
 const fault_words: List<Text> = ["nan", "-nan", "-inf", "-infinity"]
 
-// That's one of those words, or a number up to 20, however negative or precise.
+// That's one of those words, or a number up to a dead meter's level, however negative or precise.
 fn is_fault_code(cell: Str) -> Bool {
   if fault_words.any(word => cell.equals_no_case_ascii(word)) { return true }
   number = cell.parse_float() catch problem {
     return problem is :too_large and cell.starts_with("-")
   }
 
-  if number != 20.0 { return number < 20.0 }
+  if number != F64(dead_meter_level) { return number < F64(dead_meter_level) }
 
-  // A number that's a hair to either side of 20 is rounded to it, so only its digits can tell.
-  digits = cell.lower_ascii().cut('e').0.trim_chars(ascii_set("+0."))
-  digits == "2" or digits.starts_with("1")
+  // A float rounds a number that's a hair to either side of that level, so only its digits can
+  // tell. Numbers that are so near are in the same order as their digits are in a dictionary.
+  significant_digits(cell) <= dead_meter_digits
+}
+
+const dead_meter_digits: Text = significant_digits("{dead_meter_level}")
+
+// Leaves out a plus sign, the point, the exponent and the zeros at each end.
+fn significant_digits(number: Str) -> Text {
+  mantissa = number[..number.find_in(ascii_set("eE")) else number.size]
+  mantissa.trim_chars(ascii_set("+0.")).replace(".", "")
 }
 
 pub fn read_time(permit: Permit, text: Str) -> Minute {

@@ -72,3 +72,10 @@ test "a level can be written in several ways" {
   log = readings("2027-07-09 20:00,Mill Lane,{cell},\n")
   expect log.by_minute.get(july("09 20:00"))?.values() == [62.5]
 }
+
+test significant_digits {
+  "19.9990"  => "19999"
+  "+020.0"   => "2"
+  ".2E+2"    => "2"
+  "2.0001e1" => "20001"
+}

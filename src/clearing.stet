@@ -87,7 +87,7 @@ fn Desk.level(self, band: Band) -> Level? {
 }
 
 fn level_at(readings: Readings, stage: Str, band: Band) -> Level? {
-  monitor.as_measured(readings.get((stage, band)))
+  sound.as_measured(readings.get((stage, band)))
 }
 
 // The same minute, as the rules see it.

@@ -48,7 +48,7 @@ pub fn SampleLog.add(edit self, time: Stamp, name: Str, overall: Level?, bass: L
 
   edit samples = @by_minute.get_or_insert(time.minute, Map())
   for (band, cell) in [(Band.overall, overall), (Band.bass, bass)] {
-    level = monitor.as_measured(cell) else continue
+    level = sound.as_measured(cell) else continue
 
     // Logs that overlap repeat rows, which is harmless as long as they agree.
     earlier = samples.get_or_insert((u32(place), band, u16(time.ms)), level)

@@ -211,11 +211,6 @@ pub fn Monitor.advance_to(edit self, minute: Minute) fails Refusal {
   }
 }
 
-// No home is as quiet as 20 dB. It's what a meter logs when it has dropped out.
-pub fn as_measured(reading: Level?) -> Level? {
-  if reading is some(level) and level > 20 { level } else { none }
-}
-
 fn Monitor.judge_minute(edit self, readings: Readings, at_desks: Readings) {
   proved require @now() < @permit.ends()
   claim identical(@history, (old @history).then(readings))
@@ -240,7 +235,7 @@ fn Monitor.measure(edit self, readings: Readings) {
 
   minute = @now()
   for edit meter in @meters {
-    level = as_measured(readings.get((meter.home.name, meter.band)))
+    level = sound.as_measured(readings.get((meter.home.name, meter.band)))
     meter.record(@permit, minute, level)
   }
 

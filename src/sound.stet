@@ -9,6 +9,14 @@ pub type Decibels = Decimal(1)
 // Air can't carry a sound above about 194 dB.
 pub type Level = Decibels where 0 <= it <= 200
 
+// No home is as quiet as this. It's the most that a meter logs when it has dropped out.
+pub const dead_meter_level: Level = 20
+
+// Returns none if there's no reading, or it's a dead meter's.
+pub fn as_measured(reading: Level?) -> Level? {
+  if reading is some(level) and level > dead_meter_level { level } else { none }
+}
+
 // One minute's sound energy, in trillionths of the energy of 0 dB.
 pub type Energy = i128 where 0 < it <= 1_000_000_000_000_000_000_000_000_000_000_000
 
