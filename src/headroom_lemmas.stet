@@ -1,6 +1,74 @@
-// The step from a window's coming minutes to the history that they would make.
+// Why a level that suits a meter's windows is safe in any history that follows.
 part of headroom
 
+// What's safe as a steady level is safe for whatever is played beneath it.
+pub proof fn steady_level_is_safe(meter: Meter, history: History, most: Level, minutes: Int) {
+  require meter.follows(history)
+  require not meter_goes_over(meter, history.permit, history.now(), minutes, most)
+  claim history.can_take(meter.home, meter.band, most, minutes)
+
+  prove every coming: List<Readings> {
+    every gauge in meter.gauges {
+      if 1 <= coming.size <= minutes
+          and history.then_all(coming).keeps_to(meter.home, meter.band, most, history.now()) {
+        not history.then_all(coming).breaks(meter.home, gauge.limit, gauge.limit.minutes)
+      }
+    }
+  } by {
+    limit_is_kept(gauge, meter.home, history, coming, most, minutes)
+  }
+}
+
+// A level above the limit leaves room for a missing minute, and under any other a gap is excused.
+pub proof fn steady_level_is_blameless(meter: Meter, history: History, most: Level, minutes: Int) {
+  require meter.follows(history)
+  require not meter_goes_over(meter, history.permit, history.now(), minutes, most)
+  claim history.is_blameless_at(meter.home, meter.band, most, minutes)
+
+  prove every coming: List<Readings> {
+    every gauge in meter.gauges {
+      later = history.then_all(coming)
+      if 1 <= coming.size <= minutes
+          and later.never_above(meter.home.name, meter.band, most, history.now())
+          and not later.has_gap_excuse(meter.home, gauge.limit) {
+        not later.breaks(meter.home, gauge.limit, gauge.limit.minutes)
+      }
+    }
+  } by {
+    limit_is_kept(gauge, meter.home, history, coming, most, minutes)
+  }
+}
+
+// If a meter isn't provisional, readings that come late for missing minutes are in none of its
+// coming averages.
+pub proof fn same_levels_suit(
+  meter: Meter,
+  history: History,
+  refilled: Meter,
+  filled: History,
+  minutes: Int,
+) {
+  require meter.follows(history) and refilled.follows(filled) and filled.fills_in(history)
+  require refilled.home == meter.home and refilled.band == meter.band
+  require not history.is_provisional(meter.home, meter.band, minutes)
+
+  claim every level: Level {
+    suits_meter(refilled, history.permit, history.now(), minutes, level)
+      == suits_meter(meter, history.permit, history.now(), minutes, level)
+  }
+
+  prove every gauge in meter.gauges {
+    every other in refilled.gauges {
+      applies = schedule(history.permit, gauge.limit, history.now(), minutes)
+      if other.limit == gauge.limit and applies.has(true) { identical(other.window, gauge.window) }
+    }
+  } by {
+    rules.whole_span_stands(history, filled, meter.home, gauge.limit)
+    window.same_minutes_make_same_window(other.window, gauge.window)
+  }
+}
+
+// The step from a window's coming minutes to the history that they would make.
 proof fn limit_is_kept(
   gauge: Gauge,
   home: Home,
