@@ -1,8 +1,26 @@
 // Why a level that suits a meter's windows is safe in any history that follows.
 part of headroom
 
+// What a meter's headroom means for the history that the meter follows.
+pub proof fn holds_in_history(room: Headroom, meter: Meter, history: History, minutes: Int) {
+  require meter.follows(history)
+  require room.is_right_for_meter(meter, history.permit, history.now(), minutes)
+  claim room.is_provisional == history.is_provisional(meter.home, meter.band, minutes)
+  claim if not room.is_overdrawn {
+    history.can_take(meter.home, meter.band, room.level, minutes)
+      and history.is_blameless_at(meter.home, meter.band, room.level, minutes)
+  }
+
+  prove every gauge in meter.gauges { gauge.has_gap() == history.has_gap(meter.home, gauge.limit) }
+
+  if not room.is_overdrawn {
+    steady_level_is_safe(meter, history, room.level, minutes)
+    steady_level_is_blameless(meter, history, room.level, minutes)
+  }
+}
+
 // What's safe as a steady level is safe for whatever is played beneath it.
-pub proof fn steady_level_is_safe(meter: Meter, history: History, most: Level, minutes: Int) {
+proof fn steady_level_is_safe(meter: Meter, history: History, most: Level, minutes: Int) {
   require meter.follows(history)
   require not meter_goes_over(meter, history.permit, history.now(), minutes, most)
   claim history.can_take(meter.home, meter.band, most, minutes)
@@ -20,7 +38,7 @@ pub proof fn steady_level_is_safe(meter: Meter, history: History, most: Level, m
 }
 
 // A level above the limit leaves room for a missing minute, and under any other a gap is excused.
-pub proof fn steady_level_is_blameless(meter: Meter, history: History, most: Level, minutes: Int) {
+proof fn steady_level_is_blameless(meter: Meter, history: History, most: Level, minutes: Int) {
   require meter.follows(history)
   require not meter_goes_over(meter, history.permit, history.now(), minutes, most)
   claim history.is_blameless_at(meter.home, meter.band, most, minutes)

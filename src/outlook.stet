@@ -1,4 +1,6 @@
 // What the crew needs to know about the coming minutes.
+part outlook_rules, home_promises
+
 import ./calendar { Minute }
 import ./desk_levels { Basis, DeskLevel }
 import ./desk_rules { DeskMinute }
@@ -52,14 +54,7 @@ pub fn ahead(monitor: Monitor, minutes: window.Length) -> Outlook {
   claim result.now == monitor.now() and result.minutes == minutes
 
   // Each band at each home is given a level if a limit is coming, and can take that level.
-  claim every home in monitor.permit.terms.homes {
-    every limit in monitor.permit.terms.limits {
-      if monitor.history.is_coming(limit, home, limit.band, minutes) {
-        any shown in result.meters { shown.home == home and shown.band == limit.band }
-      }
-    }
-  }
-
+  claim every home in monitor.permit.terms.homes { result.shows_all_at(home, monitor.history) }
   claim every shown in result.meters { shown.is_right_for(monitor.history, minutes) }
 
   // It's that meter's headroom, so it's also no lower than it has to be.
@@ -84,14 +79,7 @@ pub fn ahead(monitor: Monitor, minutes: window.Length) -> Outlook {
   }
 
   meters = monitor.meters.filter_map(meter => for_meter(monitor, meter, minutes))
-  prove every meter in monitor.meters {
-    every limit in monitor.permit.terms.limits {
-      if monitor.history.is_coming(limit, meter.home, meter.band, minutes) {
-        any shown in meters { shown.home == meter.home and shown.band == meter.band }
-      }
-    }
-  }
-
+  prove every meter in monitor.meters { shows_if_limited(meters, meter, monitor.history, minutes) }
   stages =
     monitor.standings.map((stage, standing) => for_stage(monitor, stage, standing, meters, minutes))
   Outlook { now: monitor.now(), minutes, meters, stages }
@@ -112,20 +100,7 @@ fn for_meter(monitor: Monitor, meter: Meter, minutes: window.Length) -> MeterOut
   claim result?.headroom == headroom.of_meter(meter, monitor.permit, monitor.now(), minutes)
 
   room = try headroom.of_meter(meter, monitor.permit, monitor.now(), minutes)
-  prove if not room.is_overdrawn {
-    monitor.history.can_take(meter.home, meter.band, room.level, minutes)
-      and monitor.history.is_blameless_at(meter.home, meter.band, room.level, minutes)
-  } by {
-    headroom.steady_level_is_safe(meter, monitor.history, room.level, minutes)
-    headroom.steady_level_is_blameless(meter, monitor.history, room.level, minutes)
-  }
-
-  prove room.is_provisional == monitor.history.is_provisional(meter.home, meter.band, minutes) by {
-    prove every gauge in meter.gauges {
-      gauge.has_gap() == monitor.history.has_gap(meter.home, gauge.limit)
-    }
-  }
-
+  proof headroom.holds_in_history(room, meter, monitor.history, minutes)
   gauge = meter.gauges.first_where(each => each.limit.name == room.limit.name)
     else panic("the headroom comes from one of this meter's limits")
   MeterOutlook {
@@ -178,143 +153,4 @@ fn ceiling(room: Headroom, cut: Decibels) -> Level {
   if cut == 0 { return room.level }
   if cut >= room.lowest_limit { return 0 }
   min(Decibels(room.level), room.lowest_limit - cut)
-}
-
-// A stage that keeps to the levels it was told is never in breach in those minutes, whichever
-// readings go missing, unless a home that hears it was over at any level.
-pub proof fn keeping_to_the_levels_is_enough(
-  monitor: Monitor,
-  minutes: window.Length,
-  told: StageOutlook,
-  coming: [Readings],
-  desks: DeskMinute,
-  deadline: Int,
-) {
-  spec given = ahead(monitor, minutes)
-  spec later = monitor.history.then_all(coming)
-
-  require given.stages.has(told) and given.now < told.restrictions.curfew
-  require every shown in given.meters {
-    if shown.home.can_hear(told.stage) { not shown.headroom.is_overdrawn }
-  }
-
-  require 1 <= coming.size <= minutes
-  require every each in told.ceilings {
-    later.never_above(each.home, each.band, each.level, given.now)
-  }
-
-  claim not later.is_breach(desks, told.stage, deadline)
-
-  prove told.has_ceilings_for(given.meters)
-  prove every shown in given.meters {
-    if shown.home.can_hear(told.stage) { later.is_over_only_for_gaps(shown.home, shown.band) }
-  } by {
-    prove shown.is_right_for(monitor.history, minutes)
-    prove any each in told.ceilings { each.is_for(shown, told.restrictions.cut) }
-    prove later.never_above(shown.home.name, shown.band, shown.headroom.level, given.now)
-  }
-
-  prove every home in monitor.permit.terms.homes {
-    every limit in monitor.permit.terms.limits {
-      if limit.protects(home.name) and later.breaks(home, limit, limit.minutes) {
-        any shown in given.meters { shown.home == home and shown.band == limit.band }
-      }
-    }
-  } by {
-    prove rules.schedule(monitor.permit, limit, given.now, minutes)[coming.size - 1]
-  }
-}
-
-// Filling in missing minutes never changes an Allowed level that wasn't provisional, whatever else
-// the two monitors have been told.
-pub proof fn filling_in_changes_no_firm_level(
-  monitor: Monitor,
-  filled: Monitor,
-  minutes: window.Length,
-  shown: MeterOutlook,
-  again: MeterOutlook,
-) {
-  require filled.history.fills_in(monitor.history)
-  require ahead(monitor, minutes).meters.has(shown) and not shown.headroom.is_provisional
-  require ahead(filled, minutes).meters.has(again)
-  require again.home == shown.home and again.band == shown.band
-
-  claim again.headroom.level == shown.headroom.level
-
-  prove every meter in monitor.meters {
-    every refilled in filled.meters {
-      if meter.home == shown.home
-          and meter.band == shown.band
-          and refilled.home == shown.home
-          and refilled.band == shown.band
-          and headroom.of_meter(meter, monitor.permit, monitor.now(), minutes) == shown.headroom
-          and headroom.of_meter(refilled, filled.permit, filled.now(), minutes) == again.headroom {
-        again.headroom.level == shown.headroom.level
-      }
-    }
-  } by {
-    headroom.same_levels_suit(meter, monitor.history, refilled, filled.history, minutes)
-    prove headroom.suits_meter(refilled, filled.permit, filled.now(), minutes, again.headroom.level)
-  }
-}
-
-// The rules, for the claims.
-
-spec fn tenths_allowed(room: Headroom, cut: Decibels) -> Int {
-  if cut == 0 { return room.level.units }
-  min(room.level.units, max(room.lowest_limit.units - cut.units, 0))
-}
-
-pub spec fn MeterOutlook.is_right_for(self, history: History, minutes: Int) -> Bool {
-  (@headroom.is_overdrawn or history.can_take(@home, @band, @headroom.level, minutes))
-    and (@headroom.is_overdrawn or history.is_blameless_at(@home, @band, @headroom.level, minutes))
-    and @headroom.is_provisional == history.is_provisional(@home, @band, minutes)
-    and (every limit in history.permit.terms.limits {
-      if history.is_coming(limit, @home, @band, minutes) { @headroom.lowest_limit <= limit.level }
-    })
-    and any limit in history.permit.terms.limits {
-      history.is_coming(limit, @home, @band, minutes) and @headroom.lowest_limit == limit.level
-    }
-}
-
-pub spec fn StageOutlook.is_right_for(
-  self,
-  monitor: Monitor,
-  standing: Standing,
-  meters: [MeterOutlook],
-) -> Bool {
-  now = monitor.now()
-  night = monitor.permit.night_at(now)
-  @restrictions.cut.units == restrictions.tenths_cut(night, standing.sanctions)
-    and @restrictions.curfew == restrictions.curfew_after(night, standing.sanctions)
-    and @lists_overruns(monitor.programme, now, night.ends)
-    and if now < @restrictions.curfew { @has_ceilings_for(meters) } else { @ceilings.is_empty() }
-}
-
-pub spec fn StageOutlook.basis(self, monitor: Monitor, minutes: Int) -> Basis {
-  Basis { monitor, minutes, stage: @stage, cut: @restrictions.cut }
-}
-
-// An act is listed if it has a minute of tonight still to come that's past the curfew.
-spec fn StageOutlook.lists_overruns(self, programme: Programme, now: Int, night_ends: Int) -> Bool {
-  every slot: Slot {
-    last = min(slot.ends, night_ends) - 1
-    @overruns.has(slot)
-      == (programme.slots(@stage).has(slot)
-        and last >= slot.starts
-        and last >= now
-        and last >= @restrictions.curfew)
-  }
-}
-
-spec fn StageOutlook.has_ceilings_for(self, meters: [MeterOutlook]) -> Bool {
-  heard = meters.filter(shown => shown.home.can_hear(@stage))
-  heard.all(shown => @ceilings.any(given => given.is_for(shown, @restrictions.cut)))
-    and @ceilings.all(given => heard.any(shown => given.is_for(shown, @restrictions.cut)))
-}
-
-spec fn Ceiling.is_for(self, shown: MeterOutlook, cut: Decibels) -> Bool {
-  @home == shown.home.name
-    and @band == shown.band
-    and @level.units == tenths_allowed(shown.headroom, cut)
 }
