@@ -42,32 +42,44 @@ pub data Limit {
   band: Band,
   level: Level,
   minutes: window.Length,
-  // The hours may run past midnight. If the two are equal, the limit applies all day.
-  from: ClockTime,
-  until: EndTime,
+  // The hours may run past midnight, which only `until` may write as 24:00. If the two are equal,
+  // the limit applies all day.
+  from: ClockTime<23>,
+  until: ClockTime<24>,
   // It protects every home, unless it lists some.
   homes: Names? = none,
 }
 
-pub type ClockTime = time.TimeOfDay where it.second == 0 and it.ms == 0, "must be a whole minute"
+// One end of a limit's hours. It takes two types, because a type can give only one reason for text
+// that it can't read, and 09:30:15 is refused for a different reason than 25:00 is.
+pub type ClockTime<last_hour> = AnyClockTime<last_hour>
+  where it.clock.second == 0 and it.clock.ms == 0, "must be a whole minute"
 
-pub type EndTime = Until where it.clock.second == 0 and it.clock.ms == 0, "must be a whole minute"
+// A time of day as a permit writes it. If `last_hour` is 24, then 24:00 is read as 00:00.
+pub data AnyClockTime<last_hour> { clock: time.TimeOfDay }
 
-// A time of day at which something ends, so midnight may also be written as 24:00.
-pub data Until { clock: time.TimeOfDay }
-
-pub Until is Shown {
+pub AnyClockTime<last_hour> is Shown {
   fn text(self) -> Text { "{@clock}" }
 }
 
-pub Until is FromText {
+pub AnyClockTime<last_hour> is FromText {
   misfit = "must be a time of day, such as 09:30"
 
-  fn read(text: Str) -> Until? {
-    rest = text.strip_prefix("24:") else return Until { clock: try time.TimeOfDay.parse(text) }
-    clock = try time.TimeOfDay.parse("00:{rest}")
-    if clock.ms_since_midnight() == 0 { Until { clock } } else { none }
+  fn read(text: Str) -> AnyClockTime<last_hour>? {
+    clock = if last_hour == 24 and text.strip_prefix("24:") is some(rest) {
+      try midnight(rest)
+    } else {
+      try time.TimeOfDay.parse(text)
+    }
+
+    AnyClockTime { clock }
   }
+}
+
+// Takes what follows "24:", which has to be all zeros.
+fn midnight(rest: Str) -> time.TimeOfDay? {
+  clock = try time.TimeOfDay.parse("00:{rest}")
+  if clock.ms_since_midnight() == 0 { clock } else { none }
 }
 
 pub fn Limit.protects(self, home: Str) -> Bool { includes(@homes, home) }
@@ -75,13 +87,13 @@ pub fn Limit.protects(self, home: Str) -> Bool { includes(@homes, home) }
 pub fn Limit.covers(self, clock: time.TimeOfDay) -> Bool {
   // Going round the clock from `from`, it comes to this time before it comes to `until`.
   claim result
-    == (@from == @until.clock or ms_round_clock(@from, clock) < ms_round_clock(@from, @until.clock))
+    == (@from.clock == @until.clock
+      or ms_round_clock(@from.clock, clock) < ms_round_clock(@from.clock, @until.clock))
 
   now = clock.ms_since_midnight()
-  has_started = now >= @from.ms_since_midnight()
-  has_not_ended = now < @until.clock.ms_since_midnight()
-  is_overnight = @until.clock.ms_since_midnight() <= @from.ms_since_midnight()
-  if is_overnight { has_started or has_not_ended } else { has_started and has_not_ended }
+  (from, until) = (@from.clock.ms_since_midnight(), @until.clock.ms_since_midnight())
+  is_overnight = until <= from
+  if is_overnight { now >= from or now < until } else { from <= now < until }
 }
 
 spec fn ms_round_clock(from: time.TimeOfDay, until: time.TimeOfDay) -> Int {
