@@ -1,20 +1,39 @@
 # Festival Sound Allowance
 
-A library, with a small command, that holds a festival's minute-by-minute sound readings against its
-permit. It keeps rolling averages of sound energy at nearby homes, joins each unbroken excess into
-one incident, and moves a stage that ignores its warnings toward a cut, an earlier curfew or a
-shutdown. It tells the crew how loud the next few minutes may be, and what another breach would bring.
+A festival's permit limits how loud its music may be at nearby homes, on average, with tighter limits
+for bass and for late hours. This program holds the minute-by-minute readings from those homes against
+the permit. It tells the crew how loud the next few minutes may be, and what another breach would
+bring. It also keeps the record of each time that a limit was broken, and of what happened to the
+stages that ignored their warnings.
 
-## The command
+It's a library, with a small command that prints a report.
+
+## Getting a report
+
+The command takes the permit, the stage times, the readings and the warnings that were given. The folder
+example/ has a set of them. From the top of the project, run:
 
     stet build
     cd example
     ../tmp/main permit.json stage-times.csv readings.csv warnings.csv
-    ../tmp/main permit.json stage-times.csv readings.csv warnings.csv --at "2027-07-09 22:28" --next 10
 
-The report is for the 5 minutes after the last reading or warning, unless `--at` and `--next` say
-otherwise. During a show, pass the current time as `--at`, so that meters that have stopped show as
-missing. [example/report.txt](example/report.txt) is the first report in full. It includes:
+It prints:
+
+    At 2027-07-09 23:15, for the next 5 minutes
+
+    Home         Band     Latest  Average  Allowed  Limit
+    Mill Lane    overall    51.1     51.0     55.0  late: 55.0 dB over 5 min, 5 measured
+    Mill Lane    bass       48.0     48.0     52.0  late bass: 52.0 dB over 5 min, 5 measured
+    Church Farm  overall    51.1     51.2     55.0  late: 55.0 dB over 5 min, 5 measured
+    Church Farm  bass       55.0     54.7     52.0  late bass: 52.0 dB over 5 min, 5 measured  OVER at any level
+
+    Main
+      On: Sister Marcia, until 2027-07-10 01:00
+      Curfew: 2027-07-10 01:00
+      Cut: 3.0 dB below the limits
+      Keep overall to: 52.0 dB at Mill Lane
+      Keep bass to: 49.0 dB at Mill Lane
+      Another breach: a warning
 
     Dub Tent
       On: Lion Heart Sound, until 2027-07-10 00:30
@@ -23,57 +42,94 @@ missing. [example/report.txt](example/report.txt) is the first report in full. I
       Keep bass to: 52.0 dB at Mill Lane, 52.0 dB at Church Farm
       Another breach: a notice, from 2027-07-09 23:17 (warned at 2027-07-09 23:12)
 
-Levels are what the meter at the home may read, from all stages together. It exits with 0 after any
-report, 1 for a mistake in a file, 2 for a wrong option or a file that can't be read, and 3 if the
-report couldn't be written.
+    Incidents: 3
+      2027-07-09 22:20 to 2027-07-09 22:38, over for 16 minutes
+        Limits: evening bass, evening. Homes: Mill Lane
+        Worst: 2.6 dB over evening bass at Mill Lane, 2027-07-09 22:29
+        Playing: The Kingston Lanterns (Main), Lion Heart Sound (Dub Tent)
+      2027-07-09 23:00 to 2027-07-09 23:09, over for 9 minutes
+        Limits: late, late bass. Homes: Mill Lane
+        Worst: 2.6 dB over late at Mill Lane, 2027-07-09 23:00
+        Playing: Sister Marcia (Main), Lion Heart Sound (Dub Tent)
+      2027-07-09 23:10 and still open, over for 5 minutes
+        Limits: late bass. Homes: Church Farm
+        Worst: 2.7 dB over late bass at Church Farm, 2027-07-09 23:14
+        Playing: Lion Heart Sound (Dub Tent)
 
-## Late rows
+    Sanctions: 2
+      2027-07-09 22:29 Main: a notice (warned at 2027-07-09 22:24)
+      2027-07-09 23:06 Main: a 3.0 dB cut for the rest of the night (warned at 2027-07-09 23:01)
 
-Each report judges the whole festival again, from the files as they stand. So **a late row, from a home
-or a desk, can add or remove a sanction.** The promises below about keeping to a level hold only if no
-earlier reading arrives afterwards.
+    Readings missing during acts: 4
+      Mill Lane, overall: 2 minutes
+      Mill Lane, bass: 2 minutes
 
-A row of the table is *provisional* if any limit for that home and band that applies in the coming
-minutes has a gap in its average, as of the last minute before the report's time. Its Allowed level may
-fall or rise when the missing readings come in. A line under the table names those rows, and in the
-library their headroom has `is_provisional`. Only missing minutes count, so a second row for a minute
-that already has a reading can still change a level that wasn't provisional.
+The report is for the 5 minutes after the last reading or warning. You can choose another time with
+`--at`, and another number of minutes with `--next`. During a show, pass the current time as `--at`, so
+that meters that have stopped show as missing.
+
+    ../tmp/main permit.json stage-times.csv readings.csv warnings.csv --at "2027-07-09 22:28" --next 10
+
+The command exits with 0 after any report, 1 for a mistake in a file, 2 for a wrong option or a file that
+can't be read, and 3 if the report couldn't be written.
+
+## Reading the report
+
+### Limits and averages
+
+A *limit* is the level that one *band* of sound, overall or bass, may average at a home over so many
+minutes, during some hours of each day. Sound is averaged as energy, so loud minutes outweigh quiet ones.
+An average that's exactly on the limit isn't over it.
+
+The minutes that a limit averages are its *span*. That's the latest 15 minutes for a 15-minute limit,
+except that a span never reaches back across a minute outside the limit's hours or the permit's dates. So
+an average starts afresh each time that its hours begin, and so do the levels told for the minutes after
+that. An all-day limit rolls on.
+
+An average has a *gap* if some minute of its span has no reading for that home and band. A missing minute
+is never taken for silence. It's left out, which is the same as taking it to be right on the limit.
+
+### The table
+
+The table has a row for each home and band that has a limit in the coming minutes. Its levels are in
+decibels, as the meter at the home reads them from all stages together.
+
+| Column | What it shows |
+|-|-|
+| Latest | This is the reading for the last minute, or `-` if that's missing. |
+| Average | This is the average so far for the limit that the row names, or `-` if it has no readings. |
+| Allowed | This is the *headroom*, or the loudest that each of the coming minutes may be without breaking a limit. It can be above the limit after some quiet minutes, and below it after loud ones. |
+| Limit | This names the limit that sets Allowed, and says how many minutes of its span were measured. |
+
+A row says `OVER at any level` if not even silence would keep an average within its limit in the coming
+minutes. Allowed is then no higher than that limit.
+
+A row is *provisional* if any of its limits that applies in the coming minutes has a gap. Its Allowed
+level may fall or rise when the missing readings come in. A line under the table names those rows:
 
     Provisional, as readings are missing: Mill Lane overall, Church Farm bass
 
-## At the desks
+### The stages
 
-An engineer mixes to a meter at the desk. `--drops FILE` says how much quieter each stage is at each
-home than at its desk, and `--desks FILE`, which needs it, has the desks' own readings.
+Each stage is shown its act, its curfew, any act that's listed past that curfew, and the level to keep to
+at each home that hears it. That level is Allowed, unless the stage is under a cut. A *cut* holds it that
+far below the lowest limit in the coming minutes, or to Allowed if that's lower.
 
-    ../tmp/main permit.json stage-times.csv readings.csv warnings.csv --drops drops.csv --at "2027-07-09 22:15"
+`Another breach` says what would come next. A stage has to be warned first, and then has the permit's time
+to respond. If it's still too loud after that, it gets a *sanction*, which is the next of the permit's
+steps: a notice, a cut, an earlier curfew or a shutdown.
 
-A stage is *live* while it has an act on, before its own curfew. The live stages that a home hears share
-a level equally: each gets it less 10·log10 of their number, rounded down to a tenth, so two share 65.0
-as 61.9 each. A stage's cut comes off its share of a limit. Every stage that's live in any of the coming
-minutes is counted, and gets a line for each band:
+A meter at a home can't tell the stages apart. So a broken limit counts against every warned stage that's
+on and that the home hears, if the minutes since its time ran out and its act began are over the limit by
+themselves too. Turning down to the limit in time is therefore enough. A gap is an *excuse*: while the
+average has one, the limit counts against a stage only in a minute whose own reading is above it.
 
-      Desk overall: 91.9 dB steady, 94.8 dB at most
+### The record
 
-"At most" is its share of Allowed, plus the drop. "Steady" is that, or its share of the lowest limit
-ahead plus the drop, whichever is lower. Under a cut, both are the steady one. Each is the lowest over
-the homes that hear the stage, kept within 0 to 200, and 0.0 means silence.
-
-A limit at a home doesn't count against a live stage in a minute when its desk reading, less the drop,
-is within its share of that limit, among the stages live in that minute. Its warning stands as it was,
-and `Cleared by its desk` counts the minutes in which that spared it a sanction. But the home has the
-last word: if it reads above the limit in that minute, although every stage that's on and that it hears
-is within its share, nobody is cleared. Averages, incidents, Allowed and the count of missing readings
-ignore the desks.
-
-A missing desk reading clears nothing, but it can be an excuse. If some minute of a limit's span was
-counted as cleared for the stage, of any limit, and its desk now has no reading in that limit's band, the
-limit counts against it only if the home's own reading is above the limit's level. An excused minute
-isn't counted as cleared, and the warning stands as it was.
-
-**The drops are trusted for the whole festival,** so changing one judges the past again. **Other noise
-isn't allowed for:** the stages share the whole of a level, so traffic or a crowd can put a home over
-while every stage keeps to its share.
+An *incident* is one unbroken excess over the limits, whatever acts, homes and bands it runs across. It
+starts in a measured minute. If a meter that was over stops reading, the incident stays open until that
+meter reads again, or no limit applies to it. After the incidents come the sanctions, and then the number
+of readings that were missed while a limit applied and the home could hear an act.
 
 ## The files
 
@@ -87,13 +143,11 @@ shown as 22:30, and the first minute that can count against the stage is 22:36.
 
 | File | Columns | |
 |-|-|-|
-| Stage times | `stage,act,starts,ends` | |
-| Readings | `time,home,overall,bass` | For the minute that `time` falls in. Two readings for the very same time have to agree. |
-| Warnings | `time,stage` | |
-| Drops | `stage,home,overall,bass` | From 0 to 200 dB, with exactly one row for each stage and each home that hears it. A cell may be empty only if no limit protects that home in that band. |
-| Desks | `time,stage,overall,bass` | Read like the readings, but they don't move the report's time. |
+| Stage times | `stage,act,starts,ends` | Each row is one act. |
+| Readings | `time,home,overall,bass` | Each row is for the minute that `time` falls in. Two readings for the very same time have to agree. |
+| Warnings | `time,stage` | Each row is one warning. |
 
-Readings for one home or desk, in one band and minute, may differ if their times differ, to the
+Readings for one home, in one band and minute, may differ if their times differ, to the
 millisecond. The minute's level is their energy average, rounded up to a tenth. Each time counts once,
 and missing readings are left out.
 
@@ -106,18 +160,50 @@ The permit is JSON, as in [example/permit.json](example/permit.json):
 
 | Term | Meaning |
 |-|-|
-| `time_zone` | A name such as `Europe/London`. |
-| `nights`, `ends` | When each night `opens`, and its `curfew`. A night lasts until the next opens, and the last until `ends`. |
-| `stages`, `homes` | Their names. A home hears every stage, unless it lists those that it `hears`. |
-| `limits` | The `level` that a `band` (`overall` or `bass`) may average over so many `minutes` (up to 1440), daily `from` one time `until` another, which is the first minute that it doesn't cover. `until` may be `24:00`, meaning `00:00`, but `from` may not. Equal times mean all day. It protects every home, unless it lists its `homes`. |
-| `response_minutes` | How long a stage has to turn down after a warning. |
-| `steps` | The `penalty` for each unheeded warning in turn: `notice`, `cut` (by `decibels`), `earlier_curfew` (by `minutes`) or `shutdown`. All but a notice have `lasts`, which is `night` or `festival`. The last step repeats. |
+| `time_zone` | This is a name such as `Europe/London`. |
+| `nights`, `ends` | Each night `opens` and has a `curfew`. A night lasts until the next opens, and the last until `ends`. |
+| `stages`, `homes` | These give their names. A home hears every stage, unless it lists those that it `hears`. |
+| `limits` | Each has a `name`, and the `level` that a `band` (`overall` or `bass`) may average over so many `minutes` (up to 1440). It applies daily `from` one time `until` another, which is the first minute that it doesn't cover. `until` may be `24:00`, meaning `00:00`, but `from` may not. Equal times mean all day. It protects every home, unless it lists its `homes`. |
+| `response_minutes` | This is how long a stage has to turn down after a warning. |
+| `steps` | These give the `penalty` for each unheeded warning in turn: `notice`, `cut` (by `decibels`), `earlier_curfew` (by `minutes`) or `shutdown`. All but a notice have `lasts`, which is `night` or `festival`. The last step repeats. |
 
-A limit's *span* is the latest `minutes`, but it never reaches back across a minute outside the limit's
-hours or the permit's dates. So its average starts afresh each time that its hours begin, and so do the
-levels told for the minutes after that. An all-day limit rolls on.
+[NOTES.md](NOTES.md) has the finer rules.
 
-[NOTES.md](NOTES.md) has the finer rules, and the questions that the spec leaves open.
+## At the desks
+
+An engineer mixes to a meter at the stage's own desk. Two more files let the program give levels for that
+meter, and tell which stage was too loud. A *drop* is how much quieter a stage is at a home than at its
+desk.
+
+| Option | Columns | |
+|-|-|-|
+| `--drops FILE` | `stage,home,overall,bass` | Each drop is from 0 to 200 dB, and there's exactly one row for each stage and each home that hears it. A cell may be empty only if no limit protects that home in that band. |
+| `--desks FILE` | `time,stage,overall,bass` | These are the desks' own readings, and they need `--drops`. They're read like the homes', but don't move the report's time. |
+
+    ../tmp/main permit.json stage-times.csv readings.csv warnings.csv --drops drops.csv --at "2027-07-09 22:15"
+
+A stage is *live* while it has an act on, before its own curfew. The live stages that a home hears *share*
+a level equally: each gets it less 10·log10 of their number, rounded down to a tenth, so two share 65.0
+as 61.9 each. A stage's cut comes off its share of a limit. Every stage that's live in any of the coming
+minutes is counted, and gets a line for each band:
+
+      Desk overall: 91.9 dB steady, 94.8 dB at most
+
+"At most" is its share of Allowed, plus the drop. "Steady" is that, or its share of the lowest limit
+ahead plus the drop, whichever is lower. Under a cut, both are the steady one. Each is the lowest over
+the homes that hear the stage, kept within 0 to 200, and 0.0 means silence.
+
+A desk can *clear* its stage. A limit at a home doesn't count against a live stage in a minute when its desk
+reading, less the drop, is within its share of that limit, among the stages live in that minute. Its warning
+stands as it was, and `Cleared by its desk` counts the minutes in which that spared it a sanction. But the
+home has *the last word*: if it reads above the limit in that minute, although every stage that's on and that
+it hears is within its share, nobody is cleared. Averages, incidents, Allowed and the count of missing
+readings ignore the desks.
+
+A missing desk reading clears nothing, but it can be an excuse, as a gap is. If an earlier minute of a limit's
+span was counted as cleared for the stage, of any limit, and its desk now has no reading in that limit's band,
+the limit counts against it only if the home's own reading is above the limit's level. An excused minute
+isn't counted as cleared, and the warning stands as it was.
 
 ## The library
 
@@ -127,16 +213,42 @@ Everything in src/ but main.stet is the library, and it does no input or output.
 | To | Call |
 |-|-|
 | Load the terms and the stage times | `Permit.from_json` or `Permit.new`, and `Programme.add` |
-| Follow a festival | `Monitor.new`, then `record` for each minute, `warn`, and `advance_to` when no readings come |
-| Read a time that has seconds | The permit's `calendar.parse_stamp`. It returns the `Stamp` that `warn` takes |
+| Follow a festival | `Monitor.new`, then `record` for each minute, `warn` with a `Stamp`, and `advance_to` when no readings come |
+| Read a time that has seconds as a `Stamp` | The permit's `calendar.parse_stamp` |
 | Use the desks | `Survey.add` and `Drops.new`. Pass the drops to `Monitor.new`, and each minute's desk readings to `record` |
-| Get the headroom, desk levels, curfews and what a breach would bring | `outlook.ahead`, or `report.write` for text |
-| See what has happened | A monitor's `log.incidents`, `standings`, `cleared` and `missed` |
-| Work from CSV | The `read_` functions in `records`, and `replay.run` |
+| Get the headroom, desk levels, curfews and what a breach would bring | `outlook.ahead`, or `report.write` for text. A provisional row's headroom has `is_provisional` |
+| See what has happened | A monitor's `log.incidents`, `standings` and `missed`, and the `minutes` of each stage in its `cleared` |
+| Work from CSV | The `read_` functions in `records`, and then `replay.run` |
+
+## What to watch for
+
+- **A late row, from a home or a desk, can add or remove a sanction,** since each report judges the whole
+  festival again from the files as they stand. The promises below about keeping to a level hold only if no
+  earlier reading arrives afterwards. A second row for a minute that already has a reading can change even
+  a level that wasn't provisional.
+- The drops are trusted for the whole festival, so changing one judges the past again.
+- Other noise isn't allowed for. The stages share the whole of a level, so traffic or a crowd can put a home
+  over while every stage keeps to its share.
+- A row's time must fall in the minute that it measured. A logger that stamps the end of each minute is a
+  minute late.
+- A row of readings with no levels still moves the report's time.
+- An afternoon soundcheck belongs to the night before, and so does a penalty for the night that it earns.
+- A calibration tone is believed, and so is a drops file that's cut short in its last number. A fault code
+  of 999.9 has the file refused.
+- Extra columns are ignored, so the desks' file passes for the warnings. A stray `"` can swallow a row, and
+  `20:00-20:05` is read as a time with an offset.
+- After a permit is amended, a caller of the library must make the drops and the stage times again. Old
+  drops can cause a panic.
+- A live monitor never judges a past minute again, so a warning that's entered late can bring less than it
+  does in the command.
 
 ## What's proved, and what's tested
 
-[src/rules.stet](src/rules.stet) states the rules from the whole history of readings, and
+Stet's compiler proves the claims that are written in the code, for every input. `stet prove` checks the
+proofs, and `stet test --scripts` runs the tests.
+
+[src/rules.stet](src/rules.stet) states the rules from the whole history of readings,
+[src/breach_rules.stet](src/breach_rules.stet) those for what counts against a stage, and
 [src/desk_rules.stet](src/desk_rules.stet) those for the desks. The monitor is proved to follow them,
 for any permit and any order of calls. The proofs start at a loaded `Permit` and `Drops`, and at the
 stage times, readings and warnings as the monitor is given them. They stop at the monitor and at
@@ -144,7 +256,7 @@ stage times, readings and warnings as the monitor is given them. They stop at th
 tested. They're about calls that return, so they don't rule out a panic. A monitor refuses a minute that
 it has already judged, so what's proved of keeping to a level doesn't cover a replay with late rows.
 
-Proved:
+These are proved:
 - **Averages.** A limit is broken in a measured minute exactly when the mean energy of the minutes
   measured in its span is above the limit's. Sound from before its hours last began is never in that
   span. A reading that's left out, is 20 dB or less, or is in a skipped minute is missing. It isn't
@@ -206,7 +318,7 @@ The proofs take these as given, and they're only tested:
 - The local time of each minute, and so which limits are in force in it, including on the nights when
   the clocks change.
 
-Also only tested:
+These are only tested too:
 - That a crew that's over at any level, and keeps to its level, gets no sanction that silence would
   have avoided. It needn't hold while an average has a gap, and NOTES.md says why.
 - Reading the files, including their times, which cells are missing, and the average of a minute's rows.
@@ -219,7 +331,7 @@ Also only tested:
 - The averages and latest readings that are shown, and the limit that's named beside them. The act that's
   shown as on or next, each incident's details and the count of missed readings.
 
-An independent model checks the incidents, the sanctions, the missed readings and the outlook on 1,500
+An independent model, in [src/model.tests](src/model.tests), checks the incidents, the sanctions, the missed readings and the outlook on 1,500
 random festivals. A thousand of them have a random permit, with up to four nights and any kinds of step.
 Another 2,000 have two stages with drops and desk readings, for the desk levels and the cleared minutes.
 More such festivals go through the CSV readers first.
