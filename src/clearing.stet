@@ -36,7 +36,7 @@ pub fn Desks.of(monitor: Monitor, minute: Minute, readings: Readings) -> Desks {
   Desks { monitor, minute, readings, by_stage }
 }
 
-// Whether the limit doesn't count against the stage, at a home that hears it and read `at_home`.
+// Whether the stage's desk clears it of the limit, at a home that hears it and read `at_home`.
 pub fn Desks.clears(self, stage: Str, home: Home, limit: Limit, at_home: Level) -> Bool {
   claim if @given().lineup.permit.has_stage(stage) {
     result == @given().clears(stage, home, limit, at_home)

@@ -30,8 +30,9 @@ pub proof fn keeping_to_the_levels_is_enough(
   prove every shown in given.meters {
     if shown.home.can_hear(told.stage) { later.is_over_only_for_gaps(shown.home, shown.band) }
   } by {
-    prove shown.is_right_for(monitor.history, minutes)
     prove any each in told.ceilings { each.is_for(shown, told.restrictions.cut) }
+
+    // A stage's level is never above the headroom, so keeping to the one keeps to the other.
     prove later.never_above(shown.home.name, shown.band, shown.headroom.level, given.now)
   }
 
